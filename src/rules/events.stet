@@ -1,0 +1,44 @@
+// The facts that make up a prisoner's history.
+pub module
+
+import time { Date, YearMonth }
+
+// No sentence can be longer than the calendar, which runs from the year 0 to 9999.
+pub type Days = Int where 0 <= it <= 3_652_424
+
+pub type VestingMonths = Int where it >= 0
+
+// `end` is the release date of a prisoner who has no credit.
+pub data Sentence { start: Date, end: Date } where start <= end
+
+pub fn Sentence.days(self) -> Int { time.days_between(@start, @end) }
+
+pub fn Sentence.covers_month(self, month: YearMonth) -> Bool {
+  @start.year_month() <= month <= @end.year_month()
+}
+
+pub data Accrual { month: YearMonth, days: Days }
+
+// Credit is held from the first day after the month that earned it.
+pub fn Accrual.is_vested(self, date: Date, vesting_months: VestingMonths) -> Bool {
+  @month.months_until(date.year_month()) > vesting_months
+}
+
+pub type Event = | accrual(Accrual)
+
+pub fn Event.earned(self) -> Days {
+  match self {
+    :accrual(accrual) => accrual.days
+  }
+}
+
+// What this event has added to the vested credit, or taken from it, by the end of `date`.
+pub fn Event.vested_change(self, date: Date, vesting_months: VestingMonths) -> Int {
+  match self {
+    :accrual(accrual) => if accrual.is_vested(date, vesting_months) { accrual.days } else { 0 }
+  }
+}
+
+pub fn Event.is_accrual_for(self, month: YearMonth) -> Bool {
+  self is :accrual(accrual) and accrual.month == month
+}

@@ -1,0 +1,15 @@
+// Short ways for the tests to write dates and events.
+import time { Date, YearMonth }
+import ./events { Days, Event, Accrual, Sentence }
+
+pub fn date(text: Str) -> Date { Date.parse(text) else panic("not a date") }
+
+pub fn month(text: Str) -> YearMonth { YearMonth.parse(text) else panic("not a month") }
+
+pub fn ten_years() -> Sentence {
+  Sentence { start: date("2020-01-15"), end: date("2030-01-15") }
+}
+
+pub fn accrual(in_month: Str, days: Days) -> Event {
+  :accrual(Accrual { month: month(in_month), days })
+}
