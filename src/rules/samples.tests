@@ -1,6 +1,9 @@
-// Short ways for the tests to write dates and events.
+// Short ways for the tests to write ids, dates and events.
 import time { Date, YearMonth }
 import ./events { Days, Event, Accrual, Sentence }
+import ./ids { Id }
+
+pub fn id(text: Str) -> Id { Id.read(text) else panic("not an id") }
 
 pub fn date(text: Str) -> Date { Date.parse(text) else panic("not a date") }
 
