@@ -6,3 +6,4 @@ limits src/main.stet
 
 // The credit rules only compute: they're granted no files, clock or output.
 folder src/rules restricted
+folder src/storage trusted

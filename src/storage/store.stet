@@ -1,0 +1,81 @@
+// Keeps a ledger in a folder, as a write-ahead log of every entry. The log is the history, so it's
+// never compacted, and each command rebuilds the ledger from it.
+pub module
+
+import io
+import system
+import tasks
+import rules/events { VestingMonths }
+import rules/ledgers { Entry, Ledger }
+import server/wal
+import ./records { Record }
+
+const log_name = "credit"
+
+pub type Failure =
+  | no_ledger
+  | ledger_exists
+  | not_saved(system.FsError)
+  | unconfirmed  // The record was written but not synced, so it may or may not last.
+
+// An entry that's safely on disk, and the ledger that includes it.
+pub data Recorded { entry: Entry, ledger: Ledger }
+
+pub fn create(folder: Path, vesting_months: VestingMonths) {
+  io.make_private_folders(folder)
+  _turn = io.lock("{folder}/")
+  (log, ledger) = recover(folder)
+  if ledger is not none { fail Failure.ledger_exists }
+  append(log, :header(vesting_months))
+}
+
+// Writes nothing, so it also works on a read-only copy.
+pub fn read(folder: Path) -> Ledger {
+  check_log_exists(folder)
+  _turn = io.lock("{folder}/", shared: true)
+  var ledger: Ledger? = none
+  wal.read(folder, log_name, stored => records.replay(edit ledger, stored))
+  ledger else fail Failure.no_ledger
+}
+
+// Records the entry that `decide` chooses, or fails with the ledger's refusal of it. Other commands
+// wait their turn, so the ledger can't change between the choice and the write.
+pub fn record<E>(folder: Path, decide: fn(Ledger) -> Entry fails E) -> Recorded {
+  check_log_exists(folder)
+  _turn = io.lock("{folder}/")
+  (log, recovered) = recover(folder)
+  var ledger = recovered else fail Failure.no_ledger
+
+  entry = decide(ledger)
+  if ledger.refusal(entry) is some(refusal) { fail refusal }
+  append(log, :entry(entry))
+  ledger.apply(entry)
+  Recorded { entry, ledger }
+}
+
+// Opening a log would create one, even in a folder that was named by mistake.
+fn check_log_exists(folder: Path) {
+  if not io.exists("{folder}/{log_name}.0") { fail Failure.no_ledger }
+}
+
+// Opens the log for writing, which drops any record that a crash left unfinished.
+fn recover(folder: Path) -> (wal.Writer, Ledger?) {
+  var ledger: Ledger? = none
+  var log = wal.open_existing(folder, log_name, stored => records.replay(edit ledger, stored))
+  log.disable_checkpoints()
+  (log, ledger)
+}
+
+// Syncs the record and closes the log. A BlockingLog would be simpler, but only a Writer notes its
+// length as it closes, which is how a log that has lost its last entries is noticed.
+fn append(take log: wal.Writer, record: Record) {
+  with wal.Wal = take log {
+    tasks.cancel_when(
+      () => {
+        number = wal.write(records.encode(record)) catch reason { fail Failure.not_saved(reason) }
+        if not wal.wait_synced(number) { fail Failure.unconfirmed }
+      },
+      () => wal.run_writer(dump: _ => false, can_replay: _ => false),
+    )
+  }
+}
