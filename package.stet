@@ -1,9 +1,12 @@
 stet 55 sha384:26ddffcae810c9e652173bd82c143449b901fbec22662ef3d37be99e9c436ea6b13803723d2f2c6d0cbd96cded67af8a
 
-// All that this program may access. If its code needs more, stet check says what to add.
+// All that this program may access: the ledger's folder, a roster and the time zone.
 limits src/main.stet
-  may read args
+  may read args, /etc/localtime, /usr/share/zoneinfo
+  may edit $1
+  only src/storage/ may use files except files.read
 
-// The credit rules only compute: they're granted no files, clock or output.
+// The layers. The credit rules only compute: they're granted no files, clock or output.
 folder src/rules restricted
 folder src/storage trusted
+folder src/command trusted

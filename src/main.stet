@@ -1,2 +1,5 @@
-// The officers' command comes once there is a ledger for it to drive.
-fn main() {}
+// The good-conduct credit ledger. Its layers are command/, storage/ and rules/, and each uses only
+// those after it.
+import command/commands
+
+fn main() -> u8 { commands.run() }

@@ -24,7 +24,18 @@ pub fn Accrual.is_vested(self, date: Date, vesting_months: VestingMonths) -> Boo
   @month.months_until(date.year_month()) > vesting_months
 }
 
+// The first day on which it's vested, or none if that's past the end of the calendar.
+pub fn Accrual.vesting_date(self, vesting_months: VestingMonths) -> Date? {
+  @month.plus_months(vesting_months)?.plus_months(1)?.first_day()
+}
+
 pub type Event = | accrual(Accrual)
+
+pub fn Event.date(self) -> Date {
+  match self {
+    :accrual(accrual) => accrual.month.last_day()
+  }
+}
 
 pub fn Event.earned(self) -> Days {
   match self {
@@ -40,5 +51,7 @@ pub fn Event.vested_change(self, date: Date, vesting_months: VestingMonths) -> I
 }
 
 pub fn Event.is_accrual_for(self, month: YearMonth) -> Bool {
-  self is :accrual(accrual) and accrual.month == month
+  match self {
+    :accrual(accrual) => accrual.month == month
+  }
 }

@@ -1,0 +1,38 @@
+// Why a command didn't do what it was asked, in the officers' words.
+import rules/accounts { Problem }
+import rules/ledgers { Refusal }
+import storage/store
+import ./rosters { BadRoster }
+
+internal fn refusal(reason: Refusal) -> Text {
+  match reason {
+    :already_enrolled(prisoner) => "prisoner {prisoner} is already enrolled"
+    :not_enrolled(prisoner) => "prisoner {prisoner} isn't enrolled"
+    :against_rules(prisoner, problem) => "prisoner {prisoner}: {broken_rule(problem)}"
+  }
+}
+
+fn broken_rule(problem: Problem) -> Text {
+  match problem {
+    :month_outside_sentence(month) => "{month} is outside the sentence"
+    :month_already_posted(month) => "{month} is already posted"
+    :credit_exceeds_sentence => "the credit earned would be longer than the sentence"
+  }
+}
+
+internal fn bad_roster(mistake: BadRoster) -> Text {
+  match mistake {
+    :bad_line(number) => "line {number} of the roster isn't a prisoner and a number of days"
+    :listed_twice(number, prisoner) => "line {number} of the roster lists {prisoner} again"
+    :empty => "the roster lists nobody"
+  }
+}
+
+internal fn store_failure(failure: store.Failure) -> Text {
+  match failure {
+    :no_ledger => "that folder has no ledger. Create one with init"
+    :ledger_exists => "that folder already has a ledger"
+    :not_saved(reason) => "nothing was recorded, because the disk refused it: {reason}"
+    :unconfirmed => "the disk didn't confirm the entry. Run the same command again to be sure of it"
+  }
+}

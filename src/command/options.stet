@@ -1,0 +1,30 @@
+// The command line. The comments on its types are the text of --help.
+import cli
+import time { Date, YearMonth }
+import rules/events { VestingMonths }
+import rules/ids { Id }
+
+// Keeps prisoners' good-conduct credit. Write dates as 2026-03-31, and months as 2026-03.
+pub data Options {
+  ledger: cli.File,  // the folder that holds the ledger
+  command: Command,
+}
+
+pub type Command =
+  | init(Init)                                       // create a ledger
+  | enroll(prisoner: Id, Enroll)                     // open a prisoner's account
+  | post(month: YearMonth, roster: cli.FileOrDash?)  // post a month's lines of PRISONER DAYS
+  | history(prisoner: Id)                            // print a prisoner's history and release date
+
+pub data Init {
+  vesting_months: VestingMonths,  // how many months credit is held before it vests
+}
+
+pub data Enroll {
+  start: Date,  // the first day of the sentence
+  end: Date,    // the release date with no credit
+} where start <= end, "--end is before --start"
+
+pub Options is cli.Cli { ledger as "LEDGER", command as "COMMAND" }
+Init is cli.Cli { vesting_months as "--vesting-months MONTHS" }
+Enroll is cli.Cli { start as "--start DATE", end as "--end DATE" }

@@ -1,0 +1,62 @@
+// What the officers read.
+import time { Date }
+import unicode
+import rules/accounts { Account }
+import rules/events { Event, VestingMonths }
+import rules/ids { Id }
+import rules/ledgers { Entry }
+
+internal fn days(count: Int) -> Text { count.with_noun("day", "days") }
+
+internal fn confirmation(entry: Entry) -> Text {
+  match entry {
+    :enrollment(prisoner, sentence) => "Enrolled {prisoner}, {sentence.start} to {sentence.end}.\n"
+    :posting(month, earned) => {
+      prisoners = earned.size.with_noun("prisoner", "prisoners")
+      "Posted {month}: {days(earned.values().sum())} for {prisoners}.\n"
+    }
+  }
+}
+
+internal fn history(prisoner: Id, account: Account, today: Date) -> Text {
+  heading = "Prisoner {prisoner}, sentenced from {account.sentence.start} to {account.sentence.end}"
+  "{heading}\n\n{event_table(account)}\n{summary(account, today)}"
+}
+
+fn event_table(account: Account) -> Text {
+  var rows: List<List<Text>> = [["Date", "Days", "Balance", "Entry"]], balance = 0
+  for event in account.history.sorted_by(event => event.date()) {
+    change = event.earned()
+    balance += change
+    rows.push([
+      "{event.date()}",
+      if change > 0 { "+{change}" } else { "{change}" },
+      "{balance}",
+      description(event, account.vesting_months),
+    ])
+  }
+
+  unicode.format_table(rows, [:left, :right, :right])
+}
+
+fn description(event: Event, vesting_months: VestingMonths) -> Text {
+  match event {
+    :accrual(accrual) => match accrual.vesting_date(vesting_months) {
+      some(date) => "earned in {accrual.month}, vested from {date}"
+      none => "earned in {accrual.month}, vested after the year 9999"
+    }
+  }
+}
+
+fn summary(account: Account, today: Date) -> Text {
+  balance = account.balance()
+  vested = account.vested_on(today)
+  unicode.format_table(
+    [
+      ["Earned", days(account.earned)],
+      ["Balance", "{days(balance)} ({vested} vested and {balance - vested} unvested on {today})"],
+      ["Release date", "{account.release_date()} ({days(balance)} early)"],
+    ],
+    [],
+  )
+}

@@ -1,0 +1,102 @@
+// These tests run the real main on a simulated machine, where today is 2027-03-01.
+import server/scenarios { CommandResult, run_command, start_command, write_file }
+
+// Runs a command that has to succeed with no complaint, and returns what it printed.
+fn output(command: Str, input: Str = "") -> Text {
+  ran = run_command(command, input)
+  expect ran.exit_code == 0 and ran.stderr == ""
+  ran.stdout
+}
+
+fn failure(exit_code: Int, message: Str) -> CommandResult {
+  CommandResult { exit_code, stderr: "conduct: {message}\n" }
+}
+
+// The ledger is in books/. A1 has 4 days that vest on 2026-05-01, and 5 that vest on 2026-06-01.
+fn with_ledger(scene: fn()) {
+  scenarios.run(main, autostart: false, () => {
+    expect run_command("books init --vesting-months 3").stdout
+      == "Created a ledger whose credit vests after 3 months.\n"
+    for prisoner in ["A1", "B2"] {
+      expect output("books enroll {prisoner} --start 2020-01-15 --end 2030-01-15")
+        == "Enrolled {prisoner}, 2020-01-15 to 2030-01-15.\n"
+    }
+
+    expect output("books post 2026-02", "A1 5\n") == "Posted 2026-02: 5 days for 1 prisoner.\n"
+    write_file("january", "a1 4\nb2 3\n")
+    expect output("books post 2026-01 january") == "Posted 2026-01: 7 days for 2 prisoners.\n"
+    scene()
+  })
+}
+
+test "a history is printed by date, with its effect on the release date" with scenarios {
+  with_ledger(() => {
+    _ = output("books post 2027-02 -", "A1 1\n")
+    expect output("books history A1") == """
+      Prisoner A1, sentenced from 2020-01-15 to 2030-01-15
+
+      Date        Days  Balance  Entry
+      2026-01-31    +4        4  earned in 2026-01, vested from 2026-05-01
+      2026-02-28    +5        9  earned in 2026-02, vested from 2026-06-01
+      2027-02-28    +1       10  earned in 2027-02, vested from 2027-06-01
+
+      Earned        10 days
+      Balance       10 days (9 vested and 1 unvested on 2027-03-01)
+      Release date  2030-01-05 (10 days early)
+
+      """
+  })
+}
+
+test "a posting that's refused credits nobody" with scenarios {
+  with_ledger(() => {
+    before = output("books history B2")
+    expect run_command("books post 2026-02", "B2 1\nA1 1")
+      == failure(1, "prisoner A1: 2026-02 is already posted")
+    expect run_command("books post 2026-02", "B2 1\nC3 1")
+      == failure(1, "prisoner C3 isn't enrolled")
+    expect run_command("books post 2027-03", "B2 1") == failure(1, "2027-03 isn't over yet")
+    expect run_command("books post 2016-02", "B2 1")
+      == failure(1, "prisoner B2: 2016-02 is outside the sentence")
+    expect run_command("books post 2026-02", "B2 4000")
+      == failure(1, "prisoner B2: the credit earned would be longer than the sentence")
+    expect run_command("books post 2026-02", "B2 1\nA1")
+      == failure(2, "line 2 of the roster isn't a prisoner and a number of days")
+    expect run_command("books post 2026-02", "B2 1\nb2 1")
+      == failure(2, "line 2 of the roster lists B2 again")
+    expect run_command("books post 2026-02") == failure(2, "the roster lists nobody")
+    expect run_command("books post 2026-02", [0xff]) == failure(2, "the roster isn't UTF-8")
+    expect run_command("books post 2026-02 lost") == failure(2, "\"lost\": no such file or folder")
+    expect output("books history B2") == before
+  })
+}
+
+test "today is the prison's own date" with scenarios {
+  with_ledger(() => {
+    expect run_command("TZ=XXX23 books post 2027-02", "A1 1")
+      == failure(1, "2027-02 isn't over yet")
+  })
+}
+
+test "mistakes about the ledger or the prisoner are reported" with scenarios {
+  with_ledger(() => {
+    expect run_command("books init --vesting-months 1")
+      == failure(1, "that folder already has a ledger")
+    expect run_command("typo history A1")
+      == failure(3, "that folder has no ledger. Create one with init")
+    expect run_command("books history C3") == failure(1, "prisoner C3 isn't enrolled")
+    expect run_command("books enroll a1 --start 2021-01-01 --end 2022-01-01")
+      == failure(1, "prisoner A1 is already enrolled")
+    expect run_command("books enroll C3 --start 2022-01-01 --end 2021-01-01")
+      == failure(2, "--end is before --start (see --help)")
+  })
+}
+
+test "an entry stands even if its confirmation can't be printed" with scenarios {
+  with_ledger(() => {
+    process = start_command("books enroll C3 --start 2021-01-01 --end 2022-01-01")
+    process.close_output()
+    expect process.wait_for_exit(1m) == 4
+    expect output("books history C3").contains("Release date  2022-01-01")
+  })
+}
