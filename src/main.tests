@@ -41,6 +41,7 @@ test "a history is printed by date, with its effect on the release date" with sc
       2027-02-28    +1       10  earned in 2027-02, vested from 2027-06-01
 
       Earned        10 days
+      Forfeited     0 days
       Balance       10 days (9 vested and 1 unvested on 2027-03-01)
       Release date  2030-01-05 (10 days early)
 
@@ -68,6 +69,61 @@ test "a posting that's refused credits nobody" with scenarios {
     expect run_command("books post 2026-02", [0xff]) == failure(2, "the roster isn't UTF-8")
     expect run_command("books post 2026-02 lost") == failure(2, "\"lost\": no such file or folder")
     expect output("books history B2") == before
+  })
+}
+
+test "a hearing is imposed, as far as credit has vested, or dismissed" with scenarios {
+  with_ledger(() => {
+    expect output("books hearing A1 I-1 2026-05-10 impose 1")
+      == "Recorded for A1: incident I-1 imposed, 1 day forfeited.\n"
+    expect output("books hearing A1 I-2 2026-05-31 impose 30")
+      == "Recorded for A1: incident I-2 imposed, 3 days forfeited of 30 ordered (no more vested credit).\n"
+    expect output("books hearing A1 I-3 2027-03-01 dismiss")
+      == "Recorded for A1: incident I-3 dismissed.\n"
+    expect output("books history A1") == """
+      Prisoner A1, sentenced from 2020-01-15 to 2030-01-15
+
+      Date        Days  Balance  Entry
+      2026-01-31    +4        4  earned in 2026-01, vested from 2026-05-01
+      2026-02-28    +5        9  earned in 2026-02, vested from 2026-06-01
+      2026-05-10    -1        8  incident I-1 imposed, 1 day forfeited
+      2026-05-31    -3        5  incident I-2 imposed, 3 days forfeited of 30 ordered (no more vested credit)
+      2027-03-01     0        5  incident I-3 dismissed
+
+      Earned        9 days
+      Forfeited     4 days
+      Balance       5 days (5 vested and 0 unvested on 2027-03-01)
+      Release date  2030-01-10 (5 days early)
+
+      """
+  })
+}
+
+test "a hearing that can't be opened records nothing" with scenarios {
+  with_ledger(() => {
+    _ = output("books hearing A1 I-1 2026-05-10 dismiss")
+    before = output("books history A1")
+    expect run_command("books hearing A1 i-1 2026-06-10 impose 1")
+      == failure(1, "prisoner A1: incident I-1 has already been heard")
+    expect run_command("books hearing A1 I-2 2027-03-02 impose 1")
+      == failure(1, "2027-03-02 is in the future")
+    expect run_command("books hearing A1 I-2 2016-03-02 impose 1")
+      == failure(1, "prisoner A1: 2016-03-02 is outside the sentence")
+    expect run_command("books hearing C3 I-2 2026-06-10 dismiss")
+      == failure(1, "prisoner C3 isn't enrolled")
+    for decision in ["", "impose", "impose 0", "impose -1", "impose 1 dismiss"] {
+      expect run_command("books hearing A1 I-2 2026-06-10 {decision}").exit_code == 2
+    }
+
+    expect output("books history A1") == before
+  })
+}
+
+test "each prisoner in an incident has their own hearing" with scenarios {
+  with_ledger(() => {
+    _ = output("books hearing A1 I-1 2026-05-10 dismiss")
+    expect output("books hearing B2 I-1 2026-05-10 impose 2")
+      == "Recorded for B2: incident I-1 imposed, 2 days forfeited.\n"
   })
 }
 

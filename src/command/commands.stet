@@ -8,11 +8,12 @@ import system
 import time { Date, YearMonth }
 import zone
 import rules/events { Sentence }
+import rules/hearings
 import rules/ids { Id }
 import rules/ledgers { Entry, Refusal }
 import storage/store
 import ./messages
-import ./options { Options }
+import ./options { Decision, Options }
 import ./reports
 import ./rosters { BadRoster }
 
@@ -73,6 +74,7 @@ fn perform(given: Options) -> Text {
       record(folder, :enrollment(prisoner, Sentence { start: term.start, end: term.end }))
     }
     :post(month, roster) => post(folder, month, roster?.path())
+    :hearing(prisoner, incident, date, decision) => hear(folder, prisoner, incident, date, decision)
     :history(prisoner) => history(folder, prisoner)
   }
 }
@@ -89,6 +91,24 @@ fn post(folder: Path, month: YearMonth, roster: Path?) -> Text {
 fn read_roster(path: Path?) -> Text {
   contents = io.reader_or_stdin(path).read_all() catch e { fail Unreadable { message: "{e}" } }
   contents.into_text() else fail Unreadable { message: "the roster isn't UTF-8" }
+}
+
+fn hear(folder: Path, prisoner: Id, incident: Id, date: Date, decision: Decision) -> Text {
+  check_has_come(date)
+  recorded = store.record(folder, ledger => {
+    hearing = hearings.open(ledger, prisoner, incident, date)
+    match decision {
+      :impose(days) => hearing.impose(days)
+      :dismiss => hearing.dismiss()
+    }
+  })
+
+  reports.confirmation(recorded.entry)
+}
+
+// A hearing that's dated ahead could take credit that hasn't vested yet.
+fn check_has_come(date: Date) {
+  if date > today() { fail TooEarly { message: "{date} is in the future" } }
 }
 
 fn history(folder: Path, prisoner: Id) -> Text {

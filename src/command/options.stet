@@ -1,7 +1,7 @@
 // The command line. The comments on its types are the text of --help.
 import cli
 import time { Date, YearMonth }
-import rules/events { VestingMonths }
+import rules/events { PositiveDays, VestingMonths }
 import rules/ids { Id }
 
 // Keeps prisoners' good-conduct credit. Write dates as 2026-03-31, and months as 2026-03.
@@ -11,10 +11,11 @@ pub data Options {
 }
 
 pub type Command =
-  | init(Init)                                       // create a ledger
-  | enroll(prisoner: Id, Enroll)                     // open a prisoner's account
+  | init(Init)  // create a ledger
+  | enroll(prisoner: Id, Enroll)  // open a prisoner's account
   | post(month: YearMonth, roster: cli.FileOrDash?)  // post a month's lines of PRISONER DAYS
-  | history(prisoner: Id)                            // print a prisoner's history and release date
+  | hearing(prisoner: Id, incident: Id, date: Date, Decision)  // record a hearing
+  | history(prisoner: Id)  // print a prisoner's history and release date
 
 pub data Init {
   vesting_months: VestingMonths,  // how many months credit is held before it vests
@@ -24,6 +25,10 @@ pub data Enroll {
   start: Date,  // the first day of the sentence
   end: Date,    // the release date with no credit
 } where start <= end, "--end is before --start"
+
+pub type Decision =
+  | impose(days: PositiveDays)  // forfeit this many days, as far as they're vested
+  | dismiss                     // dismiss the case
 
 pub Options is cli.Cli { ledger as "LEDGER", command as "COMMAND" }
 Init is cli.Cli { vesting_months as "--vesting-months MONTHS" }

@@ -2,7 +2,7 @@
 import time { Date }
 import unicode
 import rules/accounts { Account }
-import rules/events { Event, VestingMonths }
+import rules/events { Event, Ruling, VestingMonths }
 import rules/ids { Id }
 import rules/ledgers { Entry }
 
@@ -15,6 +15,7 @@ internal fn confirmation(entry: Entry) -> Text {
       prisoners = earned.size.with_noun("prisoner", "prisoners")
       "Posted {month}: {days(earned.values().sum())} for {prisoners}.\n"
     }
+    :hearing(prisoner, ruling) => "Recorded for {prisoner}: {ruling_description(ruling)}.\n"
   }
 }
 
@@ -26,7 +27,7 @@ internal fn history(prisoner: Id, account: Account, today: Date) -> Text {
 fn event_table(account: Account) -> Text {
   var rows: List<List<Text>> = [["Date", "Days", "Balance", "Entry"]], balance = 0
   for event in account.history.sorted_by(event => event.date()) {
-    change = event.earned()
+    change = event.earned() - event.forfeited()
     balance += change
     rows.push([
       "{event.date()}",
@@ -45,7 +46,20 @@ fn description(event: Event, vesting_months: VestingMonths) -> Text {
       some(date) => "earned in {accrual.month}, vested from {date}"
       none => "earned in {accrual.month}, vested after the year 9999"
     }
+    :ruling(ruling) => ruling_description(ruling)
   }
+}
+
+fn ruling_description(ruling: Ruling) -> Text {
+  outcome = match ruling.outcome {
+    :imposed(ordered, forfeited) if forfeited < ordered => {
+      "imposed, {days(forfeited)} forfeited of {ordered} ordered (no more vested credit)"
+    }
+    :imposed(_, forfeited) => "imposed, {days(forfeited)} forfeited"
+    :dismissed => "dismissed"
+  }
+
+  "incident {ruling.incident} {outcome}"
 }
 
 fn summary(account: Account, today: Date) -> Text {
@@ -54,6 +68,7 @@ fn summary(account: Account, today: Date) -> Text {
   unicode.format_table(
     [
       ["Earned", days(account.earned)],
+      ["Forfeited", days(account.forfeited)],
       ["Balance", "{days(balance)} ({vested} vested and {balance - vested} unvested on {today})"],
       ["Release date", "{account.release_date()} ({days(balance)} early)"],
     ],

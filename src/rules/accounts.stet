@@ -2,13 +2,15 @@
 pub module
 
 import time { Date, YearMonth }
-import ./events { Accrual, Event, Sentence, VestingMonths }
+import ./events { Accrual, Event, Ruling, Sentence, VestingMonths }
+import ./ids { Id }
 
 pub type Account {
   pub readonly sentence: Sentence,
   pub readonly vesting_months: VestingMonths,
   pub readonly history: List<Event> = [],  // in the order recorded, which needn't be by date
   pub readonly earned: Int = 0,
+  pub readonly forfeited: Int = 0,
 }
 
 // Why an event can't be added to an account.
@@ -16,15 +18,29 @@ pub type Problem =
   | month_outside_sentence(YearMonth)
   | month_already_posted(YearMonth)
   | credit_exceeds_sentence
+  | hearing_outside_sentence(Date)
+  | incident_already_heard(Id)
+  | forfeiture_too_large
 
 pub fn Account.new(sentence: Sentence, vesting_months: VestingMonths) -> Account {
   Account { sentence, vesting_months }
 }
 
-pub fn Account.balance(self) -> Int { @earned }
+pub fn Account.balance(self) -> Int { @earned - @forfeited }
 
 pub fn Account.vested_on(self, date: Date) -> Int {
   @history.sum(event => event.vested_change(date, @vesting_months))
+}
+
+// The most that a hearing on `date` may take. If a later hearing was entered first, it has to leave
+// the days that one took.
+pub fn Account.forfeitable_on(self, date: Date) -> Int {
+  var days = @vested_on(date)
+  for event in @history {
+    if event is :ruling(ruling) and ruling.date > date { days = min(days, @vested_on(ruling.date)) }
+  }
+
+  days
 }
 
 pub fn Account.release_date(self) -> Date {
@@ -34,6 +50,7 @@ pub fn Account.release_date(self) -> Date {
 pub fn Account.problem_with(self, event: Event) -> Problem? {
   match event {
     :accrual(accrual) => @problem_with_accrual(accrual)
+    :ruling(ruling) => @problem_with_ruling(ruling)
   }
 }
 
@@ -45,9 +62,26 @@ fn Account.problem_with_accrual(self, accrual: Accrual) -> Problem? {
   none
 }
 
+internal fn Account.problem_with_hearing(self, incident: Id, date: Date) -> Problem? {
+  if not @sentence.covers(date) { return :hearing_outside_sentence(date) }
+  if @history.any(event => event.is_ruling_on(incident)) {
+    return :incident_already_heard(incident)
+  }
+
+  none
+}
+
+fn Account.problem_with_ruling(self, ruling: Ruling) -> Problem? {
+  if @problem_with_hearing(ruling.incident, ruling.date) is some(problem) { return problem }
+  :imposed(ordered, forfeited) = ruling.outcome else return none
+  if forfeited > min(ordered, @forfeitable_on(ruling.date)) { return :forfeiture_too_large }
+  none
+}
+
 internal fn Account.add(edit self, take event: Event) {
   proved require @problem_with(event) is none
 
   @earned += event.earned()
+  @forfeited += event.forfeited()
   @history.push(event)
 }

@@ -1,4 +1,4 @@
-import ./samples { accrual, date, month, ten_years }
+import ./samples { accrual, date, dismissal, forfeiture, id, month, ten_years }
 
 fn account_with(history: [Event], vesting_months: VestingMonths = 3) -> Account {
   var account = Account(ten_years(), vesting_months)
@@ -47,4 +47,41 @@ test "credit can't move the release to before the sentence began" {
   account = account_with([accrual("2020-01", 3653)])
   expect account.release_date() == date("2020-01-15")
   expect account.problem_with(accrual("2020-02", 1)) == :credit_exceeds_sentence
+}
+
+test "a forfeiture may take all of the vested credit, and none of the rest" {
+  account = account_with([accrual("2020-10", 4), accrual("2020-11", 5)])
+  expect account.problem_with(forfeiture("I-1", "2021-01-31", 1)) == :forfeiture_too_large
+  expect account.problem_with(forfeiture("I-1", "2021-02-01", 4)) is none
+  expect account.problem_with(forfeiture("I-1", "2021-02-01", 5)) == :forfeiture_too_large
+}
+
+test "a forfeiture takes no more than was ordered" {
+  account = account_with([accrual("2020-10", 200)])
+  expect account.problem_with(forfeiture("I-1", "2022-01-01", 101)) == :forfeiture_too_large
+}
+
+test "no day is forfeited twice, whichever hearing is entered first" {
+  account = account_with([accrual("2020-10", 4), forfeiture("I-1", "2021-06-15", 3)])
+  expect account.forfeitable_on(date(each("2021-06-14", "2021-06-15", "2021-06-16"))) == 1
+  expect account.balance() == 1
+}
+
+test "a hearing that's entered late can't take what vested after it" {
+  account =
+    account_with([accrual("2020-10", 4), accrual("2020-11", 5), forfeiture("I-1", "2021-06-15", 2)])
+  expect account.forfeitable_on(date("2021-02-15")) == 4
+}
+
+test "an incident is heard once" {
+  account = account_with([each(dismissal("I-1", "2021-01-01"), forfeiture("I-1", "2021-01-01", 0))])
+  expect account.problem_with(
+    each(dismissal("I-1", "2021-02-01"), forfeiture("i-1", "2021-02-01", 0))
+  ) == :incident_already_heard(id("I-1"))
+}
+
+test "a hearing is held during the sentence" {
+  account = account_with([dismissal("I-1", "2020-01-15"), dismissal("I-2", "2030-01-15")])
+  outside = each("2020-01-14", "2030-01-16")
+  expect account.problem_with(dismissal("I-3", outside)) == :hearing_outside_sentence(date(outside))
 }

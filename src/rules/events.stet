@@ -2,10 +2,12 @@
 pub module
 
 import time { Date, YearMonth }
+import ./ids { Id }
 
 // No sentence can be longer than the calendar, which runs from the year 0 to 9999.
 pub type Days = Int where 0 <= it <= 3_652_424
 
+pub type PositiveDays = Days where it >= 1
 pub type VestingMonths = Int where it >= 0
 
 // `end` is the release date of a prisoner who has no credit.
@@ -16,6 +18,8 @@ pub fn Sentence.days(self) -> Int { time.days_between(@start, @end) }
 pub fn Sentence.covers_month(self, month: YearMonth) -> Bool {
   @start.year_month() <= month <= @end.year_month()
 }
+
+pub fn Sentence.covers(self, date: Date) -> Bool { @start <= date <= @end }
 
 pub data Accrual { month: YearMonth, days: Days }
 
@@ -29,29 +33,47 @@ pub fn Accrual.vesting_date(self, vesting_months: VestingMonths) -> Date? {
   @month.plus_months(vesting_months)?.plus_months(1)?.first_day()
 }
 
-pub type Event = | accrual(Accrual)
+// A hearing is stored only together with its outcome, so it can't be half-recorded.
+pub data Ruling { incident: Id, date: Date, outcome: Outcome }
+
+pub type Outcome = imposed(ordered: PositiveDays, forfeited: Days) | dismissed
+
+pub fn Ruling.forfeited(self) -> Days {
+  match @outcome {
+    :imposed(_, forfeited) => forfeited
+    :dismissed => 0
+  }
+}
+
+pub type Event = accrual(Accrual) | ruling(Ruling)
 
 pub fn Event.date(self) -> Date {
   match self {
     :accrual(accrual) => accrual.month.last_day()
+    :ruling(ruling) => ruling.date
   }
 }
 
 pub fn Event.earned(self) -> Days {
-  match self {
-    :accrual(accrual) => accrual.days
-  }
+  if self is :accrual(accrual) { accrual.days } else { 0 }
+}
+
+pub fn Event.forfeited(self) -> Days {
+  if self is :ruling(ruling) { ruling.forfeited() } else { 0 }
 }
 
 // What this event has added to the vested credit, or taken from it, by the end of `date`.
 pub fn Event.vested_change(self, date: Date, vesting_months: VestingMonths) -> Int {
   match self {
     :accrual(accrual) => if accrual.is_vested(date, vesting_months) { accrual.days } else { 0 }
+    :ruling(ruling) => if ruling.date <= date { -ruling.forfeited() } else { 0 }
   }
 }
 
 pub fn Event.is_accrual_for(self, month: YearMonth) -> Bool {
-  match self {
-    :accrual(accrual) => accrual.month == month
-  }
+  self is :accrual(accrual) and accrual.month == month
+}
+
+pub fn Event.is_ruling_on(self, incident: Id) -> Bool {
+  self is :ruling(ruling) and ruling.incident == incident
 }

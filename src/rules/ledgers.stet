@@ -3,13 +3,14 @@ pub module
 
 import time { YearMonth }
 import ./accounts { Account, Problem }
-import ./events { Accrual, Days, Event, Sentence, VestingMonths }
+import ./events { Accrual, Days, Event, Ruling, Sentence, VestingMonths }
 import ./ids { Id }
 
 // One change to the ledger, which is made whole or not at all.
 pub type Entry =
   | enrollment(prisoner: Id, sentence: Sentence)
   | posting(month: YearMonth, earned: Map<Id, Days>)
+  | hearing(prisoner: Id, ruling: Ruling)
 
 pub type Refusal =
   | already_enrolled(prisoner: Id)
@@ -31,6 +32,7 @@ pub fn Ledger.refusal(self, entry: Entry) -> Refusal? {
         return refusal
       }
     }
+    :hearing(prisoner, ruling) => return @event_refusal(prisoner, :ruling(ruling))
   }
 
   none
@@ -49,6 +51,7 @@ pub fn Ledger.apply(edit self, entry: Entry) {
     :posting(month, earned) => for prisoner, days in earned {
       add_event(edit @accounts, prisoner, :accrual(Accrual { month, days }))
     }
+    :hearing(prisoner, ruling) => add_event(edit @accounts, prisoner, :ruling(ruling))
   }
 }
 

@@ -1,6 +1,6 @@
 // Short ways for the tests to write ids, dates and events.
 import time { Date, YearMonth }
-import ./events { Days, Event, Accrual, Sentence }
+import ./events { Days, Event, Accrual, Ruling, Sentence }
 import ./ids { Id }
 
 pub fn id(text: Str) -> Id { Id.read(text) else panic("not an id") }
@@ -15,4 +15,12 @@ pub fn ten_years() -> Sentence {
 
 pub fn accrual(in_month: Str, days: Days) -> Event {
   :accrual(Accrual { month: month(in_month), days })
+}
+
+pub fn forfeiture(incident: Str, on: Str, days: Days) -> Event {
+  :ruling(Ruling { incident: id(incident), date: date(on), outcome: :imposed(100, days) })
+}
+
+pub fn dismissal(incident: Str, on: Str) -> Event {
+  :ruling(Ruling { incident: id(incident), date: date(on), outcome: :dismissed })
 }

@@ -1,5 +1,5 @@
 import time { Date }
-import rules/events { Accrual, Sentence }
+import rules/events { Accrual, Outcome, Ruling, Sentence }
 import rules/ids { Id }
 
 fn enrollment() -> List<u8> {
@@ -19,12 +19,15 @@ test "a record reads back as it was written" (
   vesting_months: VestingMonths,
   sentence: Sentence,
   accrual: Accrual,
+  date: Date,
+  outcome: Outcome,
 ) {
   id = Id.read("A-{number}") else panic("not an id")
   written: List<Record> = [
     :header(vesting_months),
     :entry(:enrollment(id, sentence)),
     :entry(:posting(accrual.month, Map.of_pairs([(id, accrual.days)]))),
+    :entry(:hearing(id, Ruling { incident: id, date, outcome })),
   ]
   for record in written { expect bytes.try_decode<Record>(encode(record)) == record }
 }

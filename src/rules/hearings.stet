@@ -1,0 +1,35 @@
+// A disciplinary hearing, from its opening to its one outcome.
+pub module
+
+import time { Date }
+import ./events { Days, PositiveDays, Ruling }
+import ./ids { Id }
+import ./ledgers { Entry, Ledger, Refusal }
+
+// A case that's open against a prisoner's credit. It can't be dropped or copied, so code that opens
+// one has to call `impose` or `dismiss`, once. Neither of those can fail.
+pub unique type Hearing { prisoner: Id, incident: Id, date: Date, forfeitable: Days } must finish
+
+pub fn open(ledger: Ledger, prisoner: Id, incident: Id, date: Date) -> Hearing fails Refusal {
+  account = ledger.account(prisoner) else fail Refusal.not_enrolled(prisoner)
+  if account.problem_with_hearing(incident, date) is some(problem) {
+    fail Refusal.against_rules(prisoner, problem)
+  }
+
+  Hearing { prisoner, incident, date, forfeitable: account.forfeitable_on(date) }
+}
+
+// Takes the days that were ordered, or all that may be taken if that's fewer.
+pub fn Hearing.impose(take self, ordered: PositiveDays) -> Entry {
+  Hearing { prisoner, incident, date, forfeitable } = take self
+  :hearing(prisoner, Ruling {
+    incident,
+    date,
+    outcome: :imposed(ordered, min(ordered, forfeitable)),
+  })
+}
+
+pub fn Hearing.dismiss(take self) -> Entry {
+  Hearing { prisoner, incident, date, .. } = take self
+  :hearing(prisoner, Ruling { incident, date, outcome: :dismissed })
+}
