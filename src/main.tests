@@ -42,6 +42,7 @@ test "a history is printed by date, with its effect on the release date" with sc
 
       Earned        10 days
       Forfeited     0 days
+      Restored      0 days
       Balance       10 days (9 vested and 1 unvested on 2027-03-01)
       Release date  2030-01-05 (10 days early)
 
@@ -92,6 +93,7 @@ test "a hearing is imposed, as far as credit has vested, or dismissed" with scen
 
       Earned        9 days
       Forfeited     4 days
+      Restored      0 days
       Balance       5 days (5 vested and 0 unvested on 2027-03-01)
       Release date  2030-01-10 (5 days early)
 
@@ -124,6 +126,51 @@ test "each prisoner in an incident has their own hearing" with scenarios {
     _ = output("books hearing A1 I-1 2026-05-10 dismiss")
     expect output("books hearing B2 I-1 2026-05-10 impose 2")
       == "Recorded for B2: incident I-1 imposed, 2 days forfeited.\n"
+  })
+}
+
+test "a petition restores part of a forfeiture" with scenarios {
+  with_ledger(() => {
+    _ = output("books hearing A1 I-1 2026-05-10 impose 4")
+    _ = output("books hearing A1 I-2 2026-05-20 dismiss")
+    expect output("books restore A1 I-1 2026-05-20 --petition P-1 --days 3")
+      == "Recorded for A1: petition P-1 restored 3 days of incident I-1.\n"
+    expect output("books history A1") == """
+      Prisoner A1, sentenced from 2020-01-15 to 2030-01-15
+
+      Date        Days  Balance  Entry
+      2026-01-31    +4        4  earned in 2026-01, vested from 2026-05-01
+      2026-02-28    +5        9  earned in 2026-02, vested from 2026-06-01
+      2026-05-10    -4        5  incident I-1 imposed, 4 days forfeited
+      2026-05-20    +3        8  petition P-1 restored 3 days of incident I-1
+      2026-05-20     0        8  incident I-2 dismissed
+
+      Earned        9 days
+      Forfeited     4 days
+      Restored      3 days
+      Balance       8 days (8 vested and 0 unvested on 2027-03-01)
+      Release date  2030-01-07 (8 days early)
+
+      """
+  })
+}
+
+test "a petition that's refused restores nothing" with scenarios {
+  with_ledger(() => {
+    _ = output("books hearing A1 I-1 2026-05-10 impose 30")
+    _ = output("books restore A1 I-1 2026-07-01 --petition P-1 --days 3")
+    before = output("books history A1")
+    expect run_command("books restore A1 I-1 2026-08-01 --petition P-2 --days 2")
+      == failure(1, "prisoner A1: incident I-1 has 1 day left to restore")
+    expect run_command("books restore A1 I-1 2026-08-01 --petition p-1 --days 1")
+      == failure(1, "prisoner A1: petition P-1 has already been granted")
+    expect run_command("books restore A1 I-1 2026-05-10 --petition P-2 --days 1")
+      == failure(1, "prisoner A1: the petition must be dated after the hearing on 2026-05-10")
+    expect run_command("books restore A1 I-1 2027-03-02 --petition P-2 --days 1")
+      == failure(1, "2027-03-02 is in the future")
+    expect run_command("books restore B2 I-1 2026-08-01 --petition P-2 --days 1")
+      == failure(1, "prisoner B2: incident I-1 has had no hearing")
+    expect output("books history A1") == before
   })
 }
 

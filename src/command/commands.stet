@@ -7,7 +7,7 @@ import io
 import system
 import time { Date, YearMonth }
 import zone
-import rules/events { Sentence }
+import rules/events { Restoration, Sentence }
 import rules/hearings
 import rules/ids { Id }
 import rules/ledgers { Entry, Refusal }
@@ -75,6 +75,11 @@ fn perform(given: Options) -> Text {
     }
     :post(month, roster) => post(folder, month, roster?.path())
     :hearing(prisoner, incident, date, decision) => hear(folder, prisoner, incident, date, decision)
+    :restore(prisoner, incident, date, grant) => {
+      check_has_come(date)
+      restoration = Restoration { incident, petition: grant.petition, date, days: grant.days }
+      record(folder, :petition(prisoner, restoration))
+    }
     :history(prisoner) => history(folder, prisoner)
   }
 }
@@ -106,7 +111,7 @@ fn hear(folder: Path, prisoner: Id, incident: Id, date: Date, decision: Decision
   reports.confirmation(recorded.entry)
 }
 
-// A hearing that's dated ahead could take credit that hasn't vested yet.
+// Only what has happened is recorded. A hearing dated ahead could take credit that hasn't vested.
 fn check_has_come(date: Date) {
   if date > today() { fail TooEarly { message: "{date} is in the future" } }
 }

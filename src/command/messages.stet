@@ -2,6 +2,7 @@
 import rules/accounts { Problem }
 import rules/ledgers { Refusal }
 import storage/store
+import ./reports
 import ./rosters { BadRoster }
 
 internal fn refusal(reason: Refusal) -> Text {
@@ -20,6 +21,12 @@ fn broken_rule(problem: Problem) -> Text {
     :hearing_outside_sentence(date) => "{date} is outside the sentence"
     :incident_already_heard(incident) => "incident {incident} has already been heard"
     :forfeiture_too_large => "a forfeiture can't exceed the days ordered or the vested credit"
+    :incident_not_heard(incident) => "incident {incident} has had no hearing"
+    :petition_not_after_hearing(date) => "the petition must be dated after the hearing on {date}"
+    :petition_already_granted(petition) => "petition {petition} has already been granted"
+    :restoration_too_large(incident, restorable) => {
+      "incident {incident} has {reports.days(restorable)} left to restore"
+    }
   }
 }
 

@@ -15,6 +15,7 @@ pub type Command =
   | enroll(prisoner: Id, Enroll)  // open a prisoner's account
   | post(month: YearMonth, roster: cli.FileOrDash?)  // post a month's lines of PRISONER DAYS
   | hearing(prisoner: Id, incident: Id, date: Date, Decision)  // record a hearing
+  | restore(prisoner: Id, incident: Id, date: Date, Restore)  // grant a petition
   | history(prisoner: Id)  // print a prisoner's history and release date
 
 pub data Init {
@@ -30,6 +31,12 @@ pub type Decision =
   | impose(days: PositiveDays)  // forfeit this many days, as far as they're vested
   | dismiss                     // dismiss the case
 
+pub data Restore {
+  petition: Id,        // the petition's number
+  days: PositiveDays,  // how many of the incident's forfeited days to give back
+}
+
 pub Options is cli.Cli { ledger as "LEDGER", command as "COMMAND" }
 Init is cli.Cli { vesting_months as "--vesting-months MONTHS" }
 Enroll is cli.Cli { start as "--start DATE", end as "--end DATE" }
+Restore is cli.Cli { petition as "--petition ID", days as "--days DAYS" }

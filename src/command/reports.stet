@@ -2,7 +2,7 @@
 import time { Date }
 import unicode
 import rules/accounts { Account }
-import rules/events { Event, Ruling, VestingMonths }
+import rules/events { Event, Restoration, Ruling, VestingMonths }
 import rules/ids { Id }
 import rules/ledgers { Entry }
 
@@ -16,6 +16,9 @@ internal fn confirmation(entry: Entry) -> Text {
       "Posted {month}: {days(earned.values().sum())} for {prisoners}.\n"
     }
     :hearing(prisoner, ruling) => "Recorded for {prisoner}: {ruling_description(ruling)}.\n"
+    :petition(prisoner, restoration) => {
+      "Recorded for {prisoner}: {restoration_description(restoration)}.\n"
+    }
   }
 }
 
@@ -26,8 +29,10 @@ internal fn history(prisoner: Id, account: Account, today: Date) -> Text {
 
 fn event_table(account: Account) -> Text {
   var rows: List<List<Text>> = [["Date", "Days", "Balance", "Entry"]], balance = 0
-  for event in account.history.sorted_by(event => event.date()) {
-    change = event.earned() - event.forfeited()
+
+  // A hearing may take what was restored on the same day, so it's listed after that.
+  for event in account.history.sorted_by(event => (event.date(), event is :ruling(_))) {
+    change = event.earned() - event.forfeited() + event.restored()
     balance += change
     rows.push([
       "{event.date()}",
@@ -47,6 +52,7 @@ fn description(event: Event, vesting_months: VestingMonths) -> Text {
       none => "earned in {accrual.month}, vested after the year 9999"
     }
     :ruling(ruling) => ruling_description(ruling)
+    :restoration(restoration) => restoration_description(restoration)
   }
 }
 
@@ -62,6 +68,11 @@ fn ruling_description(ruling: Ruling) -> Text {
   "incident {ruling.incident} {outcome}"
 }
 
+fn restoration_description(restoration: Restoration) -> Text {
+  Restoration { incident, petition, .. } = restoration
+  "petition {petition} restored {days(restoration.days)} of incident {incident}"
+}
+
 fn summary(account: Account, today: Date) -> Text {
   balance = account.balance()
   vested = account.vested_on(today)
@@ -69,6 +80,7 @@ fn summary(account: Account, today: Date) -> Text {
     [
       ["Earned", days(account.earned)],
       ["Forfeited", days(account.forfeited)],
+      ["Restored", days(account.restored)],
       ["Balance", "{days(balance)} ({vested} vested and {balance - vested} unvested on {today})"],
       ["Release date", "{account.release_date()} ({days(balance)} early)"],
     ],

@@ -2,7 +2,7 @@
 pub module
 
 import time { Date, YearMonth }
-import ./events { Accrual, Event, Ruling, Sentence, VestingMonths }
+import ./events { Accrual, Event, Restoration, Ruling, Sentence, VestingMonths }
 import ./ids { Id }
 
 pub type Account {
@@ -11,6 +11,7 @@ pub type Account {
   pub readonly history: List<Event> = [],  // in the order recorded, which needn't be by date
   pub readonly earned: Int = 0,
   pub readonly forfeited: Int = 0,
+  pub readonly restored: Int = 0,
 }
 
 // Why an event can't be added to an account.
@@ -21,12 +22,16 @@ pub type Problem =
   | hearing_outside_sentence(Date)
   | incident_already_heard(Id)
   | forfeiture_too_large
+  | incident_not_heard(Id)
+  | petition_not_after_hearing(hearing: Date)
+  | petition_already_granted(Id)
+  | restoration_too_large(incident: Id, restorable: Int)
 
 pub fn Account.new(sentence: Sentence, vesting_months: VestingMonths) -> Account {
   Account { sentence, vesting_months }
 }
 
-pub fn Account.balance(self) -> Int { @earned - @forfeited }
+pub fn Account.balance(self) -> Int { @earned - @forfeited + @restored }
 
 pub fn Account.vested_on(self, date: Date) -> Int {
   @history.sum(event => event.vested_change(date, @vesting_months))
@@ -43,6 +48,11 @@ pub fn Account.forfeitable_on(self, date: Date) -> Int {
   days
 }
 
+// The days that the incident forfeited and no petition has restored.
+pub fn Account.restorable(self, incident: Id) -> Int {
+  @history.sum(event => event.loss_change(incident))
+}
+
 pub fn Account.release_date(self) -> Date {
   @sentence.end.plus_days(-@balance()) else panic("a balance is never longer than its sentence")
 }
@@ -51,6 +61,7 @@ pub fn Account.problem_with(self, event: Event) -> Problem? {
   match event {
     :accrual(accrual) => @problem_with_accrual(accrual)
     :ruling(ruling) => @problem_with_ruling(ruling)
+    :restoration(restoration) => @problem_with_restoration(restoration)
   }
 }
 
@@ -78,10 +89,25 @@ fn Account.problem_with_ruling(self, ruling: Ruling) -> Problem? {
   none
 }
 
+fn Account.problem_with_restoration(self, restoration: Restoration) -> Problem? {
+  Restoration { incident, petition, date, days } = restoration
+  hearing = @history.first_where(event => event.is_ruling_on(incident))
+    else return :incident_not_heard(incident)
+  if date <= hearing.date() { return :petition_not_after_hearing(hearing.date()) }
+  if @history.any(event => event.grants(incident, petition)) {
+    return :petition_already_granted(petition)
+  }
+
+  restorable = @restorable(incident)
+  if days > restorable { return :restoration_too_large(incident, restorable) }
+  none
+}
+
 internal fn Account.add(edit self, take event: Event) {
   proved require @problem_with(event) is none
 
   @earned += event.earned()
   @forfeited += event.forfeited()
+  @restored += event.restored()
   @history.push(event)
 }

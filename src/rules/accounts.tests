@@ -1,4 +1,4 @@
-import ./samples { accrual, date, dismissal, forfeiture, id, month, ten_years }
+import ./samples { accrual, date, dismissal, forfeiture, id, month, restoration, ten_years }
 
 fn account_with(history: [Event], vesting_months: VestingMonths = 3) -> Account {
   var account = Account(ten_years(), vesting_months)
@@ -84,4 +84,47 @@ test "a hearing is held during the sentence" {
   account = account_with([dismissal("I-1", "2020-01-15"), dismissal("I-2", "2030-01-15")])
   outside = each("2020-01-14", "2030-01-16")
   expect account.problem_with(dismissal("I-3", outside)) == :hearing_outside_sentence(date(outside))
+}
+
+// I-1 forfeited 5 days, of which 2 were restored. I-2 forfeited 4, and I-3 was dismissed.
+fn punished_account() -> Account {
+  account_with([
+    accrual("2020-01", 9),
+    forfeiture("I-1", "2021-01-10", 5),
+    forfeiture("I-2", "2021-02-10", 4),
+    dismissal("I-3", "2021-03-10"),
+    restoration("I-1", "P-1", "2021-06-10", 2),
+  ])
+}
+
+test "petitions restore no more than their own incident forfeited" {
+  account = punished_account()
+  expect account.balance() == 2
+  expect account.problem_with(restoration("I-1", "P-2", "2021-07-10", 3)) is none
+  expect account.problem_with(restoration("I-1", "P-2", each("2021-05-10", "2021-07-10"), 4))
+    == :restoration_too_large(id("I-1"), 3)
+  expect account.problem_with(restoration("I-3", "P-2", "2021-07-10", 1))
+    == :restoration_too_large(id("I-3"), 0)
+}
+
+test "a petition follows its hearing" {
+  account = punished_account()
+  expect account.problem_with(restoration("I-4", "P-2", "2021-07-10", 1))
+    == :incident_not_heard(id("I-4"))
+  expect account.problem_with(restoration("I-2", "P-2", each("2021-02-09", "2021-02-10"), 1))
+    == :petition_not_after_hearing(date("2021-02-10"))
+  expect account.problem_with(restoration("I-2", "P-2", "2021-02-11", 1)) is none
+}
+
+test "a petition is granted once for each incident" {
+  account = punished_account()
+  expect account.problem_with(restoration("I-1", "P-1", "2021-07-10", 1))
+    == :petition_already_granted(id("P-1"))
+  expect account.problem_with(restoration("I-2", "P-1", "2021-07-10", 1)) is none
+}
+
+test "restored credit is vested from the day of the petition" {
+  account = punished_account()
+  expect account.forfeitable_on(date("2021-06-09")) == 0
+  expect account.forfeitable_on(date("2021-06-10")) == 2
 }

@@ -45,12 +45,15 @@ pub fn Ruling.forfeited(self) -> Days {
   }
 }
 
-pub type Event = accrual(Accrual) | ruling(Ruling)
+pub data Restoration { incident: Id, petition: Id, date: Date, days: PositiveDays }
+
+pub type Event = accrual(Accrual) | ruling(Ruling) | restoration(Restoration)
 
 pub fn Event.date(self) -> Date {
   match self {
     :accrual(accrual) => accrual.month.last_day()
     :ruling(ruling) => ruling.date
+    :restoration(restoration) => restoration.date
   }
 }
 
@@ -62,11 +65,29 @@ pub fn Event.forfeited(self) -> Days {
   if self is :ruling(ruling) { ruling.forfeited() } else { 0 }
 }
 
+pub fn Event.restored(self) -> Days {
+  if self is :restoration(restoration) { restoration.days } else { 0 }
+}
+
 // What this event has added to the vested credit, or taken from it, by the end of `date`.
 pub fn Event.vested_change(self, date: Date, vesting_months: VestingMonths) -> Int {
   match self {
     :accrual(accrual) => if accrual.is_vested(date, vesting_months) { accrual.days } else { 0 }
     :ruling(ruling) => if ruling.date <= date { -ruling.forfeited() } else { 0 }
+    :restoration(restoration) => if restoration.date <= date { restoration.days } else { 0 }
+  }
+}
+
+// What this event adds to the days that `incident` has cost, or gives back.
+pub fn Event.loss_change(self, incident: Id) -> Int {
+  match self {
+    :accrual(_) => 0
+    :ruling(ruling) => if ruling.incident == incident { ruling.forfeited() } else { 0 }
+    :restoration(restoration) => if restoration.incident == incident {
+      -restoration.days
+    } else {
+      0
+    }
   }
 }
 
@@ -76,4 +97,10 @@ pub fn Event.is_accrual_for(self, month: YearMonth) -> Bool {
 
 pub fn Event.is_ruling_on(self, incident: Id) -> Bool {
   self is :ruling(ruling) and ruling.incident == incident
+}
+
+pub fn Event.grants(self, incident: Id, petition: Id) -> Bool {
+  self is :restoration(restoration)
+    and restoration.incident == incident
+    and restoration.petition == petition
 }

@@ -3,7 +3,7 @@ pub module
 
 import time { YearMonth }
 import ./accounts { Account, Problem }
-import ./events { Accrual, Days, Event, Ruling, Sentence, VestingMonths }
+import ./events { Accrual, Days, Event, Restoration, Ruling, Sentence, VestingMonths }
 import ./ids { Id }
 
 // One change to the ledger, which is made whole or not at all.
@@ -11,6 +11,7 @@ pub type Entry =
   | enrollment(prisoner: Id, sentence: Sentence)
   | posting(month: YearMonth, earned: Map<Id, Days>)
   | hearing(prisoner: Id, ruling: Ruling)
+  | petition(prisoner: Id, restoration: Restoration)
 
 pub type Refusal =
   | already_enrolled(prisoner: Id)
@@ -33,6 +34,7 @@ pub fn Ledger.refusal(self, entry: Entry) -> Refusal? {
       }
     }
     :hearing(prisoner, ruling) => return @event_refusal(prisoner, :ruling(ruling))
+    :petition(prisoner, restoration) => return @event_refusal(prisoner, :restoration(restoration))
   }
 
   none
@@ -52,6 +54,8 @@ pub fn Ledger.apply(edit self, entry: Entry) {
       add_event(edit @accounts, prisoner, :accrual(Accrual { month, days }))
     }
     :hearing(prisoner, ruling) => add_event(edit @accounts, prisoner, :ruling(ruling))
+    :petition(prisoner, restoration) =>
+      add_event(edit @accounts, prisoner, :restoration(restoration))
   }
 }
 

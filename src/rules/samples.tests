@@ -1,6 +1,6 @@
 // Short ways for the tests to write ids, dates and events.
 import time { Date, YearMonth }
-import ./events { Days, Event, Accrual, Ruling, Sentence }
+import ./events { Days, Event, Accrual, PositiveDays, Restoration, Ruling, Sentence }
 import ./ids { Id }
 
 pub fn id(text: Str) -> Id { Id.read(text) else panic("not an id") }
@@ -23,4 +23,8 @@ pub fn forfeiture(incident: Str, on: Str, days: Days) -> Event {
 
 pub fn dismissal(incident: Str, on: Str) -> Event {
   :ruling(Ruling { incident: id(incident), date: date(on), outcome: :dismissed })
+}
+
+pub fn restoration(incident: Str, petition: Str, on: Str, days: PositiveDays) -> Event {
+  :restoration(Restoration { incident: id(incident), petition: id(petition), date: date(on), days })
 }

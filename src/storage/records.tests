@@ -1,5 +1,5 @@
 import time { Date }
-import rules/events { Accrual, Outcome, Ruling, Sentence }
+import rules/events { Accrual, Outcome, PositiveDays, Restoration, Ruling, Sentence }
 import rules/ids { Id }
 
 fn enrollment() -> List<u8> {
@@ -21,6 +21,7 @@ test "a record reads back as it was written" (
   accrual: Accrual,
   date: Date,
   outcome: Outcome,
+  days: PositiveDays,
 ) {
   id = Id.read("A-{number}") else panic("not an id")
   written: List<Record> = [
@@ -28,6 +29,7 @@ test "a record reads back as it was written" (
     :entry(:enrollment(id, sentence)),
     :entry(:posting(accrual.month, Map.of_pairs([(id, accrual.days)]))),
     :entry(:hearing(id, Ruling { incident: id, date, outcome })),
+    :entry(:petition(id, Restoration { incident: id, petition: id, date, days })),
   ]
   for record in written { expect bytes.try_decode<Record>(encode(record)) == record }
 }
