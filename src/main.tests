@@ -1,5 +1,9 @@
 // These tests run the real main on a simulated machine, where today is 2027-03-01.
-import server/scenarios { CommandResult, run_command, start_command, write_file }
+import tasks
+import server/scenarios {
+  CommandResult, check_all_or_nothing, check_concurrent, read_file_bytes, remove_file, run_command,
+  start_command, write_file,
+}
 
 // Runs a command that has to succeed with no complaint, and returns what it printed.
 fn output(command: Str, input: Str = "") -> Text {
@@ -201,5 +205,95 @@ test "an entry stands even if its confirmation can't be printed" with scenarios 
     process.close_output()
     expect process.wait_for_exit(1m) == 4
     expect output("books history C3").contains("Release date  2022-01-01")
+  })
+}
+
+// Every command that changes a ledger. The hearings compete for the same vested days, and the
+// petitions for the same loss.
+table Change    | command: Str {
+  enroll        | "books enroll C3 --start 2021-01-01 --end 2022-01-01"
+  post          | "books post 2026-03 january"
+  impose        | "books hearing A1 I-2 2026-06-10 impose 4"
+  impose_other  | "books hearing A1 I-3 2026-06-10 impose 5"
+  dismiss       | "books hearing A1 I-2 2026-06-10 dismiss"
+  restore       | "books restore A1 I-1 2026-06-01 --petition P-1 --days 2"
+  restore_other | "books restore A1 I-1 2026-06-01 --petition P-2 --days 2"
+}
+
+const histories: List<Text> = ["books history A1", "books history B2", "books history C3"]
+
+// The log's note of its own length holds no entries. It isn't synced, so it may lag after a crash.
+const end_note: List<Text> = ["books/credit.end"]
+
+fn with_forfeiture(scene: fn()) {
+  with_ledger(() => {
+    _ = output("books hearing A1 I-1 2026-05-10 impose 3")
+    scene()
+  })
+}
+
+test "whatever fails, a change is recorded whole or not at all" with scenarios {
+  set_time_limit(120s)
+  change = each(Change.enroll, Change.post, Change.impose, Change.dismiss, Change.restore)
+  with_forfeiture(
+    () => check_all_or_nothing(change.command, reads: histories, ignored_files: end_note)
+  )
+}
+
+test "whatever fails, a ledger is created whole or not at all" with scenarios {
+  scenarios.run(main, autostart: false, () => {
+    check_all_or_nothing(
+      "books init --vesting-months 3",
+      reads: ["books history A1"],
+      ignored_files: end_note,
+    )
+  })
+}
+
+test "two changes at once act as if one ran after the other" (first: Change, second: Change)
+    with scenarios {
+  set_time_limit(120s)
+  with_forfeiture(() => check_concurrent(first.command, second.command, reads: histories))
+}
+
+test "a history that's printed during a change is from before it or after it" with scenarios {
+  (first, second) =
+    each((Change.impose.command, "books history A1"), ("books history A1", Change.impose.command))
+  with_forfeiture(() => check_concurrent(first, second, reads: histories))
+}
+
+test "many officers at once can't take more than is vested" with scenarios {
+  with_ledger(() => {
+    _ = tasks.map_index(8, n => output("books hearing A1 I-{n} 2026-05-10 impose 3"))
+    history = output("books history A1")
+    expect history.count(" imposed, ") == 8
+    expect history.contains("Forfeited     4 days")
+  })
+}
+
+test "a log that's damaged or has lost its end is refused, and left as it is" with scenarios {
+  with_forfeiture(() => {
+    var log = read_file_bytes("books/credit.0") else panic("the log is missing")
+    at = log.find_bytes(each("B2", "I-1")) else panic("the record is missing")
+    if each(true, false) { log[at] = 'X' } else { log.truncate(at) }
+    write_file("books/credit.0", log)
+
+    for command in ["books history A1", Change.post.command, "books init --vesting-months 3"] {
+      ran = run_command(command)
+      expect ran.exit_code == 3 and ran.stdout == ""
+    }
+
+    expect read_file_bytes("books/credit.0") == log
+  })
+}
+
+test "a ledger that has lost its files isn't mistaken for a new one" with scenarios {
+  with_ledger(() => {
+    remove_file("books/credit.0")
+    if each(true, false) { remove_file("books/credit.1") }
+    for command in ["books history A1", Change.post.command, "books init --vesting-months 3"] {
+      expect run_command(command)
+        == failure(3, "one of the ledger's files is missing. Restore the folder from a backup")
+    }
   })
 }

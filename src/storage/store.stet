@@ -15,6 +15,7 @@ const log_name = "credit"
 pub type Failure =
   | no_ledger
   | ledger_exists
+  | file_lost
   | not_saved(system.FsError)
   | unconfirmed  // The record was written but not synced, so it may or may not last.
 
@@ -24,6 +25,7 @@ pub data Recorded { entry: Entry, ledger: Ledger }
 pub fn create(folder: Path, vesting_months: VestingMonths) {
   io.make_private_folders(folder)
   _turn = io.lock("{folder}/")
+  check_no_file_is_lost(folder)
   (log, ledger) = recover(folder)
   if ledger is not none { fail Failure.ledger_exists }
   append(log, :header(vesting_months))
@@ -55,7 +57,18 @@ pub fn record<E>(folder: Path, decide: fn(Ledger) -> Entry fails E) -> Recorded 
 
 // Opening a log would create one, even in a folder that was named by mistake.
 fn check_log_exists(folder: Path) {
-  if not io.exists("{folder}/{log_name}.0") { fail Failure.no_ledger }
+  check_no_file_is_lost(folder)
+  if not has_log_files(folder) { fail Failure.no_ledger }
+}
+
+// A crash in `create` can leave just one of the log's files, which is no ledger yet. But once the
+// log has been closed, and so has noted its end, a missing file means that entries were lost.
+fn check_no_file_is_lost(folder: Path) {
+  if io.exists("{folder}/{log_name}.end") and not has_log_files(folder) { fail Failure.file_lost }
+}
+
+fn has_log_files(folder: Path) -> Bool {
+  io.exists("{folder}/{log_name}.0") and io.exists("{folder}/{log_name}.1")
 }
 
 // Opens the log for writing, which drops any record that a crash left unfinished.
