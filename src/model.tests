@@ -1,0 +1,166 @@
+// Runs generated commands through the real program and through a model of the spec, which shares no
+// code with it. The model lives through one year a day at a time, and keeps a pool of vested days.
+import random
+import time { Date }
+import command/commands
+import server/scenarios { run_command }
+
+// Few choices, so that commands often meet. The year is 2025, and a day is the 1st or the 28th.
+type Prisoner = Int where 1 <= it <= 2
+type Incident = Int where 1 <= it <= 6
+type Petition = Int where 1 <= it <= 3
+type Month = Int where 1 <= it <= 12
+type Count = Int where 1 <= it <= 9
+type Vesting = Int where 0 <= it <= 3
+data Day { month: Month, is_late: Bool }
+
+type Step =
+  | post(Month, Count)
+  | impose(Incident, Day, Count)
+  | dismiss(Incident, Day)
+  | restore(Incident, Petition, Day, Count)
+
+data Hearing { incident: Incident, day: Day, taken: Int }
+data Grant { incident: Incident, petition: Petition, day: Day, days: Int }
+
+data Model {
+  vesting: Vesting,
+  months: Map<Int, Int> = Map(),
+  hearings: List<Hearing> = [],
+  grants: List<Grant> = [],
+}
+
+fn Day.date(self) -> Date {
+  Date { year: 2025, month: @month, day: if @is_late { 28 } else { 1 } }
+}
+
+fn Model.ever_overdraws(self) -> Bool {
+  var pool = 0
+  for month in 1..=12 {
+    pool += @months.get(month - 1 - @vesting) else 0
+    for is_late in [false, true] {
+      day = Day { month, is_late }
+      pool += @grants.filter(grant => grant.day == day).sum(grant => grant.days)
+      pool -= @hearings.filter(hearing => hearing.day == day).sum(hearing => hearing.taken)
+      if pool < 0 { return true }
+    }
+  }
+
+  false
+}
+
+// Takes the days ordered, and gives them back one by one until the pool is never overdrawn.
+fn Model.hear(edit self, incident: Incident, day: Day, ordered: Int) -> Bool {
+  if @hearings.any(hearing => hearing.incident == incident) { return false }
+  @hearings.push(Hearing { incident, day, taken: ordered })
+  while @ever_overdraws() { @hearings[@hearings.size - 1].taken -= 1 }
+  true
+}
+
+fn Model.grant(edit self, grant: Grant) -> Bool {
+  hearing = @hearings.first_where(hearing => hearing.incident == grant.incident) else return false
+  earlier = @grants.filter(other => other.incident == grant.incident)
+  if grant.day.date() <= hearing.day.date() { return false }
+  if earlier.any(other => other.petition == grant.petition) { return false }
+  if earlier.sum(other => other.days) + grant.days > hearing.taken { return false }
+  @grants.push(grant)
+  true
+}
+
+// Returns whether the step is accepted.
+fn Model.follow(edit self, step: Step) -> Bool {
+  match step {
+    :post(month, days) => {
+      if @months.has(month) { return false }
+      @months[month] = days
+      true
+    }
+    :impose(incident, day, days) => @hear(incident, day, days)
+    :dismiss(incident, day) => @hear(incident, day, 0)
+    :restore(incident, petition, day, days) => @grant(Grant { incident, petition, day, days })
+  }
+}
+
+// Earned, forfeited, restored and the balance.
+fn Model.totals(self) -> List<Int> {
+  earned = @months.values().sum()
+  forfeited = @hearings.sum(hearing => hearing.taken)
+  restored = @grants.sum(grant => grant.days)
+  [earned, forfeited, restored, earned - forfeited + restored]
+}
+
+fn run_step(prisoner: Prisoner, step: Step) -> Int {
+  ran = match step {
+    :post(month, days) => run_command("books post 2025-{month.zero_pad(2)}", "A{prisoner} {days}")
+    :impose(incident, day, days) => {
+      run_command("books hearing A{prisoner} I{incident} {day.date()} impose {days}")
+    }
+    :dismiss(incident, day) =>
+      run_command("books hearing A{prisoner} I{incident} {day.date()} dismiss")
+    :restore(incident, petition, day, days) => {
+      run_command(
+        "books restore A{prisoner} I{incident} {day.date()} --petition P{petition} --days {days}"
+      )
+    }
+  }
+
+  ran.exit_code
+}
+
+fn number_in(line: Str, column: Int) -> Int {
+  line.words().get(column)?.to_int() else panic("a number is missing")
+}
+
+fn check_history(prisoner: Prisoner, model: Model) {
+  printed = run_command("books history A{prisoner}").stdout
+  [_, events, summary] = printed.split_text("\n\n").list() else panic("a history has three parts")
+  rows = events.lines().filter(line => not line.starts_with("Date"))
+  totals = model.totals()
+
+  expect rows.size == model.months.size + model.hearings.size + model.grants.size
+  expect rows.sum(row => number_in(row, 1)) == totals[3]
+  expect rows.all(row => number_in(row, 2) >= 0)
+  expect summary.lines()[..4].map(line => number_in(line, 1)) == totals
+  release = Date { year: 2030, month: 1, day: 1 }.plus_days(-totals[3]) else panic("out of range")
+  expect summary.contains("Release date  {release} ")
+}
+
+fn check_against_model(vesting: Vesting, steps: [(Prisoner, Step)]) {
+  _ = run_command("books init --vesting-months {vesting}")
+  for prisoner in 1..=2 {
+    _ = run_command("books enroll A{prisoner} --start 2025-01-01 --end 2030-01-01")
+  }
+
+  var models = List.filled(2, Model { vesting })
+  for (prisoner, step) in steps {
+    edit model = models[prisoner - 1]
+    expect run_step(prisoner, step) == if model.follow(step) { 0 } else { 1 }
+  }
+
+  for prisoner in 1..=2 { check_history(prisoner, models[prisoner - 1]) }
+}
+
+test "the program agrees with the model" (vesting: Vesting, steps: List<(Prisoner, Step)>)
+    with scenarios {
+  scenarios.run(commands.run, autostart: false, () => check_against_model(vesting, steps))
+}
+
+fn random_step(edit rng: random.Rng) -> Step {
+  incident = 1 + rng.below(6)
+  day = Day { month: 1 + rng.below(12), is_late: rng.below(2) == 0 }
+  match rng.below(12) {
+    0..=3 => :post(day.month, 1 + rng.below(5))
+    4..=6 => :impose(incident, day, 1 + rng.below(9))
+    7 => :dismiss(incident, day)
+    else => :restore(incident, 1 + rng.below(3), day, 1 + rng.below(3))
+  }
+}
+
+// Generated lists are mostly too short for a petition to follow a forfeiture of vested credit.
+test "the program agrees with the model over a busy year" with scenarios {
+  var rng = random.new(each(0..60))
+  var steps: List<(Prisoner, Step)> = [(1, :post(1, 6)), (1, :post(3, 4))]
+  for _ in 0..40 { steps.push((1, random_step(edit rng))) }
+  vesting = rng.below(4)
+  scenarios.run(commands.run, autostart: false, () => check_against_model(vesting, steps))
+}
