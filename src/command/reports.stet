@@ -76,12 +76,13 @@ fn restoration_description(restoration: Restoration) -> Text {
 fn summary(account: Account, today: Date) -> Text {
   balance = account.balance()
   vested = account.vested_on(today)
+  split = "{vested.with_commas()} vested and {(balance - vested).with_commas()} unvested"
   unicode.format_table(
     [
       ["Earned", days(account.earned)],
       ["Forfeited", days(account.forfeited)],
       ["Restored", days(account.restored)],
-      ["Balance", "{days(balance)} ({vested} vested and {balance - vested} unvested on {today})"],
+      ["Balance", "{days(balance)} ({split} on {today})"],
       ["Release date", "{account.release_date()} ({days(balance)} early)"],
     ],
     [],

@@ -12,6 +12,7 @@ pub type Account {
   pub readonly earned: Int = 0,
   pub readonly forfeited: Int = 0,
   pub readonly restored: Int = 0,
+  latest_month: YearMonth,  // No later month has been posted.
 }
 
 // Why an event can't be added to an account.
@@ -28,7 +29,7 @@ pub type Problem =
   | restoration_too_large(incident: Id, restorable: Int)
 
 pub fn Account.new(sentence: Sentence, vesting_months: VestingMonths) -> Account {
-  Account { sentence, vesting_months }
+  Account { sentence, vesting_months, latest_month: sentence.start.year_month() }
 }
 
 pub fn Account.balance(self) -> Int { @earned - @forfeited + @restored }
@@ -68,9 +69,14 @@ pub fn Account.problem_with(self, event: Event) -> Problem? {
 fn Account.problem_with_accrual(self, accrual: Accrual) -> Problem? {
   month = accrual.month
   if not @sentence.covers_month(month) { return :month_outside_sentence(month) }
-  if @history.any(event => event.is_accrual_for(month)) { return :month_already_posted(month) }
+  if @has_posted(month) { return :month_already_posted(month) }
   if @earned + accrual.days > @sentence.days() { return :credit_exceeds_sentence }
   none
+}
+
+// Months nearly always come in order. Without the shortcut, this search is most of a replay's time.
+fn Account.has_posted(self, month: YearMonth) -> Bool {
+  month <= @latest_month and @history.any(event => event.is_accrual_for(month))
 }
 
 internal fn Account.problem_with_hearing(self, incident: Id, date: Date) -> Problem? {
@@ -109,5 +115,6 @@ internal fn Account.add(edit self, take event: Event) {
   @earned += event.earned()
   @forfeited += event.forfeited()
   @restored += event.restored()
+  if event is :accrual(accrual) and accrual.month > @latest_month { @latest_month = accrual.month }
   @history.push(event)
 }

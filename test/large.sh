@@ -1,0 +1,22 @@
+#!/bin/sh
+# Fills a ledger with five years of postings for 1,000 prisoners, and reads one prisoner back.
+set -eu
+
+prisoners=1000
+
+"$PROGRAM" books init --vesting-months 6
+for n in $(seq $prisoners); do
+  "$PROGRAM" books enroll "A$n" --start 2020-01-01 --end 2040-01-01 > /dev/null
+done
+
+seq $prisoners | sed 's/.*/A& 4/' > roster
+for year in $(seq 2020 2024); do
+  for month in $(seq -w 12); do "$PROGRAM" books post "$year-$month" roster > /dev/null; done
+done
+
+# The 54 months up to June 2024 have vested.
+"$PROGRAM" books hearing "A$prisoners" I-1 2025-01-01 impose 1000
+"$PROGRAM" books restore "A$prisoners" I-1 2025-02-01 --petition P-1 --days 16
+"$PROGRAM" books history "A$prisoners" | tail -n 5 | tee summary
+grep -qx 'Forfeited     216 days' summary
+grep -qx 'Release date  2039-11-22 (40 days early)' summary
