@@ -4,6 +4,10 @@ pub module
 import time { Date, YearMonth }
 import ./events { Accrual, Event, Restoration, Ruling, Sentence, VestingMonths }
 import ./ids { Id }
+import ./terms {
+  days_earned, days_forfeited, days_restored, forfeited_by, repeats, restored_against,
+  vested_credit,
+}
 
 pub type Account {
   pub readonly sentence: Sentence,
@@ -12,8 +16,29 @@ pub type Account {
   pub readonly earned: Int = 0,
   pub readonly forfeited: Int = 0,
   pub readonly restored: Int = 0,
-  latest_month: YearMonth,  // No later month has been posted.
+  latest_month: YearMonth,
 }
+  // The totals are those of the history.
+  claim @earned == @history.sum(event => days_earned(event))
+  claim @forfeited == @history.sum(event => days_forfeited(event))
+  claim @restored == @history.sum(event => days_restored(event))
+
+  // Unvested credit is never touched: on no date have forfeitures overdrawn the vested credit.
+  claim every date: Date { vested_credit(@history, date, @vesting_months) >= 0 }
+
+  // No more is restored against an incident than it forfeited.
+  claim every incident: Id {
+    restored_against(@history, incident) <= forfeited_by(@history, incident)
+  }
+
+  // No month is credited twice, no incident has two outcomes and no petition is granted twice.
+  claim every later in 0..@history.size {
+    every earlier in 0..later { not repeats(@history[earlier], @history[later]) }
+  }
+
+  claim every event in @history {
+    if event is :accrual(accrual) { accrual.month <= @latest_month }
+  }
 
 // Why an event can't be added to an account.
 pub type Problem =
@@ -32,18 +57,44 @@ pub fn Account.new(sentence: Sentence, vesting_months: VestingMonths) -> Account
   Account { sentence, vesting_months, latest_month: sentence.start.year_month() }
 }
 
-pub fn Account.balance(self) -> Int { @earned - @forfeited + @restored }
+pub fn Account.balance(self) -> Int {
+  claim result
+    == @history.sum(event => days_earned(event) - days_forfeited(event) + days_restored(event))
+
+  @earned - @forfeited + @restored
+}
 
 pub fn Account.vested_on(self, date: Date) -> Int {
+  claim result == vested_credit(@history, date, @vesting_months)
+
   @history.sum(event => event.vested_change(date, @vesting_months))
 }
 
 // The most that a hearing on `date` may take. If a later hearing was entered first, it has to leave
 // the days that one took.
 pub fn Account.forfeitable_on(self, date: Date) -> Int {
+  claim result >= 0 and @stays_vested(result, date) and not @stays_vested(result + 1, date)
+
   var days = @vested_on(date)
-  for event in @history {
+  for at, event in @history {
+    invariant days <= vested_credit(@history, date, @vesting_months)
+    invariant any later: Date {
+      later >= date and days == vested_credit(@history, later, @vesting_months)
+    }
+
+    invariant every seen in @history[..at] {
+      if seen is :ruling(ruling) and ruling.date > date {
+        days <= vested_credit(@history, ruling.date, @vesting_months)
+      }
+    }
+
     if event is :ruling(ruling) and ruling.date > date { days = min(days, @vested_on(ruling.date)) }
+  }
+
+  prove every later: Date {
+    if later >= date { days <= vested_credit(@history, later, @vesting_months) }
+  } by {
+    terms.only_hearings_lower(@history, date, later, @vesting_months, days)
   }
 
   days
@@ -51,6 +102,8 @@ pub fn Account.forfeitable_on(self, date: Date) -> Int {
 
 // The days that the incident forfeited and no petition has restored.
 pub fn Account.restorable(self, incident: Id) -> Int {
+  claim result == forfeited_by(@history, incident) - restored_against(@history, incident)
+
   @history.sum(event => event.loss_change(incident))
 }
 
@@ -58,7 +111,36 @@ pub fn Account.release_date(self) -> Date {
   @sentence.end.plus_days(-@balance()) else panic("a balance is never longer than its sentence")
 }
 
+internal spec fn Account.allows(self, event: Event) -> Bool {
+  is_new = every earlier in @history { not repeats(earlier, event) }
+  is_new and match event {
+    :accrual(accrual) => {
+      @sentence.covers_month(accrual.month) and @earned + accrual.days <= @sentence.days()
+    }
+    :ruling(ruling) => @sentence.covers(ruling.date) and match ruling.outcome {
+      :imposed(ordered, days) => days <= ordered and @stays_vested(days, ruling.date)
+      :dismissed => true
+    }
+    :restoration(Restoration { incident, date, days, .. }) => {
+      was_heard = any earlier in @history {
+        earlier is :ruling(ruling) and ruling.incident == incident and ruling.date < date
+      }
+
+      was_heard and restored_against(@history, incident) + days <= forfeited_by(@history, incident)
+    }
+  }
+}
+
+// Whether this many days are vested on `date`, and on every date after it.
+internal spec fn Account.stays_vested(self, days: Int, date: Date) -> Bool {
+  every later: Date {
+    if later >= date { days <= vested_credit(@history, later, @vesting_months) }
+  }
+}
+
 pub fn Account.problem_with(self, event: Event) -> Problem? {
+  claim (result is none) == @allows(event)
+
   match event {
     :accrual(accrual) => @problem_with_accrual(accrual)
     :ruling(ruling) => @problem_with_ruling(ruling)
@@ -109,8 +191,15 @@ fn Account.problem_with_restoration(self, restoration: Restoration) -> Problem? 
   none
 }
 
-internal fn Account.add(edit self, take event: Event) {
-  proved require @problem_with(event) is none
+internal fn Account.add(edit self, event: Event) {
+  proved require @allows(event)
+  claim @history == old @history + [event]
+  claim @sentence == old @sentence and @vesting_months == old @vesting_months
+
+  // A forfeiture takes no more than is vested on the hearing date.
+  claim if event is :ruling(ruling) {
+    days_forfeited(event) <= vested_credit(old @history, ruling.date, @vesting_months)
+  }
 
   @earned += event.earned()
   @forfeited += event.forfeited()

@@ -18,14 +18,50 @@ pub type Refusal =
   | not_enrolled(prisoner: Id)
   | against_rules(prisoner: Id, problem: Problem)
 
-pub type Ledger { pub readonly vesting_months: VestingMonths, accounts: Map<Id, Account> = Map() }
+pub type Ledger {
+  pub readonly vesting_months: VestingMonths,
+  accounts: Map<Id, Account> = Map(),
+  applied: ProofOnly<List<Entry>> = proof_only([]),
+}
+  // Each prisoner's history is what the entries say of them, with nothing lost or added.
+  claim every prisoner: Id {
+    history_of(prisoner, @accounts) == @applied.filter_map(entry => event_for(prisoner, entry))
+  }
 
 pub fn Ledger.new(vesting_months: VestingMonths) -> Ledger { Ledger { vesting_months } }
 
 pub fn Ledger.account(self, prisoner: Id) -> read Account? { @accounts.get(prisoner) }
 
+internal spec fn Ledger.allows(self, entry: Entry) -> Bool {
+  if entry is :enrollment(prisoner, _) { return not @accounts.has(prisoner) }
+  every prisoner: Id {
+    if event_for(prisoner, entry) is some(event) { can_add(@accounts, prisoner, event) }
+  }
+}
+
+spec fn can_add(accounts: Map<Id, Account>, prisoner: Id, event: Event) -> Bool {
+  accounts.get(prisoner) is some(account) and account.allows(event)
+}
+
+// What an entry adds to one prisoner's history.
+spec fn event_for(prisoner: Id, entry: Entry) -> Event? {
+  match entry {
+    :posting(month, earned) if earned.has(prisoner) =>
+      :accrual(Accrual { month, days: earned[prisoner] })
+    :hearing(accused, ruling) if accused == prisoner => :ruling(ruling)
+    :petition(petitioner, restoration) if petitioner == prisoner => :restoration(restoration)
+    else => none
+  }
+}
+
+spec fn history_of(prisoner: Id, accounts: Map<Id, Account>) -> [Event] {
+  if accounts.get(prisoner) is some(account) { account.history } else { [] }
+}
+
 // Asking is separate from `apply`, so that an entry can be logged between the two.
 pub fn Ledger.refusal(self, entry: Entry) -> Refusal? {
+  claim (result is none) == @allows(entry)
+
   match entry {
     :enrollment(prisoner, _) => if @accounts.has(prisoner) { return :already_enrolled(prisoner) }
     :posting(month, earned) => for prisoner, days in earned {
@@ -41,25 +77,45 @@ pub fn Ledger.refusal(self, entry: Entry) -> Refusal? {
 }
 
 fn Ledger.event_refusal(self, prisoner: Id, event: Event) -> Refusal? {
+  claim (result is none) == can_add(@accounts, prisoner, event)
+
   account = @accounts.get(prisoner) else return :not_enrolled(prisoner)
   :against_rules(prisoner, try account.problem_with(event))
 }
 
 pub fn Ledger.apply(edit self, entry: Entry) {
-  proved require @refusal(entry) is none
+  proved require @allows(entry)
+  claim @applied == old @applied + [entry]
 
   match entry {
     :enrollment(prisoner, sentence) => @accounts[prisoner] = Account(sentence, @vesting_months)
     :posting(month, earned) => for prisoner, days in earned {
+      invariant every each: Id {
+        if earned.has(each) and not _rest.has(each) {
+          history_of(each, @accounts)
+            == history_of(each, old @accounts) + [:accrual(Accrual { month, days: earned[each] })]
+        } else {
+          identical(@accounts.get(each), (old @accounts).get(each))
+        }
+      }
+
       add_event(edit @accounts, prisoner, :accrual(Accrual { month, days }))
     }
     :hearing(prisoner, ruling) => add_event(edit @accounts, prisoner, :ruling(ruling))
     :petition(prisoner, restoration) =>
       add_event(edit @accounts, prisoner, :restoration(restoration))
   }
+
+  @applied = proof_only(@applied + [entry])
 }
 
-fn add_event(edit accounts: Map<Id, Account>, prisoner: Id, take event: Event) {
+fn add_event(edit accounts: Map<Id, Account>, prisoner: Id, event: Event) {
+  proved require can_add(accounts, prisoner, event)
+  claim history_of(prisoner, accounts) == history_of(prisoner, old accounts) + [event]
+  claim every other: Id {
+    other == prisoner or identical(accounts.get(other), (old accounts).get(other))
+  }
+
   edit account = accounts.get(prisoner) else panic("an entry is checked before it's applied")
   account.add(event)
 }

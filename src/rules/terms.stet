@@ -1,0 +1,102 @@
+// The spec's words, as the claims use them. None of this is built, and it calls none of the code
+// that it judges.
+import time { Date, YearMonth }
+import ./events { Event }
+import ./ids { Id }
+
+internal spec fn days_earned(event: Event) -> Int {
+  if event is :accrual(accrual) { accrual.days } else { 0 }
+}
+
+internal spec fn days_forfeited(event: Event) -> Int {
+  if event is :ruling(ruling) and ruling.outcome is :imposed(_, days) { days } else { 0 }
+}
+
+internal spec fn days_restored(event: Event) -> Int {
+  if event is :restoration(restoration) { restoration.days } else { 0 }
+}
+
+// The whole months that have passed between the end of `month` and `date`.
+internal spec fn months_held(month: YearMonth, date: Date) -> Int {
+  (date.year * 12 + date.month) - (month.year * 12 + month.month) - 1
+}
+
+internal spec fn vested_part(event: Event, date: Date, vesting_months: Int) -> Int {
+  match event {
+    :accrual(accrual) => if months_held(accrual.month, date) >= vesting_months {
+      accrual.days
+    } else {
+      0
+    }
+    :ruling(ruling) => if ruling.date <= date { -days_forfeited(event) } else { 0 }
+    :restoration(restoration) => if restoration.date <= date { restoration.days } else { 0 }
+  }
+}
+
+// The accruals that have vested by `date`, less the forfeitures and plus the restorations till
+// then.
+internal spec fn vested_credit(history: [Event], date: Date, vesting_months: Int) -> Int {
+  history.sum(event => vested_part(event, date, vesting_months))
+}
+
+internal spec fn forfeited_by(history: [Event], incident: Id) -> Int {
+  history.sum(event => {
+    if event is :ruling(ruling) and ruling.incident == incident { days_forfeited(event) } else { 0 }
+  })
+}
+
+internal spec fn restored_against(history: [Event], incident: Id) -> Int {
+  history.sum(event => {
+    if event is :restoration(restoration) and restoration.incident == incident {
+      restoration.days
+    } else {
+      0
+    }
+  })
+}
+
+// Whether two events are for the same month, the same hearing or the same petition.
+internal spec fn repeats(first: Event, second: Event) -> Bool {
+  match (first, second) {
+    (:accrual(a), :accrual(b)) => a.month == b.month
+    (:ruling(a), :ruling(b)) => a.incident == b.incident
+    (:restoration(a), :restoration(b)) => a.incident == b.incident and a.petition == b.petition
+    else => false
+  }
+}
+
+// The date of the last hearing after `from` and up to `to`, or `from` if there's none.
+spec fn last_hearing(history: [Event], from: Date, to: Date) -> Date {
+  claim from <= result and (result == from or result <= to)
+  claim result == from
+    or any event in history { event is :ruling(ruling) and ruling.date == result }
+  claim every event in history {
+    not (event is :ruling(ruling) and result < ruling.date <= to)
+  }
+
+  last = history.last() else return from
+  before = last_hearing(history[..history.size - 1], from, to)
+  if last is :ruling(ruling) and before < ruling.date <= to { ruling.date } else { before }
+}
+
+// Vested credit falls only at hearings, so a floor that holds on `from` and at each later hearing
+// holds on every later date.
+internal proof fn only_hearings_lower(
+  history: [Event],
+  from: Date,
+  to: Date,
+  vesting_months: Int,
+  floor: Int,
+) {
+  require from <= to, floor <= vested_credit(history, from, vesting_months)
+  require every event in history {
+    if event is :ruling(ruling) and ruling.date > from {
+      floor <= vested_credit(history, ruling.date, vesting_months)
+    }
+  }
+
+  claim floor <= vested_credit(history, to, vesting_months)
+
+  spec last = last_hearing(history, from, to)
+  prove vested_credit(history, last, vesting_months) <= vested_credit(history, to, vesting_months)
+}
