@@ -108,6 +108,12 @@ pub fn Account.restorable(self, incident: Id) -> Int {
 }
 
 pub fn Account.release_date(self) -> Date {
+  // Credit never makes a sentence longer.
+  claim @balance() >= 0 by {
+    prove @balance()
+      >= vested_credit(@history, Date { year: 9999, month: 12, day: 31 }, @vesting_months)
+  }
+
   @sentence.end.plus_days(-@balance()) else panic("a balance is never longer than its sentence")
 }
 

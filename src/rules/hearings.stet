@@ -11,6 +11,16 @@ import ./ledgers { Entry, Ledger, Refusal }
 pub unique type Hearing { prisoner: Id, incident: Id, date: Date, forfeitable: Days } must finish
 
 pub fn open(ledger: Ledger, prisoner: Id, incident: Id, date: Date) -> Hearing fails Refusal {
+  // The hearing holds the most that can be taken without touching unvested credit.
+  claim if succeeds {
+    result.prisoner == prisoner
+      and result.incident == incident
+      and result.date == date
+      and ledger.account(prisoner) is some(account)
+      and account.stays_vested(result.forfeitable, date)
+      and not account.stays_vested(result.forfeitable + 1, date)
+  }
+
   account = ledger.account(prisoner) else fail Refusal.not_enrolled(prisoner)
   if account.problem_with_hearing(incident, date) is some(problem) {
     fail Refusal.against_rules(prisoner, problem)
@@ -21,6 +31,13 @@ pub fn open(ledger: Ledger, prisoner: Id, incident: Id, date: Date) -> Hearing f
 
 // Takes the days that were ordered, or all that may be taken if that's fewer.
 pub fn Hearing.impose(take self, ordered: PositiveDays) -> Entry {
+  claim result is :hearing(prisoner, Ruling { incident, date, outcome: :imposed(asked, taken) })
+    and prisoner == old @prisoner
+    and incident == old @incident
+    and date == old @date
+    and asked == ordered
+    and taken == min(ordered, old @forfeitable)
+
   Hearing { prisoner, incident, date, forfeitable } = take self
   :hearing(prisoner, Ruling {
     incident,
@@ -32,4 +49,19 @@ pub fn Hearing.impose(take self, ordered: PositiveDays) -> Entry {
 pub fn Hearing.dismiss(take self) -> Entry {
   Hearing { prisoner, incident, date, .. } = take self
   :hearing(prisoner, Ruling { incident, date, outcome: :dismissed })
+}
+
+// Only the claim matters here: the rules never refuse the outcome of a hearing that was opened.
+pub fn outcome_is_accepted(
+  ledger: Ledger,
+  prisoner: Id,
+  incident: Id,
+  date: Date,
+  ordered: PositiveDays?,
+) -> Bool {
+  claim result
+
+  hearing = open(ledger, prisoner, incident, date) catch _ { return true }
+  entry = if ordered is some(days) { hearing.impose(days) } else { hearing.dismiss() }
+  ledger.refusal(entry) is none
 }

@@ -5,6 +5,7 @@ import time { YearMonth }
 import ./accounts { Account, Problem }
 import ./events { Accrual, Days, Event, Restoration, Ruling, Sentence, VestingMonths }
 import ./ids { Id }
+import ./terms { days_earned, days_forfeited, days_restored }
 
 // One change to the ledger, which is made whole or not at all.
 pub type Entry =
@@ -118,4 +119,13 @@ fn add_event(edit accounts: Map<Id, Account>, prisoner: Id, event: Event) {
 
   edit account = accounts.get(prisoner) else panic("an entry is checked before it's applied")
   account.add(event)
+}
+
+// A balance is the accruals, minus the forfeitures, plus the restorations in the entries applied.
+pub proof fn balance_matches_entries(ledger: Ledger, prisoner: Id) {
+  claim if ledger.account(prisoner) is some(account) {
+    account.balance() == ledger.applied
+      .filter_map(entry => event_for(prisoner, entry))
+      .sum(event => days_earned(event) - days_forfeited(event) + days_restored(event))
+  }
 }

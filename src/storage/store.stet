@@ -43,6 +43,10 @@ pub fn read(folder: Path) -> Ledger {
 // Records the entry that `decide` chooses, or fails with the ledger's refusal of it. Other commands
 // wait their turn, so the ledger can't change between the choice and the write.
 pub fn record<E>(folder: Path, decide: fn(Ledger) -> Entry fails E) -> Recorded {
+  // The entry that's reported was logged, and a command logs no other.
+  claim if succeeds { append(record: :entry(result.entry)) returned _ }
+  claim wal.write.calls.size <= 1
+
   check_log_exists(folder)
   _turn = io.lock("{folder}/")
   (log, recovered) = recover(folder)
@@ -82,6 +86,10 @@ fn recover(folder: Path) -> (wal.Writer, Ledger?) {
 // Syncs the record and closes the log. A BlockingLog would be simpler, but only a Writer notes its
 // length as it closes, which is how a log that has lost its last entries is noticed.
 fn append(take log: wal.Writer, record: Record) {
+  claim if succeeds {
+    last wal.write returned number and wal.wait_synced(n: number) returned true
+  }
+
   with wal.Wal = take log {
     tasks.cancel_when(
       () => {
