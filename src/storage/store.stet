@@ -31,10 +31,14 @@ pub fn create(folder: Path, vesting_months: VestingMonths) {
   append(log, :header(vesting_months))
 }
 
-// Writes nothing, so it also works on a read-only copy.
 pub fn read(folder: Path) -> Ledger {
   check_log_exists(folder)
   _turn = io.lock("{folder}/", shared: true)
+
+  // A command that was killed may have left an entry unsynced, and what's shown has to last.
+  io.sync("{folder}/{log_name}.0")
+  io.sync("{folder}/{log_name}.1")
+
   var ledger: Ledger? = none
   wal.read(folder, log_name, stored => records.replay(edit ledger, stored))
   ledger else fail Failure.no_ledger

@@ -39,3 +39,14 @@ test "a folder with no ledger is left alone" {
   expect record("other", enrollment) fails Failure.no_ledger
   expect io.list_names("other").is_empty()
 }
+
+test "an entry that a history has shown lasts, even if its command was killed before the sync" {
+  create("ledger", 3)
+  var (log, _) = recover("ledger")
+  with wal.Wal = edit log { _ = wal.write(records.encode(:entry(enrollment(Ledger(3))))) }
+  wal.crashed(log)
+
+  expect read("ledger").account(prisoner()) is not none
+  Disk.restart(each(0..9))
+  expect read("ledger").account(prisoner()) is not none
+}
