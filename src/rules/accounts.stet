@@ -36,6 +36,7 @@ pub type Account {
     every earlier in 0..later { not repeats(@history[earlier], @history[later]) }
   }
 
+  // `has_posted` relies on this.
   claim every event in @history {
     if event is :accrual(accrual) { accrual.month <= @latest_month }
   }

@@ -5,9 +5,10 @@ import time { Date, YearMonth }
 import ./ids { Id }
 
 // No sentence can be longer than the calendar, which runs from the year 0 to 9999.
-pub type Days = Int where 0 <= it <= 3_652_424
+const max_days = 3_652_424
 
-pub type PositiveDays = Days where it >= 1
+pub type Days = Int where 0 <= it <= max_days
+pub type PositiveDays = Int where 1 <= it <= max_days
 pub type VestingMonths = Int where it >= 0
 
 // `end` is the release date of a prisoner who has no credit.

@@ -24,6 +24,8 @@ pub type Ledger {
   accounts: Map<Id, Account> = Map(),
   applied: ProofOnly<List<Entry>> = proof_only([]),
 }
+  claim every _, account in @accounts { account.vesting_months == @vesting_months }
+
   // Each prisoner's history is what the entries say of them, with nothing lost or added.
   claim every prisoner: Id {
     history_of(prisoner, @accounts) == @applied.filter_map(entry => event_for(prisoner, entry))
