@@ -81,10 +81,12 @@ test "a hearing is imposed, as far as credit has vested, or dismissed" with scen
   with_ledger(() => {
     expect output("books hearing A1 I-1 2026-05-10 impose 1")
       == "Recorded for A1: incident I-1 imposed, 1 day forfeited.\n"
+        + "Balance 8 days, release date 2030-01-07.\n"
     expect output("books hearing A1 I-2 2026-05-31 impose 30")
       == "Recorded for A1: incident I-2 imposed, 3 days forfeited of 30 ordered (no more vested credit).\n"
+        + "Balance 5 days, release date 2030-01-10.\n"
     expect output("books hearing A1 I-3 2027-03-01 dismiss")
-      == "Recorded for A1: incident I-3 dismissed.\n"
+      == "Recorded for A1: incident I-3 dismissed.\n" + "Balance 5 days, release date 2030-01-10.\n"
     expect output("books history A1") == """
       Prisoner A1, sentenced from 2020-01-15 to 2030-01-15
 
@@ -130,6 +132,7 @@ test "each prisoner in an incident has their own hearing" with scenarios {
     _ = output("books hearing A1 I-1 2026-05-10 dismiss")
     expect output("books hearing B2 I-1 2026-05-10 impose 2")
       == "Recorded for B2: incident I-1 imposed, 2 days forfeited.\n"
+        + "Balance 1 day, release date 2030-01-14.\n"
   })
 }
 
@@ -139,6 +142,7 @@ test "a petition restores part of a forfeiture" with scenarios {
     _ = output("books hearing A1 I-2 2026-05-20 dismiss")
     expect output("books restore A1 I-1 2026-05-20 --petition P-1 --days 3")
       == "Recorded for A1: petition P-1 restored 3 days of incident I-1.\n"
+        + "Balance 8 days, release date 2030-01-07.\n"
     expect output("books history A1") == """
       Prisoner A1, sentenced from 2020-01-15 to 2030-01-15
 

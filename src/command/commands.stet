@@ -85,7 +85,8 @@ fn perform(given: Options) -> Text {
 }
 
 fn record(folder: Path, entry: Entry) -> Text {
-  reports.confirmation(store.record(folder, _ => entry).entry)
+  recorded = store.record(folder, _ => entry)
+  reports.confirmation(recorded.entry, recorded.ledger)
 }
 
 fn post(folder: Path, month: YearMonth, roster: Path?) -> Text {
@@ -108,7 +109,7 @@ fn hear(folder: Path, prisoner: Id, incident: Id, date: Date, decision: Decision
     }
   })
 
-  reports.confirmation(recorded.entry)
+  reports.confirmation(recorded.entry, recorded.ledger)
 }
 
 // Only what has happened is recorded. A hearing dated ahead could take credit that hasn't vested.

@@ -4,22 +4,29 @@ import unicode
 import rules/accounts { Account }
 import rules/events { Event, Restoration, Ruling, VestingMonths }
 import rules/ids { Id }
-import rules/ledgers { Entry }
+import rules/ledgers { Entry, Ledger }
 
 internal fn days(count: Int) -> Text { count.with_noun("day", "days") }
 
-internal fn confirmation(entry: Entry) -> Text {
+// `ledger` already includes the entry.
+internal fn confirmation(entry: Entry, ledger: Ledger) -> Text {
   match entry {
     :enrollment(prisoner, sentence) => "Enrolled {prisoner}, {sentence.start} to {sentence.end}.\n"
     :posting(month, earned) => {
       prisoners = earned.size.with_noun("prisoner", "prisoners")
       "Posted {month}: {days(earned.values().sum())} for {prisoners}.\n"
     }
-    :hearing(prisoner, ruling) => "Recorded for {prisoner}: {ruling_description(ruling)}.\n"
+    :hearing(prisoner, ruling) => with_effect(ruling_description(ruling), prisoner, ledger)
     :petition(prisoner, restoration) => {
-      "Recorded for {prisoner}: {restoration_description(restoration)}.\n"
+      with_effect(restoration_description(restoration), prisoner, ledger)
     }
   }
+}
+
+fn with_effect(what: Str, prisoner: Id, ledger: Ledger) -> Text {
+  account = ledger.account(prisoner) else panic("entries are recorded only for enrolled prisoners")
+  effect = "Balance {days(account.balance())}, release date {account.release_date()}"
+  "Recorded for {prisoner}: {what}.\n{effect}.\n"
 }
 
 internal fn history(prisoner: Id, account: Account, today: Date) -> Text {
