@@ -23,3 +23,21 @@ SPEC.md leaves these open. Each says what the program does today.
    restorations in the stored history.
 5. What an officer was told is recorded survives a crash, and nothing is ever half-recorded.
 6. Running a command again never credits a month, punishes an incident or grants a petition twice.
+
+## Other rules
+- The vesting period is set when the ledger is created, and is the same for every prisoner.
+- A month can be posted once it's over. A hearing or a petition can't be dated after today, in the
+  machine's time zone.
+- Months and hearings must fall within the prisoner's sentence, and the credit earned can't add up to
+  more than the sentence's length.
+- Months may be posted in any order, and a prisoner who was left out of one can be posted later. A
+  month that earned 0 days still counts as posted.
+- One bad line refuses a whole roster.
+- An incident number is per prisoner, so several prisoners can be heard over one incident. A
+  dismissed incident can't be heard again.
+- A petition is dated at least a day after its hearing, and is granted once for each incident. One
+  that asks for more than is left to restore is refused, not reduced.
+- Restored days are vested from the petition's date, so a hearing on that date or later can take them.
+- Ids are ASCII letters, digits and `- _ . /`, and their case is ignored.
+- Commands that run at the same time take turns.
+- Only the user who created the ledger can read or change it, unless they widen its permissions.
