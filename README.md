@@ -35,8 +35,8 @@ The last command prints this, with today's date in the balance:
     Balance       8 days (8 vested and 0 unvested on 2027-01-07)
     Release date  2030-01-07 (8 days early)
 
-`post` reads a roster, with a line of `PRISONER DAYS` for each prisoner, from standard input or from
-a file that's named after the month.
+`post` reads a roster, with a line of `PRISONER DAYS` for each prisoner, from standard input, or from
+a file, as in `post 2025-02 roster.txt`.
 
 | Exit code | Meaning |
 |-|-|
