@@ -1,12 +1,9 @@
+import codec
 import time { Date }
 import rules/events { Accrual, Outcome, PositiveDays, Restoration, Ruling, Sentence }
-import rules/ids { Id }
+import rules/samples { date, id, month, ten_years }
 
-fn enrollment() -> List<u8> {
-  prisoner = Id.read("A1") else panic("not an id")
-  start = Date { year: 2020, month: 1, day: 15 }
-  encode(:entry(:enrollment(prisoner, Sentence { start, end: Date { ..start, year: 2030 } })))
-}
+fn enrollment() -> List<u8> { encode(:entry(:enrollment(id("A1"), ten_years()))) }
 
 // Returns which of the records are accepted.
 fn accepted(log: [List<u8>]) -> List<Bool> {
@@ -23,13 +20,13 @@ test "a record reads back as it was written" (
   outcome: Outcome,
   days: PositiveDays,
 ) {
-  id = Id.read("A-{number}") else panic("not an id")
+  name = id("A-{number}")
   written: List<Record> = [
     :header(vesting_months),
-    :entry(:enrollment(id, sentence)),
-    :entry(:posting(accrual.month, Map.of_pairs([(id, accrual.days)]))),
-    :entry(:hearing(id, Ruling { incident: id, date, outcome })),
-    :entry(:petition(id, Restoration { incident: id, petition: id, date, days })),
+    :entry(:enrollment(name, sentence)),
+    :entry(:posting(accrual.month, Map.of_pairs([(name, accrual.days)]))),
+    :entry(:hearing(name, Ruling { incident: name, date, outcome })),
+    :entry(:petition(name, Restoration { incident: name, petition: name, date, days })),
   ]
   for record in written { expect bytes.try_decode<Record>(encode(record)) == record }
 }
@@ -45,4 +42,39 @@ test "a stored entry has to keep the rules too" {
 test "a record that's cut short is refused" {
   whole = enrollment()
   expect accepted([encode(:header(3)), copy whole[..each(0..whole.size)]]) == [true, false]
+}
+
+// Ledgers on disk hold these bytes, so never change a row. A new layout gets rows of its own.
+fn records_and_bytes() -> List<(Record, Text)> {
+  prisoner = id("A1")
+  incident = id("I-1")
+  heard = date("2026-05-10")
+  restoration = Restoration { incident, petition: id("P-1"), date: date("2026-07-01"), days: 3 }
+  [
+    (:header(3), "c1e83003"),
+    (:entry(:enrollment(prisoner, ten_years())), "c1501dc2f98042413182241ff46119a955196447"),
+    (
+      :entry(:posting(month("2026-01"), Map.of_pairs([(prisoner, 4), (id("B-2/X"), 300)]))),
+      "c1501dc28a4547323032362d3031644241310445422d322f58192c01",
+    ),
+    (
+      :entry(:hearing(prisoner, Ruling { incident, date: heard, outcome: :imposed(30, 4) })),
+      "c1501dc2231e424131832b080881fec1196750c287c9181e0443492d31",
+    ),
+    (
+      :entry(:hearing(prisoner, Ruling { incident, date: heard, outcome: :dismissed })),
+      "c1501dc2231e424131832b080881fec1196750c0fc6543492d31",
+    ),
+    (
+      :entry(:petition(prisoner, restoration)),
+      "c1501dc2d5e8424131842b081b24fec1d5e8199b500343492d3143502d31",
+    ),
+  ]
+}
+
+test "each kind of record is written as, and read from, the bytes that it has always had" {
+  for (record, hex) in records_and_bytes() {
+    expect codec.hex(encode(record)) == hex
+    expect bytes.try_decode<Record>(codec.from_hex(hex) else panic("not hex")) == record
+  }
 }

@@ -1,0 +1,2 @@
+
+4154355091 335 9 1 15
