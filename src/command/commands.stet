@@ -41,7 +41,7 @@ pub fn run() -> u8 {
       Unreadable(e) => report(:bad_input, e.message)
       store.Failure(e) => {
         report(
-          if e is :ledger_exists { :refused } else { :storage_error },
+          if e is :ledger_exists | :folder_not_private { :refused } else { :storage_error },
           messages.store_failure(e),
         )
       }

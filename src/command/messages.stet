@@ -42,6 +42,8 @@ internal fn store_failure(failure: store.Failure) -> Text {
   match failure {
     :no_ledger => "that folder has no ledger. Create one with init"
     :ledger_exists => "that folder already has a ledger"
+    :folder_not_private =>
+      "other users can write to that folder. Name a new one, or make it private"
     :file_lost => "one of the ledger's files is missing. Restore the folder from a backup"
     :not_saved(reason) => "nothing was recorded, because the disk refused it: {reason}"
     :unconfirmed => "the disk didn't confirm the entry. Run the same command again to be sure of it"

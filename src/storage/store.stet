@@ -2,19 +2,23 @@
 // never compacted, and each command rebuilds the ledger from it.
 pub module
 
+import file_details
 import io
 import system
 import tasks
+import unix { Process }
 import rules/events { VestingMonths }
 import rules/ledgers { Entry, Ledger }
 import server/wal
 import ./records { Record }
 
 const log_name = "credit"
+const others_may_write = 0o022
 
 pub type Failure =
   | no_ledger
   | ledger_exists
+  | folder_not_private
   | file_lost
   | not_saved(system.FsError)
   | unconfirmed  // The record was written but not synced, so it may or may not last.
@@ -24,6 +28,7 @@ pub data Recorded { entry: Entry, ledger: Ledger }
 
 pub fn create(folder: Path, vesting_months: VestingMonths) {
   io.make_private_folders(folder)
+  check_is_private(folder)
   _turn = io.lock("{folder}/")
   check_no_file_is_lost(folder)
   (log, ledger) = recover(folder)
@@ -61,6 +66,15 @@ pub fn record<E>(folder: Path, decide: fn(Ledger) -> Entry fails E) -> Recorded 
   append(log, :entry(entry))
   ledger.apply(entry)
   Recorded { entry, ledger }
+}
+
+// The log's files are private, but whoever can write to their folder can remove or replace them. A
+// folder that was already there may have other uses, so it's refused and not changed.
+fn check_is_private(folder: Path) {
+  details = file_details.metadata(folder, follow: true) else fail io.error(folder, :missing)
+  if details.user != Process.user() or (details.mode & others_may_write) != 0 {
+    fail Failure.folder_not_private
+  }
 }
 
 // Opening a log would create one, even in a folder that was named by mistake.

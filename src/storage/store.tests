@@ -1,10 +1,12 @@
 import system { FakeDisk }
 import time { Date }
+import unix { FakeProcess }
 import rules/events { Sentence }
 import rules/ids { Id }
 import rules/ledgers { Refusal }
 
 with Fs, Disk, FileInfo, FileControl = FakeDisk.new()
+with Process = FakeProcess.new()
 
 fn prisoner() -> Id { Id.read("A1") else panic("not an id") }
 
@@ -49,4 +51,43 @@ test "an entry that a history has shown lasts, even if its command was killed be
   expect read("ledger").account(prisoner()) is not none
   Disk.restart(each(0..9))
   expect read("ledger").account(prisoner()) is not none
+}
+
+fn mode_of(path: Path) -> Int? { file_details.metadata(path, follow: false)?.mode }
+
+test "only the creator can read or change a ledger, whatever their umask" {
+  Fs.default_umask = each(0, 0o022)
+  create("ledger", 3)
+  _ = record("ledger", enrollment)
+  expect mode_of("ledger") == 0o700
+  expect io.list_names("ledger").map(name => mode_of("ledger/{name}")) == [0o600, 0o600, 0o600]
+}
+
+test "a ledger's files are private in a folder that others can list" {
+  io.make_folders("ledger")
+  file_details.chmod("ledger", 0o755)
+  create("ledger", 3)
+  expect io.list_names("ledger").map(name => mode_of("ledger/{name}")) == [0o600, 0o600, 0o600]
+}
+
+test "a ledger isn't created in a folder where others could replace its files" {
+  io.make_folders("ledger")
+  file_details.chmod("ledger", each(0o770, 0o707, 0o1777))
+  expect create("ledger", 3) fails Failure.folder_not_private
+  expect io.list_names("ledger").is_empty()
+}
+
+test "a ledger isn't created in another user's folder" {
+  io.make_private_folders("ledger")
+  file_details.chown("ledger", 1001, none)
+  expect create("ledger", 3) fails Failure.folder_not_private
+  expect io.list_names("ledger").is_empty()
+}
+
+test "permissions that the creator has widened stay that way" {
+  create("ledger", 3)
+  file_details.chmod("ledger", 0o770)
+  file_details.chmod("ledger/credit.0", 0o660)
+  _ = record("ledger", enrollment)
+  expect mode_of("ledger") == 0o770 and mode_of("ledger/credit.0") == 0o660
 }
