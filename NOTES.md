@@ -13,6 +13,11 @@ SPEC.md leaves these open. Each says what the program does today.
    days that the later hearing has already taken, since a recorded outcome never changes.
 5. **How is a mistaken entry corrected?** It isn't: nothing is ever edited or removed. A petition
    can undo a forfeiture, but a wrong accrual or sentence stays.
+6. **Should `history` repair the log after every crash?** It does so only when its own sync fails,
+   so that it otherwise needs no right to write. That leaves one hole in rule 5. Say that a command
+   is killed before it confirms its entry, the disk fails to sync that entry, and the repair is also
+   killed or fails. A later `history` can then show the entry, and a power cut lose it. Running the
+   killed command again makes it last.
 
 ## Rules that must always hold
 1. A forfeiture never takes more than the credit that is vested on the hearing date, and unvested

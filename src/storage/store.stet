@@ -38,6 +38,16 @@ pub fn create(folder: Path, vesting_months: VestingMonths) {
 
 pub fn read(folder: Path) -> Ledger {
   check_log_exists(folder)
+  sync_and_read(folder) catch io.Error(_) {
+    // Once a sync has failed, a later one reports success and saves nothing. Only the copy of the
+    // log that recovery makes can keep those entries.
+    _turn = io.lock("{folder}/")
+    (_, ledger) = recover(folder)
+    ledger else fail Failure.no_ledger
+  }
+}
+
+fn sync_and_read(folder: Path) -> Ledger {
   _turn = io.lock("{folder}/", shared: true)
 
   // A command that was killed may have left an entry unsynced, and what's shown has to last.

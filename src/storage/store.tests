@@ -1,3 +1,4 @@
+import error
 import system { FakeDisk }
 import time { Date }
 import unix { FakeProcess }
@@ -42,15 +43,58 @@ test "a folder with no ledger is left alone" {
   expect io.list_names("other").is_empty()
 }
 
-test "an entry that a history has shown lasts, even if its command was killed before the sync" {
+// Leaves a ledger whose enrollment was written by a command that was killed before the sync.
+fn create_with_unsynced_entry() {
   create("ledger", 3)
   var (log, _) = recover("ledger")
   with wal.Wal = edit log { _ = wal.write(records.encode(:entry(enrollment(Ledger(3))))) }
   wal.crashed(log)
+}
 
-  expect read("ledger").account(prisoner()) is not none
+fn check_entry_lasts() {
   Disk.restart(each(0..9))
   expect read("ledger").account(prisoner()) is not none
+}
+
+test "an entry that a history has shown lasts, even if its command was killed before the sync" {
+  create_with_unsynced_entry()
+  Fs.fullness = each(:not_full, :full)
+  expect read("ledger").account(prisoner()) is not none
+  Fs.fullness = :not_full
+  check_entry_lasts()
+}
+
+test "an entry that a history has shown lasts, even if the history's sync failed" {
+  create_with_unsynced_entry()
+  Fs.failing_syncs = 1
+  _ = read("ledger") catch _ {}
+  expect read("ledger").account(prisoner()) is not none
+  check_entry_lasts()
+}
+
+test "an entry that was refused as already done lasts" {
+  create_with_unsynced_entry()
+  Fs.fullness = each(:not_full, :full)
+  expect record("ledger", enrollment) fails Refusal.already_enrolled(prisoner())
+  Fs.fullness = :not_full
+  check_entry_lasts()
+}
+
+test "a user who may only read a ledger is shown its entries, and they last" {
+  create_with_unsynced_entry()
+  for name in io.list_names("ledger") { file_details.chmod("ledger/{name}", 0o400) }
+  file_details.chmod("ledger", 0o500)
+  expect read("ledger").account(prisoner()) is not none
+  expect record("ledger", enrollment) fails error.Error { cause: :denied, .. }
+  check_entry_lasts()
+}
+
+test "reading a ledger that was closed properly changes none of its files" {
+  create("ledger", 3)
+  _ = record("ledger", enrollment)
+  before = copy Fs.files
+  _ = read("ledger")
+  expect Fs.files == before
 }
 
 fn mode_of(path: Path) -> Int? { file_details.metadata(path, follow: false)?.mode }
