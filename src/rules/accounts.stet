@@ -5,7 +5,7 @@ import time { Date, YearMonth }
 import ./events { Accrual, Event, Restoration, Ruling, Sentence, VestingMonths }
 import ./ids { Id }
 import ./terms {
-  days_earned, days_forfeited, days_restored, forfeited_by, repeats, restored_against,
+  balance_of, days_earned, days_forfeited, days_restored, forfeited_by, repeats, restored_against,
   vested_credit,
 }
 
@@ -22,6 +22,9 @@ pub type Account {
   claim @earned == @history.sum(event => days_earned(event))
   claim @forfeited == @history.sum(event => days_forfeited(event))
   claim @restored == @history.sum(event => days_restored(event))
+
+  // The credit earned is no longer than the sentence.
+  claim @earned <= time.epoch_day(@sentence.end) - time.epoch_day(@sentence.start)
 
   // Unvested credit is never touched: on no date have forfeitures overdrawn the vested credit.
   claim every date: Date { vested_credit(@history, date, @vesting_months) >= 0 }
@@ -59,8 +62,7 @@ pub fn Account.new(sentence: Sentence, vesting_months: VestingMonths) -> Account
 }
 
 pub fn Account.balance(self) -> Int {
-  claim result
-    == @history.sum(event => days_earned(event) - days_forfeited(event) + days_restored(event))
+  claim result == balance_of(@history)
 
   @earned - @forfeited + @restored
 }
@@ -109,12 +111,19 @@ pub fn Account.restorable(self, incident: Id) -> Int {
 }
 
 pub fn Account.release_date(self) -> Date {
-  // Credit never makes a sentence longer.
-  claim @balance() >= 0 by {
-    prove @balance()
-      >= vested_credit(@history, Date { year: 9999, month: 12, day: 31 }, @vesting_months)
-  }
+  // It's the sentence's end, less a day for each day of the balance.
+  claim time.epoch_day(result) == time.epoch_day(@sentence.end) - balance_of(@history)
 
+  // Nobody is held past the end of their sentence, or released before it began.
+  claim @sentence.start <= result <= @sentence.end
+  claim never panics
+
+  proof terms.balance_is_at_most_earned(@history)
+  prove balance_of(@history)
+    >= vested_credit(@history, Date { year: 9999, month: 12, day: 31 }, @vesting_months)
+  proof time.epoch_day_round_trip(@sentence.start)
+  proof time.epoch_day_round_trip(@sentence.end)
+  proof time.date_round_trip_from_day(time.epoch_day(@sentence.end) - @balance())
   @sentence.end.plus_days(-@balance()) else panic("a balance is never longer than its sentence")
 }
 

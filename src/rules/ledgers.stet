@@ -5,7 +5,7 @@ import time { YearMonth }
 import ./accounts { Account, Problem }
 import ./events { Accrual, Days, Event, Restoration, Ruling, Sentence, VestingMonths }
 import ./ids { Id }
-import ./terms { days_earned, days_forfeited, days_restored }
+import ./terms { balance_of }
 
 // One change to the ledger, which is made whole or not at all.
 pub type Entry =
@@ -29,6 +29,11 @@ pub type Ledger {
   // Each prisoner's history is what the entries say of them, with nothing lost or added.
   claim every prisoner: Id {
     history_of(prisoner, @accounts) == @applied.filter_map(entry => event_for(prisoner, entry))
+  }
+
+  // Each account has one enrollment and its sentence, and each enrollment has an account.
+  claim every prisoner: Id {
+    sentences_of(prisoner, @accounts) == @applied.filter_map(entry => sentence_for(prisoner, entry))
   }
 
 pub fn Ledger.new(vesting_months: VestingMonths) -> Ledger { Ledger { vesting_months } }
@@ -59,6 +64,14 @@ spec fn event_for(prisoner: Id, entry: Entry) -> Event? {
 
 spec fn history_of(prisoner: Id, accounts: Map<Id, Account>) -> [Event] {
   if accounts.get(prisoner) is some(account) { account.history } else { [] }
+}
+
+spec fn sentence_for(prisoner: Id, entry: Entry) -> Sentence? {
+  if entry is :enrollment(enrolled, sentence) and enrolled == prisoner { sentence } else { none }
+}
+
+spec fn sentences_of(prisoner: Id, accounts: Map<Id, Account>) -> [Sentence] {
+  if accounts.get(prisoner) is some(account) { [account.sentence] } else { [] }
 }
 
 // Asking is separate from `apply`, so that an entry can be logged between the two.
@@ -102,6 +115,10 @@ pub fn Ledger.apply(edit self, entry: Entry) {
         }
       }
 
+      invariant every each: Id {
+        sentences_of(each, @accounts) == sentences_of(each, old @accounts)
+      }
+
       add_event(edit @accounts, prisoner, :accrual(Accrual { month, days }))
     }
     :hearing(prisoner, ruling) => add_event(edit @accounts, prisoner, :ruling(ruling))
@@ -115,6 +132,7 @@ pub fn Ledger.apply(edit self, entry: Entry) {
 fn add_event(edit accounts: Map<Id, Account>, prisoner: Id, event: Event) {
   proved require can_add(accounts, prisoner, event)
   claim history_of(prisoner, accounts) == history_of(prisoner, old accounts) + [event]
+  claim sentences_of(prisoner, accounts) == sentences_of(prisoner, old accounts)
   claim every other: Id {
     other == prisoner or identical(accounts.get(other), (old accounts).get(other))
   }
@@ -126,8 +144,16 @@ fn add_event(edit accounts: Map<Id, Account>, prisoner: Id, event: Event) {
 // A balance is the accruals, minus the forfeitures, plus the restorations in the entries applied.
 pub proof fn balance_matches_entries(ledger: Ledger, prisoner: Id) {
   claim if ledger.account(prisoner) is some(account) {
-    account.balance() == ledger.applied
-      .filter_map(entry => event_for(prisoner, entry))
-      .sum(event => days_earned(event) - days_forfeited(event) + days_restored(event))
+    account.balance() == balance_of(ledger.applied.filter_map(entry => event_for(prisoner, entry)))
   }
+}
+
+// A prisoner who was enrolled is released that balance ahead of the end that they were enrolled
+// with.
+pub proof fn release_matches_entries(ledger: Ledger, prisoner: Id, sentence: Sentence) {
+  require ledger.applied.has(:enrollment(prisoner, sentence))
+  claim ledger.account(prisoner) is some(account)
+    and time.epoch_day(account.release_date())
+      == time.epoch_day(sentence.end)
+        - balance_of(ledger.applied.filter_map(entry => event_for(prisoner, entry)))
 }

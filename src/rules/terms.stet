@@ -16,6 +16,11 @@ internal spec fn days_restored(event: Event) -> Int {
   if event is :restoration(restoration) { restoration.days } else { 0 }
 }
 
+// The accruals, minus the forfeitures, plus the restorations.
+internal spec fn balance_of(history: [Event]) -> Int {
+  history.sum(event => days_earned(event) - days_forfeited(event) + days_restored(event))
+}
+
 // The whole months that have passed between the end of `month` and `date`.
 internal spec fn months_held(month: YearMonth, date: Date) -> Int {
   (date.year * 12 + date.month) - (month.year * 12 + month.month) - 1
@@ -99,4 +104,46 @@ internal proof fn only_hearings_lower(
 
   spec last = last_hearing(history, from, to)
   prove vested_credit(history, last, vesting_months) <= vested_credit(history, to, vesting_months)
+}
+
+spec fn incident_of(event: Event) -> Id? {
+  match event {
+    :accrual(_) => none
+    :ruling(ruling) => ruling.incident
+    :restoration(restoration) => restoration.incident
+  }
+}
+
+// If no incident gets back more than it cost, petitions never leave more than was earned. The proof
+// sets aside one incident at a time.
+internal proof fn balance_is_at_most_earned(history: [Event]) {
+  require every incident: Id {
+    restored_against(history, incident) <= forfeited_by(history, incident)
+  }
+
+  claim balance_of(history) <= history.sum(event => days_earned(event))
+  decreases history.size
+
+  if history.first_where(event => event is :restoration(_)) is some(:restoration(restoration)) {
+    spec others = history.filter(event => incident_of(event) != restoration.incident)
+    prove every incident: Id {
+      restored_against(others, incident) <= forfeited_by(others, incident)
+    } by {
+      set_aside(history, restoration.incident, incident)
+    }
+
+    set_aside(history, restoration.incident, restoration.incident)
+    balance_is_at_most_earned(others)
+  }
+}
+
+proof fn set_aside(history: [Event], aside: Id, incident: Id) {
+  spec others = history.filter(event => incident_of(event) != aside)
+  claim restored_against(others, incident)
+    == if incident == aside { 0 } else { restored_against(history, incident) }
+  claim forfeited_by(others, incident)
+    == if incident == aside { 0 } else { forfeited_by(history, incident) }
+  claim others.sum(event => days_earned(event)) == history.sum(event => days_earned(event))
+  claim balance_of(history)
+    == balance_of(others) - forfeited_by(history, aside) + restored_against(history, aside)
 }
