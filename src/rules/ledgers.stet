@@ -22,7 +22,7 @@ pub type Refusal =
 pub type Ledger {
   pub readonly vesting_months: VestingMonths,
   accounts: Map<Id, Account> = Map(),
-  applied: ProofOnly<List<Entry>> = proof_only([]),
+  pub readonly applied: ProofOnly<List<Entry>> = proof_only([]),
 }
   claim every _, account in @accounts { account.vesting_months == @vesting_months }
 
@@ -40,7 +40,7 @@ pub fn Ledger.new(vesting_months: VestingMonths) -> Ledger { Ledger { vesting_mo
 
 pub fn Ledger.account(self, prisoner: Id) -> read Account? { @accounts.get(prisoner) }
 
-internal spec fn Ledger.allows(self, entry: Entry) -> Bool {
+pub spec fn Ledger.allows(self, entry: Entry) -> Bool {
   if entry is :enrollment(prisoner, _) { return not @accounts.has(prisoner) }
   every prisoner: Id {
     if event_for(prisoner, entry) is some(event) { can_add(@accounts, prisoner, event) }
@@ -101,7 +101,7 @@ fn Ledger.event_refusal(self, prisoner: Id, event: Event) -> Refusal? {
 
 pub fn Ledger.apply(edit self, entry: Entry) {
   proved require @allows(entry)
-  claim @applied == old @applied + [entry]
+  claim identical(@applied, old @applied + [entry]) and @vesting_months == old @vesting_months
 
   match entry {
     :enrollment(prisoner, sentence) => @accounts[prisoner] = Account(sentence, @vesting_months)

@@ -12,6 +12,10 @@ import rules/ledgers { Entry, Ledger }
 import server/wal
 import ./records { Record }
 
+// Nothing reaches the log but through `append`, nor that but through the two functions that check.
+claim never uses wal.write except [append]
+claim never uses append except [create, record]
+
 const log_name = "credit"
 const others_may_write = 0o022
 
@@ -27,6 +31,9 @@ pub type Failure =
 pub data Recorded { entry: Entry, ledger: Ledger }
 
 pub fn create(folder: Path, vesting_months: VestingMonths) {
+  claim before append(_, written) { is_replayable(written) }
+  claim if succeeds { append(record: :header(vesting_months)) returned _ }
+
   io.make_private_folders(folder)
   check_is_private(folder)
   _turn = io.lock("{folder}/")
@@ -65,6 +72,15 @@ pub fn record<E>(folder: Path, decide: fn(Ledger) -> Entry fails E) -> Recorded 
   // The entry that's reported was logged, and a command logs no other.
   claim if succeeds { append(record: :entry(result.entry)) returned _ }
   claim wal.write.calls.size <= 1
+  claim before append(_, written) { is_replayable(written) }
+
+  // The ledger that's reported is the one that the next recovery will give.
+  claim if succeeds {
+    any recover returned opened {
+      opened.1 is some(recovered)
+        and identical(result.ledger.applied, recovered.applied + [result.entry])
+    }
+  }
 
   check_log_exists(folder)
   _turn = io.lock("{folder}/")
@@ -76,6 +92,11 @@ pub fn record<E>(folder: Path, decide: fn(Ledger) -> Entry fails E) -> Recorded 
   append(log, :entry(entry))
   ledger.apply(entry)
   Recorded { entry, ledger }
+}
+
+// Whether the next recovery will accept this record after those that this command recovered.
+spec fn is_replayable(record: Record) -> Bool {
+  recover.calls.size == 1 and any recover returned opened { records.may_follow(opened.1, record) }
 }
 
 // The log's files are private, but whoever can write to their folder can remove or replace them. A
@@ -114,6 +135,10 @@ fn recover(folder: Path) -> (wal.Writer, Ledger?) {
 // Syncs the record and closes the log. A BlockingLog would be simpler, but only a Writer notes its
 // length as it closes, which is how a log that has lost its last entries is noticed.
 fn append(take log: wal.Writer, record: Record) {
+  claim before wal.write(stored) {
+    last records.encode(record) returned encoded and stored == encoded
+  }
+
   claim if succeeds {
     last wal.write returned number and wal.wait_synced(n: number) returned true
   }

@@ -135,3 +135,13 @@ test "permissions that the creator has widened stay that way" {
   _ = record("ledger", enrollment)
   expect mode_of("ledger") == 0o770 and mode_of("ledger/credit.0") == 0o660
 }
+
+test "a log whose checksums are right is still refused if a record doesn't belong there" {
+  create("ledger", 3)
+  _ = record("ledger", enrollment)
+  (log, _) = recover("ledger")
+  append(log, each(Record.entry(enrollment(Ledger(3))), Record.header(0)))
+
+  expect read("ledger") fails error.Error { cause: :damaged, .. }
+  expect record("ledger", enrollment) fails error.Error { cause: :damaged, .. }
+}
