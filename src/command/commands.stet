@@ -7,7 +7,7 @@ import io
 import system
 import time { Date, YearMonth }
 import zone
-import rules/events { Restoration, Sentence }
+import rules/events { PositiveDays, Restoration, Sentence }
 import rules/hearings
 import rules/ids { Id }
 import rules/ledgers { Entry, Refusal }
@@ -100,6 +100,20 @@ fn read_roster(path: Path?) -> Text {
 }
 
 fn hear(folder: Path, prisoner: Id, incident: Id, date: Date, decision: Decision) -> Text {
+  // What's logged is the outcome of this hearing, which was opened on the ledger as recovered.
+  claim before store.append(_, written) {
+    any store.recover returned opened {
+      written is :entry(entry)
+        and opened.1 is some(ledger)
+        and hearings.is_outcome(entry, ledger, prisoner, incident, date, days_ordered(decision))
+    }
+  }
+
+  // One hearing is opened at most, and the rules never refuse its outcome. Only the disk can.
+  claim hearings.open.calls.size <= 1 and store.append.calls.size <= 1
+  claim after hearings.open returned _ { store.append called }
+  claim if succeeds { hearings.open returned _ and store.append returned _ }
+
   check_has_come(date)
   recorded = store.record(folder, ledger => {
     hearing = hearings.open(ledger, prisoner, incident, date)
@@ -110,6 +124,10 @@ fn hear(folder: Path, prisoner: Id, incident: Id, date: Date, decision: Decision
   })
 
   reports.confirmation(recorded.entry, recorded.ledger)
+}
+
+spec fn days_ordered(decision: Decision) -> PositiveDays? {
+  if decision is :impose(days) { days } else { none }
 }
 
 // Only what has happened is recorded. A hearing dated ahead could take credit that hasn't vested.

@@ -51,17 +51,28 @@ pub fn Hearing.dismiss(take self) -> Entry {
   :hearing(prisoner, Ruling { incident, date, outcome: :dismissed })
 }
 
-// Only the claim matters here: the rules never refuse the outcome of a hearing that was opened.
-pub fn outcome_is_accepted(
+// Whether `entry` ends this hearing as the officer decided: dismissed if no days were ordered, and
+// otherwise taking those days, or all that may be taken if that's fewer.
+pub spec fn is_outcome(
+  entry: Entry,
   ledger: Ledger,
   prisoner: Id,
   incident: Id,
   date: Date,
   ordered: PositiveDays?,
 ) -> Bool {
-  claim result
-
-  hearing = open(ledger, prisoner, incident, date) catch _ { return true }
-  entry = if ordered is some(days) { hearing.impose(days) } else { hearing.dismiss() }
-  ledger.refusal(entry) is none
+  :hearing(accused, ruling) = entry else return false
+  account = ledger.account(prisoner) else return false
+  accused == prisoner
+    and ruling.incident == incident
+    and ruling.date == date
+    and match ruling.outcome {
+      :imposed(asked, taken) => {
+        ordered == asked
+          and taken <= asked
+          and account.stays_vested(taken, date)
+          and (taken == asked or not account.stays_vested(taken + 1, date))
+      }
+      :dismissed => ordered is none
+    }
 }
