@@ -13,7 +13,7 @@ import rules/ids { Id }
 import rules/ledgers { Entry, Refusal }
 import storage/store
 import ./messages
-import ./options { Decision, Options }
+import ./options { Command, Decision, Options }
 import ./reports
 import ./rosters { BadRoster }
 
@@ -32,6 +32,12 @@ type Unreadable { message: Text }
 
 // Returns the exit code.
 pub fn run() -> u8 {
+  // A command is carried out once, and it's confirmed only if that succeeded.
+  claim never uses store.append except [perform]
+  claim perform.calls.size <= 1
+  claim before io.write_stdout(_) { perform returned _ }
+  claim if result == 0 { perform returned _ }
+
   given = cli.read<Options>("conduct") catch e { return cli.report(e) }
   output = perform(given) catch failure {
     return match failure {
@@ -63,6 +69,18 @@ fn report(exit: Exit, message: Str) -> u8 {
 
 // Returns what to print.
 fn perform(given: Options) -> Text {
+  // What's logged is what the officer asked for, and it has already happened.
+  claim before store.append(_, written) {
+    match written {
+      :header(months) => given.command is :init(init) and months == init.vesting_months
+      :entry(entry) => is_asked_for(entry, given.command) and has_happened(entry)
+    }
+  }
+
+  // A change succeeds only once it's logged, and it's a single record.
+  claim if succeeds { given.command is :history(_) or store.append returned _ }
+  claim store.append.calls.size <= 1
+
   folder = given.ledger.path()
   match given.command {
     :init(init) => {
@@ -81,6 +99,40 @@ fn perform(given: Options) -> Text {
       record(folder, :petition(prisoner, restoration))
     }
     :history(prisoner) => history(folder, prisoner)
+  }
+}
+
+spec fn is_asked_for(entry: Entry, command: Command) -> Bool {
+  match (entry, command) {
+    (:enrollment(enrolled, sentence), :enroll(prisoner, term)) => {
+      enrolled == prisoner and sentence.start == term.start and sentence.end == term.end
+    }
+    (:posting(posted, earned), :post(month, _)) => {
+      posted == month and any rosters.parse returned roster { identical(earned, roster) }
+    }
+    (:hearing(accused, ruling), :hearing(prisoner, incident, date, decision)) => {
+      ordered = if ruling.outcome is :imposed(days, _) { some(days) } else { none }
+      accused == prisoner
+        and ruling.incident == incident
+        and ruling.date == date
+        and ordered == days_ordered(decision)
+    }
+    (:petition(petitioner, restoration), :restore(prisoner, incident, date, grant)) => {
+      petitioner == prisoner
+        and restoration
+          == Restoration { incident, petition: grant.petition, date, days: grant.days }
+    }
+    else => false
+  }
+}
+
+// Whether the clock has been read, and showed that the entry's month was over or its day had come.
+spec fn has_happened(entry: Entry) -> Bool {
+  match entry {
+    :enrollment(_, _) => true
+    :posting(month, _) => any today returned now { month.last_day() < now }
+    :hearing(_, ruling) => any today returned now { ruling.date <= now }
+    :petition(_, restoration) => any today returned now { restoration.date <= now }
   }
 }
 
