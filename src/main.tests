@@ -1,8 +1,8 @@
 // These tests run the real main on a simulated machine, where today is 2027-03-01.
 import tasks
 import server/scenarios {
-  CommandResult, check_all_or_nothing, check_concurrent, read_file_bytes, remove_file, run_command,
-  start_command, write_file,
+  CommandResult, check_all_or_nothing, check_concurrent, power_loss, read_file_bytes, remove_file,
+  run_command, start_command, write_file,
 }
 
 // Runs a command that has to succeed with no complaint, and returns what it printed.
@@ -233,6 +233,19 @@ fn with_forfeiture(scene: fn()) {
   with_ledger(() => {
     _ = output("books hearing A1 I-1 2026-05-10 impose 3")
     scene()
+  })
+}
+
+test "a change that's run again is refused, and changes nothing" with scenarios {
+  change = each(Change.all)
+  with_forfeiture(() => {
+    _ = output(change.command)
+    before = histories.map(history => run_command(history))
+    if each(false, true) { power_loss() }
+
+    again = run_command(change.command)
+    expect again.exit_code == 1 and again.stdout == "" and again.stderr.contains("already")
+    expect histories.map(history => run_command(history)) == before
   })
 }
 

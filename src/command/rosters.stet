@@ -37,3 +37,13 @@ test "a line needs an id and a whole number of days" {
 
 expect parse("A1 4\na1 4\n") fails :listed_twice(2, _)
 expect parse("\n") fails :empty
+
+test "each prisoner gets the days on their own line" (earned: Map<u16, Days>) {
+  roster = earned.map((number, days) => "a{number} {days}\n").join("")
+  if earned.is_empty() {
+    expect parse(roster) fails :empty
+  } else {
+    expect parse(roster).map((prisoner, days) => "{prisoner} {days}\n").join("")
+      == roster.upper_ascii()
+  }
+}
