@@ -64,6 +64,13 @@ pub fn Account.new(sentence: Sentence, vesting_months: VestingMonths) -> Account
 pub fn Account.balance(self) -> Int {
   claim result == balance_of(@history)
 
+  // Credit never makes a sentence longer, and petitions never leave more than was earned.
+  claim 0 <= result <= @earned
+  claim never panics
+
+  proof terms.balance_is_at_most_earned(@history)
+  prove balance_of(@history)
+    >= vested_credit(@history, Date { year: 9999, month: 12, day: 31 }, @vesting_months)
   @earned - @forfeited + @restored
 }
 
@@ -118,9 +125,6 @@ pub fn Account.release_date(self) -> Date {
   claim @sentence.start <= result <= @sentence.end
   claim never panics
 
-  proof terms.balance_is_at_most_earned(@history)
-  prove balance_of(@history)
-    >= vested_credit(@history, Date { year: 9999, month: 12, day: 31 }, @vesting_months)
   proof time.epoch_day_round_trip(@sentence.start)
   proof time.epoch_day_round_trip(@sentence.end)
   proof time.date_round_trip_from_day(time.epoch_day(@sentence.end) - @balance())
