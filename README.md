@@ -41,7 +41,7 @@ a file, as in `post 2025-02 roster.txt`.
 | Exit code | Meaning |
 |-|-|
 | 0 | Done, and any change is on disk |
-| 1 | The rules refused it, and nothing was recorded |
+| 1 | It was refused, and nothing was recorded |
 | 2 | The command line, the roster or the time zone is wrong |
 | 3 | The ledger is missing or damaged, or the disk failed |
 | 4 | Done, but the output couldn't be written |
@@ -55,25 +55,47 @@ Every command replays the whole log. With 3,000 prisoners and 30 years of months
 disk, and takes about 0.4 s and 130 MB of memory.
 
 ## What's checked
-**Proved,** for every history, with entries made in any order of dates:
+**Proved of the rules,** for every history, with entries made in any order of dates:
 - A forfeiture takes no more than is vested on the hearing date, and vested credit is never overdrawn
-  on any date. It takes the days ordered, or else all that it can.
+  on any date.
 - The total restored against an incident never exceeds what that incident forfeited.
 - No month is credited twice, no incident has two outcomes, and no petition is granted twice for one
   incident.
-- The rules never refuse the outcome of a hearing that was opened. The compiler also checks that
-  every open hearing is either imposed or dismissed.
 - A prisoner's history is exactly what the ledger's entries say of them, and their balance is its
-  accruals, minus its forfeitures, plus its restorations. Reading those entries back from the files
-  is only tested.
-- Recording an entry writes one record, and succeeds only once the log has reported it synced.
+  accruals, minus its forfeitures, plus its restorations.
+- The release date is the end that the prisoner was enrolled with, less that balance, and it always
+  falls within the sentence. Printing the balance and the date is only tested.
+
+**Proved of the commands:**
+- A command logs one record at most, which says what the officer asked for. Reading the command line
+  and the roster is only tested, and so is that a valid command is accepted.
+- Once a hearing is opened, its outcome is handed to the log, and the rules never refuse it. That
+  outcome is the officer's decision: dismissed, or the days ordered, or else all that can be taken.
+  If the disk fails or the command is killed, the hearing has to be run again.
+- No hearing or petition is logged with a date after today, and no month before it's over. Working
+  out today's date is only tested.
+- A change is confirmed only once the log has reported its record synced.
+
+**Proved of recovery:**
+- A record reads back as it was written, and one is logged only if replay would accept it after the
+  records that were recovered.
+- Replaying a stored entry applies it exactly once. A record that's unreadable, out of place or
+  against the rules is refused, and changes nothing.
+- These proofs stop at the log library. That every stored record is replayed, once and in order, and
+  that no other command writes in between, is only tested.
 
 **Checked on every run:** each stored entry is put through the rules again as it's replayed. A log
 that breaks them, is damaged, or is shorter than when it was last closed is refused.
 
-**Only tested:** the file format; recovery from a kill, a power cut or a failing disk at each file
-operation; commands that run at once; the refusal of future dates; the release date; and what the
-command reads and prints. Generated commands are also compared with a day-by-day model of the spec.
+**Only tested,** besides what's named above:
+- Recovery from a kill, a power cut or a failing disk at each file operation, and commands that run
+  at once. Question 6 in NOTES.md has one run of faults that isn't survived.
+- That the file format stays the same. Each kind of record is compared with fixed bytes, and
+  src/golden/books is a ledger that the first version wrote.
+- That a ledger is private. The tests look at its modes, and don't run as a second user.
+- Which months and dates count as within a sentence.
+
+Generated commands are also compared with a day-by-day model of the spec.
 
 ## The code
 - src/rules: the credit rules, which only compute.
