@@ -5,6 +5,7 @@ import unix { FakeProcess }
 import rules/events { Sentence }
 import rules/ids { Id }
 import rules/ledgers { Refusal }
+import rules/samples { id, month, ten_years }
 
 with Fs, Disk, FileInfo, FileControl = FakeDisk.new()
 with Process = FakeProcess.new()
@@ -43,12 +44,16 @@ test "a folder with no ledger is left alone" {
   expect io.list_names("other").is_empty()
 }
 
-// Leaves a ledger whose enrollment was written by a command that was killed before the sync.
+// Does what a command does if it's killed before the sync.
+fn write_unsynced(entry: Entry) {
+  var (log, _) = recover("ledger")
+  with wal.Wal = edit log { _ = wal.write(records.encode(:entry(entry))) }
+  wal.crashed(log)
+}
+
 fn create_with_unsynced_entry() {
   create("ledger", 3)
-  var (log, _) = recover("ledger")
-  with wal.Wal = edit log { _ = wal.write(records.encode(:entry(enrollment(Ledger(3))))) }
-  wal.crashed(log)
+  write_unsynced(enrollment(Ledger(3)))
 }
 
 fn check_entry_lasts() {
@@ -78,6 +83,42 @@ test "an entry that was refused as already done lasts" {
   expect record("ledger", enrollment) fails Refusal.already_enrolled(prisoner())
   Fs.fullness = :not_full
   check_entry_lasts()
+}
+
+// Leaves a ledger with an unsynced posting, which it returns. Recovery always writes the log's last
+// block again, so the posting is long enough to fill several.
+fn create_with_unsynced_posting() -> Entry {
+  create("ledger", 3)
+  roster = List.filled_by(12, n => id("{n}".repeat(1000))) + [prisoner()]
+  for listed in roster { _ = record("ledger", _ => :enrollment(listed, ten_years())) }
+  posting = Entry.posting(month("2020-02"), Map.of(roster, listed => (listed, 4)))
+  write_unsynced(posting)
+  posting
+}
+
+// Once there's room, the posting is refused as already done, and it survives a power cut.
+fn check_posting_can_be_made_to_last(posting: Entry) {
+  Fs.fullness = :not_full
+  expect record("ledger", _ => posting) fails Refusal.against_rules(_, :month_already_posted(_))
+  Disk.restart(each(0..9))
+  expect read("ledger").account(prisoner())?.balance() == 4
+}
+
+test "an entry isn't called already done while the disk is too full to save it" {
+  posting = create_with_unsynced_posting()
+  Fs.failing_syncs = 1
+  expect io.sync("ledger/credit.0") fails _
+  Fs.fullness = :full
+  expect record("ledger", _ => posting) fails Failure(_)
+  check_posting_can_be_made_to_last(posting)
+}
+
+test "a history whose sync fails shows nothing while the disk is too full to repair the log" {
+  posting = create_with_unsynced_posting()
+  Fs.failing_syncs = 1
+  Fs.fullness = :full
+  expect read("ledger") fails Failure(_)
+  check_posting_can_be_made_to_last(posting)
 }
 
 test "a user who may only read a ledger is shown its entries, and they last" {
