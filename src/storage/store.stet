@@ -16,6 +16,9 @@ import ./records { Record }
 claim never uses wal.write except [append]
 claim never uses append except [create, record]
 
+// Only `recover` opens the log for writing, so its claim covers every refusal and repair.
+claim never uses wal.open_existing except [recover]
+
 const log_name = "credit"
 const others_may_write = 0o022
 
@@ -126,6 +129,11 @@ fn has_log_files(folder: Path) -> Bool {
 
 // Opens the log for writing, which drops any record that a crash left unfinished.
 fn recover(folder: Path) -> (wal.Writer, Ledger?) {
+  // Whatever an officer is told of this ledger, even that an entry is already there, will last.
+  claim if succeeds {
+    last wal.last_seq returned number and wal.wait_synced(n: number) returned true
+  }
+
   var ledger: Ledger? = none
   var log = wal.open_existing(folder, log_name, stored => records.replay(edit ledger, stored))
   log.disable_checkpoints()
