@@ -45,5 +45,7 @@ SPEC.md leaves these open. Each says what the program does today.
 - Restored days are vested from the petition's date, so a hearing on that date or later can take them.
 - Ids are ASCII letters, digits and `- _ . /`, and their case is ignored.
 - Commands that run at the same time take turns.
+- After a crash or a failed write, the next change needs room on the disk for a copy of the log.
+  Until there is some, it exits with 3, even if it would have been refused as already done.
 - Only the user who created the ledger can read or change it, unless they widen its permissions. So
   `init` refuses a folder that belongs to another user, or that other users can write to.

@@ -27,6 +27,7 @@ pub type Failure =
   | ledger_exists
   | folder_not_private
   | file_lost
+  | not_repaired
   | not_saved(system.FsError)
   | unconfirmed  // The record was written but not synced, so it may or may not last.
 
@@ -137,6 +138,12 @@ fn recover(folder: Path) -> (wal.Writer, Ledger?) {
   var ledger: Ledger? = none
   var log = wal.open_existing(folder, log_name, stored => records.replay(edit ledger, stored))
   log.disable_checkpoints()
+
+  // After a crash, opening copies the log to be sure of it. It opens even if there's no room to.
+  with wal.Wal = edit log {
+    if not wal.wait_synced(wal.last_seq()) { fail Failure.not_repaired }
+  }
+
   (log, ledger)
 }
 

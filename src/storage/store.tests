@@ -79,10 +79,25 @@ test "an entry that a history has shown lasts, even if the history's sync failed
 
 test "an entry that was refused as already done lasts" {
   create_with_unsynced_entry()
-  Fs.fullness = each(:not_full, :full)
+  if each(false, true) {
+    Fs.fullness = :full
+    expect record("ledger", enrollment) fails Failure.not_repaired
+    Fs.fullness = :not_full
+  }
+
   expect record("ledger", enrollment) fails Refusal.already_enrolled(prisoner())
-  Fs.fullness = :not_full
   check_entry_lasts()
+}
+
+test "a history can still be read when the disk is full" {
+  create("ledger", 3)
+  _ = record("ledger", enrollment)
+  Fs.fullness = :full
+  expect record("ledger", enrollment) fails Refusal.already_enrolled(prisoner())
+
+  // That command had no room to mark the log as whole again, so it now looks as if it had crashed.
+  expect record("ledger", enrollment) fails Failure.not_repaired
+  expect read("ledger").account(prisoner()) is not none
 }
 
 // Leaves a ledger with an unsynced posting, which it returns. Recovery always writes the log's last
@@ -109,7 +124,7 @@ test "an entry isn't called already done while the disk is too full to save it" 
   Fs.failing_syncs = 1
   expect io.sync("ledger/credit.0") fails _
   Fs.fullness = :full
-  expect record("ledger", _ => posting) fails Failure(_)
+  expect record("ledger", _ => posting) fails Failure.not_repaired
   check_posting_can_be_made_to_last(posting)
 }
 
@@ -117,7 +132,7 @@ test "a history whose sync fails shows nothing while the disk is too full to rep
   posting = create_with_unsynced_posting()
   Fs.failing_syncs = 1
   Fs.fullness = :full
-  expect read("ledger") fails Failure(_)
+  expect read("ledger") fails Failure.not_repaired
   check_posting_can_be_made_to_last(posting)
 }
 
