@@ -315,6 +315,16 @@ test "a ledger that has lost its files isn't mistaken for a new one" with scenar
   })
 }
 
+test "a ledger whose files were emptied isn't mistaken for a new one" with scenarios {
+  with_ledger(() => {
+    for name in ["credit.0", "credit.1"] { write_file("books/{name}", "") }
+    for command in ["books history A1", Change.post.command, "books init --vesting-months 3"] {
+      expect run_command(command)
+        == failure(3, "the ledger's files are empty. Restore the folder from a backup")
+    }
+  })
+}
+
 // The first version of the program wrote this folder, which has every kind of entry. Ledgers like
 // it are in use, so never write it again to make a test pass.
 const first_version = embed "golden/books/"
