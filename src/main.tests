@@ -325,6 +325,32 @@ test "a ledger whose files were emptied isn't mistaken for a new one" with scena
   })
 }
 
+// How many of a file's bytes are left, or none if it's gone. The log's first line has 15.
+const remains: List<Int?> = [none, 0, 1, 14, 15, 16, 63, 100, 1_000_000]
+
+fn cut_down(path: Str, left: Int?) {
+  contents = read_file_bytes(path) else panic("the file is missing")
+  if left is some(size) { write_file(path, contents.first_items(size)) } else { remove_file(path) }
+}
+
+test "whatever its log's files lose, a ledger is either whole or reported as damaged"
+    with scenarios {
+  with_ledger(() => {
+    whole = run_command("books history A1")
+    for name in ["credit.0", "credit.1"] { cut_down("books/{name}", each(remains)) }
+
+    if run_command("books history A1") == whole { return }
+
+    // It's still reported after other commands have had a go at it.
+    for _ in 0..2 {
+      for command in ["books history A1", Change.post.command, "books init --vesting-months 3"] {
+        ran = run_command(command)
+        expect ran.exit_code == 3 and ran.stdout == "" and not ran.stderr.contains("no ledger")
+      }
+    }
+  })
+}
+
 // The first version of the program wrote this folder, which has every kind of entry. Ledgers like
 // it are in use, so never write it again to make a test pass.
 const first_version = embed "golden/books/"
