@@ -45,6 +45,7 @@ internal fn store_failure(failure: store.Failure) -> Text {
     :folder_not_private =>
       "other users can write to that folder. Name a new one, or make it private"
     :file_lost => "one of the ledger's files is missing. Restore the folder from a backup"
+    :emptied => "the ledger's files are empty. Restore the folder from a backup"
     :not_repaired => "the disk has no room to repair the ledger. Free some, and try again"
     :not_saved(reason) => "nothing was recorded, because the disk refused it: {reason}"
     :unconfirmed => "the disk didn't confirm the entry. Run the same command again to be sure of it"

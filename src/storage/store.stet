@@ -2,6 +2,7 @@
 // never compacted, and each command rebuilds the ledger from it.
 pub module
 
+import error
 import file_details
 import io
 import system
@@ -27,6 +28,7 @@ pub type Failure =
   | ledger_exists
   | folder_not_private
   | file_lost
+  | emptied
   | not_repaired
   | not_saved(system.FsError)
   | unconfirmed  // The record was written but not synced, so it may or may not last.
@@ -67,6 +69,7 @@ fn sync_and_read(folder: Path) -> Ledger {
 
   var ledger: Ledger? = none
   wal.read(folder, log_name, stored => records.replay(edit ledger, stored))
+  if ledger is none { check_not_emptied(folder) }
   ledger else fail Failure.no_ledger
 }
 
@@ -121,8 +124,25 @@ fn check_log_exists(folder: Path) {
 // A crash in `create` can leave just one of the log's files, which is no ledger yet. But once the
 // log has been closed, and so has noted its end, a missing file means that entries were lost.
 fn check_no_file_is_lost(folder: Path) {
-  if io.exists("{folder}/{log_name}.end") and not has_log_files(folder) { fail Failure.file_lost }
+  if has_end_note(folder) and not has_log_files(folder) { fail Failure.file_lost }
 }
+
+// A log with no records is taken for a new one, whatever its note says, and opening it for writing
+// removes the note. So this only reads it, and leaves other damage for the opening to describe.
+fn check_not_emptied(folder: Path) {
+  if not has_end_note(folder) { return }
+  var is_empty = true
+  wal.read(folder, log_name, _ => {
+    is_empty = false
+    true
+  }) catch error.Error { cause: :damaged, .. } {
+    return
+  }
+
+  if is_empty { fail Failure.emptied }
+}
+
+fn has_end_note(folder: Path) -> Bool { io.exists("{folder}/{log_name}.end") }
 
 fn has_log_files(folder: Path) -> Bool {
   io.exists("{folder}/{log_name}.0") and io.exists("{folder}/{log_name}.1")
@@ -135,6 +155,7 @@ fn recover(folder: Path) -> (wal.Writer, Ledger?) {
     last wal.last_seq returned number and wal.wait_synced(n: number) returned true
   }
 
+  check_not_emptied(folder)
   var ledger: Ledger? = none
   var log = wal.open_existing(folder, log_name, stored => records.replay(edit ledger, stored))
   log.disable_checkpoints()

@@ -37,6 +37,23 @@ test "a ledger is created once" {
   expect read("ledger").vesting_months == 3
 }
 
+test "a ledger that the disk kept from being created isn't mistaken for one that was emptied" {
+  match each(0..3) {
+    0 => Fs.syncs_before_failure = each(0..16)
+    1 => Fs.failing_changes = [each(0..30)] + List.filled(each(0, 1000), 0)
+    else => Fs.free_bytes = each(0..130)
+  }
+
+  create("ledger", 3) catch _ {}
+  Fs.syncs_before_failure = none
+  Fs.failing_changes = []
+  Fs.free_bytes = 1_000_000
+  if each(false, true) { Disk.restart(each(0..9)) }
+
+  create("ledger", 3) catch Failure.ledger_exists {}
+  expect read("ledger").vesting_months == 3
+}
+
 test "a folder with no ledger is left alone" {
   io.make_folders("other")
   expect read("other") fails Failure.no_ledger
