@@ -189,6 +189,15 @@ test "today is the prison's own date" with scenarios {
   })
 }
 
+test "a history counts every entry, even if the clock is behind the latest" with scenarios {
+  with_ledger(() => {
+    _ = output("books post 2026-11", "A1 2\n")  // It vests on the day of the hearing.
+    _ = output("books hearing A1 I-1 2027-03-01 impose 10")
+    expect output("TZ=XXX23 books history A1")
+      .contains("Balance       1 day (1 vested and 0 unvested on 2027-03-01)")
+  })
+}
+
 test "mistakes about the ledger or the prisoner are reported" with scenarios {
   with_ledger(() => {
     expect run_command("books init --vesting-months 1")
