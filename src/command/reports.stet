@@ -1,7 +1,7 @@
 // What the officers read.
 import time { Date }
 import unicode
-import rules/accounts { Account }
+import rules/accounts { Account, Standing }
 import rules/events { Event, Restoration, Ruling, VestingMonths }
 import rules/ids { Id }
 import rules/ledgers { Entry, Ledger }
@@ -82,14 +82,14 @@ fn restoration_description(restoration: Restoration) -> Text {
 
 fn summary(account: Account, today: Date) -> Text {
   balance = account.balance()
-  vested = account.vested_on(today)
-  split = "{vested.with_commas()} vested and {(balance - vested).with_commas()} unvested"
+  Standing { date, vested, unvested } = account.standing(today)
+  split = "{vested.with_commas()} vested and {unvested.with_commas()} unvested"
   unicode.format_table(
     [
       ["Earned", days(account.earned)],
       ["Forfeited", days(account.forfeited)],
       ["Restored", days(account.restored)],
-      ["Balance", "{days(balance)} ({split} on {today})"],
+      ["Balance", "{days(balance)} ({split} on {date})"],
       ["Release date", "{account.release_date()} ({days(balance)} early)"],
     ],
     [],

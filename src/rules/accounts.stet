@@ -80,6 +80,19 @@ pub fn Account.vested_on(self, date: Date) -> Int {
   @history.sum(event => event.vested_change(date, @vesting_months))
 }
 
+// How the balance divides on `date`.
+pub data Standing { date: Date, vested: Int, unvested: Int }
+
+pub fn Account.standing(self, today: Date) -> Standing {
+  // The two parts make up the balance, and neither is negative.
+  claim result.vested == vested_credit(@history, result.date, @vesting_months)
+  claim result.vested + result.unvested == balance_of(@history)
+  claim result.vested >= 0 and result.unvested >= 0
+
+  vested = @vested_on(today)
+  Standing { date: today, vested, unvested: @balance() - vested }
+}
+
 // The most that a hearing on `date` may take. If a later hearing was entered first, it has to leave
 // the days that one took.
 pub fn Account.forfeitable_on(self, date: Date) -> Int {
