@@ -32,7 +32,9 @@ SPEC.md leaves these open. Each says what the program does today.
 ## Other rules
 - The vesting period is set when the ledger is created, and is the same for every prisoner.
 - A month can be posted once it's over. A hearing or a petition can't be dated after today, in the
-  machine's time zone.
+  machine's time zone, or the one that TZ names.
+- A history divides the balance into vested and unvested days as of today. If the clock is behind the
+  prisoner's latest entry, it uses that entry's date.
 - Months and hearings must fall within the prisoner's sentence, and the credit earned can't add up to
   more than the sentence's length.
 - Months may be posted in any order, and a prisoner who was left out of one can be posted later. A

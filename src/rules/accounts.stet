@@ -89,8 +89,20 @@ pub fn Account.standing(self, today: Date) -> Standing {
   claim result.vested + result.unvested == balance_of(@history)
   claim result.vested >= 0 and result.unvested >= 0
 
-  vested = @vested_on(today)
-  Standing { date: today, vested, unvested: @balance() - vested }
+  // It's as of today, unless an entry is dated later. The clock may have been set back since.
+  claim result.date >= today
+  claim result.date == today or any event in @history { event.date() == result.date }
+
+  var date = today
+  for at, event in @history {
+    invariant date >= today and every seen in @history[..at] { seen.date() <= date }
+    invariant date == today or any seen in @history { seen.date() == date }
+
+    date = max(date, event.date())
+  }
+
+  vested = @vested_on(date)
+  Standing { date, vested, unvested: @balance() - vested }
 }
 
 // The most that a hearing on `date` may take. If a later hearing was entered first, it has to leave
