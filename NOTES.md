@@ -9,15 +9,27 @@ SPEC.md leaves these open. Each says what the program does today.
 2. **When does credit start being held?** On the first day after the month that earned it, however
    late that month is posted, so slow paperwork doesn't move a vesting date.
 3. **Does unvested credit count toward the release date?** Yes. The whole balance does.
-4. **What if a hearing is entered after one with a later date?** It's accepted, but it can't take
-   days that the later hearing has already taken, since a recorded outcome never changes.
+4. **What if entries are made out of order?** They're accepted, and a recorded outcome never changes.
+   So a hearing can't take days that a later one has already taken, nor those of a month that's
+   posted after it. Its line in the history says "no more vested credit" in both cases, though the
+   lines above it may show vested days.
 5. **How is a mistaken entry corrected?** It isn't: nothing is ever edited or removed. A petition
-   can undo a forfeiture, but a wrong accrual or sentence stays.
+   can undo a forfeiture, but a wrong accrual or sentence stays. That includes 400 days typed for 4,
+   since a month has no limit of its own, and a roster whose last line was cut from `A1 15` to `A1 1`.
 6. **Should `history` repair the log after every crash?** It does so only when its own sync fails,
-   so that it otherwise needs no right to write. That leaves one hole in rule 5. Say that a command
-   is killed before it confirms its entry, the disk fails to sync that entry, and the repair is also
-   killed or fails. A later `history` can then show the entry, and a power cut lose it. Running the
-   killed command again makes it last.
+   so that it otherwise needs no right to write, and works on a full disk. That leaves one hole in
+   rule 5. Say that a command is killed before it confirms its entry, and some sync of that entry
+   fails with no repair after it. A later `history` can then show the entry, and a power cut lose it.
+   Running the killed command again, until it's recorded or refused as already done, makes it last.
+7. **Does a sentence stop earning and losing credit at the release date?** No, only at its enrolled
+   end, since the ledger isn't told of releases. Months after the release date can be posted, and move
+   it earlier still. A hearing after it is accepted, and moves it later.
+8. **Should a ledger whose credit.end is missing or empty be refused?** It's accepted, since a crash
+   can leave it so. But that file is how a log that has lost its last entries is noticed. A copy that
+   was cut short in both files gives an older release date, with no warning.
+9. **Should every command check that the ledger is still private?** Only `init` does, so that the
+   creator can share it. Nor does `init` check the folders above it, and a user who can write to one
+   of those may be able to swap the whole ledger for another.
 
 ## Rules that must always hold
 1. A forfeiture never takes more than the credit that is vested on the hearing date, and unvested

@@ -49,7 +49,8 @@ a file, as in `post 2025-02 roster.txt`.
 ## Crashes and backups
 Each change is one record in a write-ahead log, and a hearing's record includes its outcome. After a
 crash, or exit code 3, run the same command again: it's either recorded then, or refused as already
-done. To back up a ledger, copy its whole folder while no command is running.
+done. To back up a ledger, copy its whole folder while no command is running, and check that the copy
+finished. One that was cut short may open with no warning, and lack the latest entries.
 
 Every command replays the whole log. With 3,000 prisoners and 30 years of months, that's 7 MB on
 disk, and takes about 0.4 s and 130 MB of memory.
@@ -63,8 +64,9 @@ disk, and takes about 0.4 s and 130 MB of memory.
   incident.
 - A prisoner's history is exactly what the ledger's entries say of them, and their balance is its
   accruals, minus its forfeitures, plus its restorations.
+- A balance divides into vested and unvested days, and neither is ever negative.
 - The release date is the end that the prisoner was enrolled with, less that balance, and it always
-  falls within the sentence. Printing the balance and the date is only tested.
+  falls within the sentence. Printing these numbers and the date is only tested.
 
 **Proved of the commands:**
 - A command logs one record at most, which says what the officer asked for. Reading the command line
@@ -74,7 +76,8 @@ disk, and takes about 0.4 s and 130 MB of memory.
   If the disk fails or the command is killed, the hearing has to be run again.
 - No hearing or petition is logged with a date after today, and no month before it's over. Working
   out today's date is only tested.
-- A change is confirmed only once the log has reported its record synced.
+- A change is confirmed only once the log has reported its record synced. It's refused as already
+  done only once the log has reported the same of the records that were recovered.
 
 **Proved of recovery:**
 - A record reads back as it was written, and one is logged only if replay would accept it after the
@@ -85,7 +88,8 @@ disk, and takes about 0.4 s and 130 MB of memory.
   that no other command writes in between, is only tested.
 
 **Checked on every run:** each stored entry is put through the rules again as it's replayed. A log
-that breaks them, is damaged, or is shorter than when it was last closed is refused.
+that breaks them or is damaged is refused. So is one that's shorter than when it was last closed, as
+long as the note of its length, credit.end, is intact.
 
 **Only tested,** besides what's named above:
 - Recovery from a kill, a power cut or a failing disk at each file operation, and commands that run
