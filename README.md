@@ -76,14 +76,15 @@ disk, and takes about 0.4 s and 130 MB of memory.
   If the disk fails or the command is killed, the hearing has to be run again.
 - No hearing or petition is logged with a date after today, and no month before it's over. Working
   out today's date is only tested.
-- A change is confirmed only once the log has reported its record synced. It's refused as already
-  done only once the log has reported the same of the records that were recovered.
+- A change is confirmed only once the log has reported its record synced.
 
 **Proved of recovery:**
 - A record reads back as it was written, and one is logged only if replay would accept it after the
   records that were recovered.
 - Replaying a stored entry applies it exactly once. A record that's unreadable, out of place or
   against the rules is refused, and changes nothing.
+- Recovery succeeds only once the log has reported that what it replayed is synced. A history doesn't
+  usually run recovery, so that what it shows will last is only tested.
 - These proofs stop at the log library. That every stored record is replayed, once and in order, and
   that no other command writes in between, is only tested.
 
