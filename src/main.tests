@@ -360,6 +360,30 @@ test "whatever its log's files lose, a ledger is either whole or reported as dam
   })
 }
 
+const warning = "conduct: warning: this ledger wasn't closed cleanly. "
+  + "If it's a copy, it may lack the latest entries\n"
+
+// The ledger is in books/. A1 is sentenced for 2020, and has earned 15 days a month until August.
+fn with_eight_months(scene: fn()) {
+  scenarios.run(main, autostart: false, () => {
+    expect run_command("books init --vesting-months 0").exit_code == 0
+    _ = output("books enroll A1 --start 2020-01-01 --end 2020-12-31")
+    for month in 1..=8 { _ = output("books post 2020-0{month}", "A1 15\n") }
+    scene()
+  })
+}
+
+test "a backup that was cut short comes with a warning" with scenarios {
+  with_eight_months(() => {
+    expect output("books history A1").contains("Release date  2020-09-02")
+    cut_down("books/credit.0", 300)
+    cut_down("books/credit.end", 0)
+    ran = run_command("books history A1")
+    expect ran.exit_code == 0 and ran.stdout.contains("Release date  2020-10-02")
+    expect ran.stderr == warning
+  })
+}
+
 // The first version of the program wrote this folder, which has every kind of entry. Ledgers like
 // it are in use, so never write it again to make a test pass.
 const first_version = embed "golden/books/"
