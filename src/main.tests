@@ -384,6 +384,126 @@ test "a backup that was cut short comes with a warning" with scenarios {
   })
 }
 
+// What a ledger's folder holds. A file that's missing is none.
+data Files { log_0: List<u8>?, log_1: List<u8>?, note: List<u8>? }
+
+fn files() -> Files {
+  Files {
+    log_0: read_file_bytes("books/credit.0"),
+    log_1: read_file_bytes("books/credit.1"),
+    note: read_file_bytes("books/credit.end"),
+  }
+}
+
+fn put(path: Str, contents: List<u8>?) {
+  if contents is some(bytes) { write_file(path, bytes) } else { remove_file(path) }
+}
+
+fn Files.restore(self) {
+  put("books/credit.0", @log_0)
+  put("books/credit.1", @log_1)
+  put("books/credit.end", @note)
+}
+
+// Leaves what a command does if it's killed just after writing September's record.
+fn post_september_and_crash() {
+  note = files().note
+  _ = output("books post 2020-09", "A1 1")
+  log = files().log_0 else panic("the log is missing")
+  cut_down("books/credit.0", log.find_last(' ').map(at => log[..at].find_last('\n') else 0))
+  put("books/credit.end", note)
+}
+
+// What a ledger has been through when it's copied. A repair moves its log to credit.1.
+type Past = closed | crashed | repaired | repaired_and_closed
+
+fn Past.happen(self) {
+  if self is :closed { return }
+  post_september_and_crash()
+  if self is :crashed { return }
+  expect run_command("books post 2020-09", "A1 1").exit_code == 1
+  if self is :repaired_and_closed { _ = run_command("books post 2020-10", "A1 0") }
+}
+
+// The file whole, missing, empty, and cut before, at and after the end of each line.
+fn cuts_of(file: List<u8>?) -> List<List<u8>?> {
+  whole = file else return [none]
+  var cuts: List<List<u8>?> = [none, some([])]
+  for at, byte in whole {
+    if byte == '\n' and whole.get(at + 1) != '\n' {
+      for size in at..=at + 2 { cuts.push_unique(copy whole.first_items(size)) }
+    }
+  }
+
+  cuts.push_unique(copy whole)
+  cuts
+}
+
+const each_command: List<Text> = [
+  "books history A1",
+  "books init --vesting-months 0",
+  "books enroll B2 --start 2020-01-01 --end 2020-12-31",
+  "books hearing A1 I-1 2020-10-05 impose 200",
+]
+
+// Copies in which one log file is cut anywhere, the other is whole, empty or missing, and the note
+// is cut anywhere.
+fn Files.cut_copies(self) -> List<Files> {
+  var copies = List<Files>()
+  for note in cuts_of(@note) {
+    for log_0 in cuts_of(@log_0) {
+      for log_1 in [@log_1, some([]), none] { copies.push_unique(Files { log_0, log_1, note }) }
+    }
+
+    for log_1 in cuts_of(@log_1) {
+      for log_0 in [@log_0, some([]), none] { copies.push_unique(Files { log_0, log_1, note }) }
+    }
+  }
+
+  copies
+}
+
+// Every entry in these tests names A1.
+fn Files.has_entries(self) -> Bool { [@log_0, @log_1].any(log => log?.contains("A1") == true) }
+
+test "the first command on a copy that was cut short is right, is refused or warns" with scenarios {
+  set_time_limit(120s)
+  (past, command) = (each(Past.all), each(each_command))
+  with_eight_months(() => {
+    past.happen()
+    whole = files()
+    right = (run_command(command).stdout, run_command("books history A1").stdout)
+
+    for backup in whole.cut_copies() {
+      backup.restore()
+      ran = run_command(command)
+      if ran.exit_code == 3 or ran.stderr.count(warning) == 1 { continue }
+
+      // An init that was cut short leaves just the same.
+      if ran.stdout.starts_with("Created") and backup.note is none and not backup.has_entries() {
+        continue
+      }
+
+      expect (ran.stdout, run_command("books history A1").stdout) == right
+    }
+  })
+}
+
+test "however much of credit.end is lost, a command warns once and does the same" with scenarios {
+  command = each(each_command + ["books history C3", "books hearing C3 I-1 2020-10-05 dismiss"])
+  with_eight_months(() => {
+    whole = files()
+    usual = run_command(command)
+    expect not usual.stderr.contains("warning")
+
+    for left in [none] + List.filled_by(whole.note?.size else 0, size => some(size)) {
+      whole.restore()
+      cut_down("books/credit.end", left)
+      expect run_command(command) == CommandResult { ..usual, stderr: warning + usual.stderr }
+    }
+  })
+}
+
 // The first version of the program wrote this folder, which has every kind of entry. Ledgers like
 // it are in use, so never write it again to make a test pass.
 const first_version = embed "golden/books/"
