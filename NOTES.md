@@ -24,9 +24,10 @@ SPEC.md leaves these open. Each says what the program does today.
 7. **Does a sentence stop earning and losing credit at the release date?** No, only at its enrolled
    end, since the ledger isn't told of releases. Months after the release date can be posted, and move
    it earlier still. A hearing after it is accepted, and moves it later.
-8. **Should a ledger whose credit.end is missing or empty be refused?** It's accepted, since a crash
-   can leave it so. But that file is how a log that has lost its last entries is noticed. A copy that
-   was cut short in both files gives an older release date, with no warning.
+8. **Should a credit.end that's whole but out of date bring the warning too?** It doesn't, since the
+   log library doesn't tell, and its files can look the same with no crash. So a cut copy can silently
+   lack an entry whose command was killed before confirming it. A copy that's made over an older
+   backup, and keeps that one's credit.end, can lack anything newer than that backup.
 9. **Should every command check that the ledger is still private?** Only `init` does, so that the
    creator can share it. Nor does `init` check the folders above it, and a user who can write to one
    of those may be able to swap the whole ledger for another.
@@ -40,6 +41,8 @@ SPEC.md leaves these open. Each says what the program does today.
    restorations in the stored history.
 5. What an officer was told is recorded survives a crash, and nothing is ever half-recorded.
 6. Running a command again never credits a month, punishes an incident or grants a petition twice.
+7. The first command on a copy that was cut short gives the whole ledger's answer, a refusal or the
+   warning. Question 8 has the cases that can't be told. A cleanly closed ledger never gets the warning.
 
 ## Other rules
 - The vesting period is set when the ledger is created, and is the same for every prisoner.

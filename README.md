@@ -49,8 +49,18 @@ a file, as in `post 2025-02 roster.txt`.
 ## Crashes and backups
 Each change is one record in a write-ahead log, and a hearing's record includes its outcome. After a
 crash, or exit code 3, run the same command again: it's either recorded then, or refused as already
-done. To back up a ledger, copy its whole folder while no command is running, and check that the copy
-finished. One that was cut short may open with no warning, and lack the latest entries.
+done.
+
+To back up a ledger, copy its whole folder to a new place while no command is running, and check that
+the copy finished. The file credit.end notes the log's length, and a log that's shorter is refused. If
+credit.end itself is missing, empty or cut short, each command works as usual, and prints this on
+standard error:
+
+    conduct: warning: this ledger wasn't closed cleanly. If it's a copy, it may lack the latest entries
+
+A crash can cause that too. The warning stops once a command writes an entry, since that writes
+credit.end again. A history or a refused command doesn't stop it. Entries that a copy lacks don't come
+back, so check the copy before you record anything in it.
 
 Every command replays the whole log. With 3,000 prisoners and 30 years of months, that's 7 MB on
 disk, and takes about 0.4 s and 130 MB of memory.

@@ -235,7 +235,7 @@ table Change    | command: Str {
 
 const histories: List<Text> = ["books history A1", "books history B2", "books history C3"]
 
-// The log's note of its own length holds no entries. It isn't synced, so it may lag after a crash.
+// The log's note of its own length holds no entries. It's written last, so a crash can lose it.
 const end_note: List<Text> = ["books/credit.end"]
 
 fn with_forfeiture(scene: fn()) {
@@ -266,8 +266,23 @@ test "whatever fails, a change is recorded whole or not at all" with scenarios {
   )
 }
 
+type WarningFilter {}
+
+WarningFilter is Log {
+  forward record, is_enabled
+
+  fn line(self, line: LogLine) {
+    if "{line}\n" != warning { Log.line(line) }
+  }
+}
+
+// A crash may leave the warning, which `check_all_or_nothing` would take for part of the ledger.
+fn main_without_warning() -> u8 {
+  with Log = WarningFilter {} { main() }
+}
+
 test "whatever fails, a ledger is created whole or not at all" with scenarios {
-  scenarios.run(main, autostart: false, () => {
+  scenarios.run(main_without_warning, autostart: false, () => {
     check_all_or_nothing(
       "books init --vesting-months 3",
       reads: ["books history A1"],
@@ -466,13 +481,21 @@ fn Files.cut_copies(self) -> List<Files> {
 // Every entry in these tests names A1.
 fn Files.has_entries(self) -> Bool { [@log_0, @log_1].any(log => log?.contains("A1") == true) }
 
+// What the command prints, and the history after it.
+fn answers(command: Str) -> (Text, Text) {
+  (run_command(command).stdout, run_command("books history A1").stdout)
+}
+
 test "the first command on a copy that was cut short is right, is refused or warns" with scenarios {
   set_time_limit(120s)
   (past, command) = (each(Past.all), each(each_command))
   with_eight_months(() => {
+    closed = files()
+    until_august = answers(command)
+    closed.restore()
     past.happen()
     whole = files()
-    right = (run_command(command).stdout, run_command("books history A1").stdout)
+    right = answers(command)
 
     for backup in whole.cut_copies() {
       backup.restore()
@@ -484,7 +507,11 @@ test "the first command on a copy that was cut short is right, is refused or war
         continue
       }
 
-      expect (ran.stdout, run_command("books history A1").stdout) == right
+      // So does a crash in the middle of September's record, which was never confirmed.
+      given = (ran.stdout, run_command("books history A1").stdout)
+      if past is :crashed and backup.note == whole.note and given == until_august { continue }
+
+      expect given == right
     }
   })
 }
@@ -501,6 +528,48 @@ test "however much of credit.end is lost, a command warns once and does the same
       cut_down("books/credit.end", left)
       expect run_command(command) == CommandResult { ..usual, stderr: warning + usual.stderr }
     }
+  })
+}
+
+test "the warning stops once a change has been recorded" with scenarios {
+  with_eight_months(() => {
+    cut_down("books/credit.end", each(none, some(0), some(9)))
+    expect run_command("books history A1").stderr == warning
+    expect run_command("books post 2020-08", "A1 0").stderr
+      == warning + "conduct: prisoner A1: 2020-08 is already posted\n"
+    expect run_command("books post 2020-10", "A1 0")
+      == CommandResult { stdout: "Posted 2020-10: 0 days for 1 prisoner.\n", stderr: warning }
+    if each(false, true) { power_loss() }
+    _ = output("books history A1")
+  })
+}
+
+test "a history warns once, even if the disk is full or it has to repair the log" with scenarios {
+  with_eight_months(() => {
+    whole = output("books history A1")
+    cut_down("books/credit.end", 0)
+    is_full = each(true, false)
+    scenarios.main_host().edit_disk(disk => {
+      if is_full { disk.fullness = :full } else { disk.failing_syncs = 1 }
+    })
+
+    expect run_command("books history A1") == CommandResult { stdout: whole, stderr: warning }
+  })
+}
+
+test "commands that run at once on a closed ledger get no warning" with scenarios {
+  with_ledger(() => {
+    _ = tasks.map_index(60, n => {
+      _ = tasks.sleep(7ms * n)
+      ran = run_command(
+        if n % 3 == 0 {
+          "books history A1"
+        } else {
+          "books hearing A1 I-{n / 2} 2026-05-10 dismiss"
+        }
+      )
+      expect ran.stderr == "" or ran.stderr.starts_with("conduct: prisoner A1: incident")
+    })
   })
 }
 

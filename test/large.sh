@@ -5,14 +5,18 @@ set -eu
 prisoners=1000
 
 "$PROGRAM" books init --vesting-months 6
+
+# Each command closes the log at a new length, and the next mustn't take that for a crash.
 for n in $(seq $prisoners); do
   "$PROGRAM" books enroll "A$n" --start 2020-01-01 --end 2040-01-01 > /dev/null
-done
+done 2> warnings
 
 seq $prisoners | sed 's/.*/A& 4/' > roster
 for year in $(seq 2020 2024); do
   for month in $(seq -w 12); do "$PROGRAM" books post "$year-$month" roster > /dev/null; done
-done
+done 2>> warnings
+
+if grep . warnings; then exit 1; fi
 
 # The 54 months up to June 2024 have vested.
 "$PROGRAM" books hearing "A$prisoners" I-1 2025-01-01 impose 1000

@@ -47,6 +47,7 @@ pub fn create(folder: Path, vesting_months: VestingMonths) {
   (log, ledger) = recover(folder)
   if ledger is not none { fail Failure.ledger_exists }
   append(log, :header(vesting_months))
+  sync_end_note(folder)
 }
 
 pub fn read(folder: Path) -> Ledger {
@@ -69,7 +70,7 @@ fn sync_and_read(folder: Path) -> Ledger {
 
   var ledger: Ledger? = none
   wal.read(folder, log_name, stored => records.replay(edit ledger, stored))
-  if ledger is none { check_not_emptied(folder) }
+  if ledger is none { check_not_emptied(folder) } else { warn_unless_closed(folder) }
   ledger else fail Failure.no_ledger
 }
 
@@ -97,6 +98,7 @@ pub fn record<E>(folder: Path, decide: fn(Ledger) -> Entry fails E) -> Recorded 
   entry = decide(ledger)
   if ledger.refusal(entry) is some(refusal) { fail refusal }
   append(log, :entry(entry))
+  sync_end_note(folder)
   ledger.apply(entry)
   Recorded { entry, ledger }
 }
@@ -142,6 +144,17 @@ fn check_not_emptied(folder: Path) {
   if is_empty { fail Failure.emptied }
 }
 
+// Without a whole note, the log can't tell that it has lost its last entries. Call this during the
+// command's turn, or a note that another command is still writing will look like a crash.
+fn warn_unless_closed(folder: Path) {
+  // A note that can't be read vouches for nothing. A whole one is a line between two newlines.
+  note = io.read("{folder}/{log_name}.end") catch _ { [] }
+  if note.size > 1 and note.ends_with("\n") { return }
+  Log.line(
+    "conduct: warning: this ledger wasn't closed cleanly. If it's a copy, it may lack the latest entries"
+  )
+}
+
 fn has_end_note(folder: Path) -> Bool { io.exists("{folder}/{log_name}.end") }
 
 fn has_log_files(folder: Path) -> Bool {
@@ -159,6 +172,7 @@ fn recover(folder: Path) -> (wal.Writer, Ledger?) {
   var ledger: Ledger? = none
   var log = wal.open_existing(folder, log_name, stored => records.replay(edit ledger, stored))
   log.disable_checkpoints()
+  if ledger is not none { warn_unless_closed(folder) }
 
   // After a crash, opening copies the log to be sure of it. It opens even if there's no room to.
   with wal.Wal = edit log {
@@ -188,4 +202,13 @@ fn append(take log: wal.Writer, record: Record) {
       () => wal.run_writer(dump: _ => false, can_replay: _ => false),
     )
   }
+}
+
+// The log doesn't sync its note, so a power cut could leave a closed ledger's missing or out of
+// date. The record is safe by now, so a failure here isn't the command's.
+fn sync_end_note(folder: Path) {
+  {
+    io.sync("{folder}/{log_name}.end")
+    io.sync(folder)
+  } catch io.Error(_) {}
 }
