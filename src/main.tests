@@ -531,6 +531,15 @@ test "however much of credit.end is lost, a command warns once and does the same
   })
 }
 
+const file_lost = "one of the ledger's files is missing. Restore the folder from a backup"
+
+test "a copy that holds only credit.0 is reported as missing a file" with scenarios {
+  with_eight_months(() => {
+    for name in ["credit.1", "credit.end"] { remove_file("books/{name}") }
+    for command in each_command { expect run_command(command) == failure(3, file_lost) }
+  })
+}
+
 test "the warning stops once a change has been recorded" with scenarios {
   with_eight_months(() => {
     cut_down("books/credit.end", each(none, some(0), some(9)))
