@@ -540,6 +540,37 @@ test "a copy that holds only credit.0 is reported as missing a file" with scenar
   })
 }
 
+test "a copy that has entries and lacks a log file is reported as such, and left as it is"
+    with scenarios {
+  (past, command) = (each(Past.all), each(each_command))
+  with_eight_months(() => {
+    past.happen()
+    whole = files()
+    for backup in whole.cut_copies() {
+      if backup.log_0 is not none and backup.log_1 is not none { continue }
+
+      // A file with no entries shows that it had a partner, if it's whole.
+      is_whole = backup.log_0 == whole.log_0 or backup.log_1 == whole.log_1
+      if not backup.has_entries() and not is_whole { continue }
+
+      backup.restore()
+      expect run_command(command) == failure(3, file_lost)
+      expect files() == backup and read_file_bytes("books/credit.torn") is none
+    }
+  })
+}
+
+test "an init that left only the start of credit.0 can be run again" with scenarios {
+  with_eight_months(() => {
+    for name in ["credit.1", "credit.end"] { remove_file("books/{name}") }
+    cut_down("books/credit.0", each(0, 1, 15, 20))
+    expect run_command("books history A1")
+      == failure(3, "that folder has no ledger. Create one with init")
+    expect run_command("books init --vesting-months 3").exit_code == 0
+    _ = output("books enroll A1 --start 2020-01-01 --end 2020-12-31")
+  })
+}
+
 test "the warning stops once a change has been recorded" with scenarios {
   with_eight_months(() => {
     cut_down("books/credit.end", each(none, some(0), some(9)))

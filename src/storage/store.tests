@@ -201,6 +201,14 @@ test "a ledger isn't created in another user's folder" {
   expect io.list_names("ledger").is_empty()
 }
 
+test "a lost file is reported even in a folder that isn't private" {
+  create("ledger", 3)
+  _ = record("ledger", enrollment)
+  for name in ["credit.1", "credit.end"] { io.remove("ledger/{name}") }
+  file_details.chmod("ledger", 0o775)
+  expect create("ledger", 3) fails Failure.file_lost
+}
+
 test "permissions that the creator has widened stay that way" {
   create("ledger", 3)
   file_details.chmod("ledger", 0o770)
