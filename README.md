@@ -62,6 +62,10 @@ A crash can cause that too. The warning stops once a command writes an entry, si
 credit.end again. A history or a refused command doesn't stop it. Entries that a copy lacks don't come
 back, so check the copy before you record anything in it.
 
+A copy that lacks credit.0 or credit.1 is refused by every command, with exit code 3, and left as it
+is. But one that stopped before its first record, and has no credit.end, looks like an `init` that was
+cut short. It counts as no ledger, and `init` can be run on it.
+
 Every command replays the whole log. With 3,000 prisoners and 30 years of months, that's 7 MB on
 disk, and takes about 0.4 s and 130 MB of memory.
 

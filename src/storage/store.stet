@@ -21,6 +21,7 @@ claim never uses append except [create, record]
 claim never uses wal.open_existing except [recover]
 
 const log_name = "credit"
+const new_ledger_bytes = 35  // the log's first line, and the header
 const others_may_write = 0o022
 
 pub type Failure =
@@ -41,9 +42,11 @@ pub fn create(folder: Path, vesting_months: VestingMonths) {
   claim if succeeds { append(record: :header(vesting_months)) returned _ }
 
   io.make_private_folders(folder)
+
+  // If the folder is closed to this user, the next check says why.
+  check_no_file_is_lost(folder) catch io.Error { reason: :denied, .. } {}
   check_is_private(folder)
   _turn = io.lock("{folder}/")
-  check_no_file_is_lost(folder)
   (log, ledger) = recover(folder)
   if ledger is not none { fail Failure.ledger_exists }
   append(log, :header(vesting_months))
@@ -124,9 +127,14 @@ fn check_log_exists(folder: Path) {
 }
 
 // A crash in `create` can leave just one of the log's files, which is no ledger yet. But once the
-// log has been closed, and so has noted its end, a missing file means that entries were lost.
+// log holds a record or has noted its end, a missing file was lost. `has_log_files` is asked last,
+// so that an `init` that's under way can't look like a loss.
 fn check_no_file_is_lost(folder: Path) {
-  if has_end_note(folder) and not has_log_files(folder) { fail Failure.file_lost }
+  was_begun = has_end_note(folder) or [0, 1].any(number => {
+    io.stat("{folder}/{log_name}.{number}") is some(file) and file.size >= new_ledger_bytes
+  })
+
+  if was_begun and not has_log_files(folder) { fail Failure.file_lost }
 }
 
 // A log with no records is taken for a new one, whatever its note says, and opening it for writing
