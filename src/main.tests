@@ -613,6 +613,25 @@ test "commands that run at once on a closed ledger get no warning" with scenario
   })
 }
 
+fn earns_too_much(prisoner: Str, month: Str, most: Str) -> CommandResult {
+  reason = "{month} can earn at most {most}, or the release date would be before it began"
+  failure(1, "prisoner {prisoner}: {reason}")
+}
+
+test "no credit is earned for a month that it would put after the release date" with scenarios {
+  with_eight_months(() => {
+    expect run_command("books post 2020-09", each("A1 2", "A1 15"))
+      == earns_too_much("A1", "2020-09", "1 day")
+    _ = output("books post 2020-09", "A1 1")
+    for month in ["2020-10", "2020-11", "2020-12"] {
+      expect run_command("books post {month}", "A1 1") == earns_too_much("A1", month, "0 days")
+      _ = output("books post {month}", "A1 0")
+    }
+
+    expect output("books history A1").contains("Release date  2020-09-01")
+  })
+}
+
 // The first version of the program wrote this folder, which has every kind of entry. Ledgers like
 // it are in use, so never write it again to make a test pass.
 const first_version = embed "golden/books/"
