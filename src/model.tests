@@ -20,11 +20,14 @@ type Step =
   | dismiss(Incident, Day)
   | restore(Incident, Petition, Day, Count)
 
+const far_end = Date { year: 2030, month: 1, day: 1 }
+
 data Hearing { incident: Incident, day: Day, taken: Int }
 data Grant { incident: Incident, petition: Petition, day: Day, days: Int }
 
 data Model {
   vesting: Vesting,
+  end: Date,
   months: Map<Int, Int> = Map(),
   hearings: List<Hearing> = [],
   grants: List<Grant> = [],
@@ -67,11 +70,24 @@ fn Model.grant(edit self, grant: Grant) -> Bool {
   true
 }
 
+// The release date, counting only this month's days and what happened up to its end.
+fn Model.release_if_posted(self, month: Month, days: Int) -> Date {
+  var balance = days
+  for earlier in 1..=month {
+    balance += @months.get(earlier) else 0
+    balance += @grants.filter(grant => grant.day.month == earlier).sum(grant => grant.days)
+    balance -= @hearings.filter(held => held.day.month == earlier).sum(held => held.taken)
+  }
+
+  @end.plus_days(-balance) else panic("out of range")
+}
+
 // Returns whether the step is accepted.
 fn Model.follow(edit self, step: Step) -> Bool {
   match step {
     :post(month, days) => {
       if @months.has(month) { return false }
+      if @release_if_posted(month, days) < Date { year: 2025, month, day: 1 } { return false }
       @months[month] = days
       true
     }
@@ -121,17 +137,17 @@ fn check_history(prisoner: Prisoner, model: Model) {
   expect rows.sum(row => number_in(row, 1)) == totals[3]
   expect rows.all(row => number_in(row, 2) >= 0)
   expect summary.lines()[..4].map(line => number_in(line, 1)) == totals
-  release = Date { year: 2030, month: 1, day: 1 }.plus_days(-totals[3]) else panic("out of range")
+  release = model.end.plus_days(-totals[3]) else panic("out of range")
   expect summary.contains("Release date  {release} ")
 }
 
-fn check_against_model(vesting: Vesting, steps: [(Prisoner, Step)]) {
+fn check_against_model(vesting: Vesting, end: Date, steps: [(Prisoner, Step)]) {
   _ = run_command("books init --vesting-months {vesting}")
   for prisoner in 1..=2 {
-    _ = run_command("books enroll A{prisoner} --start 2025-01-01 --end 2030-01-01")
+    _ = run_command("books enroll A{prisoner} --start 2025-01-01 --end {end}")
   }
 
-  var models = List.filled(2, Model { vesting })
+  var models = List.filled(2, Model { vesting, end })
   for (prisoner, step) in steps {
     edit model = models[prisoner - 1]
     expect run_step(prisoner, step) == if model.follow(step) { 0 } else { 1 }
@@ -142,7 +158,7 @@ fn check_against_model(vesting: Vesting, steps: [(Prisoner, Step)]) {
 
 test "the program agrees with the model" (vesting: Vesting, steps: List<(Prisoner, Step)>)
     with scenarios {
-  scenarios.run(commands.run, autostart: false, () => check_against_model(vesting, steps))
+  scenarios.run(commands.run, autostart: false, () => check_against_model(vesting, far_end, steps))
 }
 
 fn random_step(edit rng: random.Rng) -> Step {
@@ -162,5 +178,22 @@ test "the program agrees with the model over a busy year" with scenarios {
   var steps: List<(Prisoner, Step)> = [(1, :post(1, 6)), (1, :post(3, 4))]
   for _ in 0..40 { steps.push((1, random_step(edit rng))) }
   vesting = rng.below(4)
-  scenarios.run(commands.run, autostart: false, () => check_against_model(vesting, steps))
+  scenarios.run(commands.run, autostart: false, () => check_against_model(vesting, far_end, steps))
+}
+
+// The sentence ends with the year, and a month earns enough to bring the release into the autumn.
+test "the program agrees with the model around the release date" with scenarios {
+  var rng = random.new(each(0..60))
+  var steps = List<(Prisoner, Step)>()
+  for month in 1..=8 {
+    if rng.below(8) > 0 { steps.push((1, :post(month, 6 + rng.below(4)))) }
+  }
+
+  for _ in 0..40 {
+    late_month = Step.post(10 + rng.below(3), 1 + rng.below(9))
+    steps.push((1, if rng.below(3) == 0 { late_month } else { random_step(edit rng) }))
+  }
+
+  (vesting, end) = (rng.below(4), Date { year: 2025, month: 12, day: 28 + rng.below(4) })
+  scenarios.run(commands.run, autostart: false, () => check_against_model(vesting, end, steps))
 }

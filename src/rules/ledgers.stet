@@ -5,7 +5,7 @@ import time { YearMonth }
 import ./accounts { Account, Problem }
 import ./events { Accrual, Days, Event, Restoration, Ruling, Sentence, VestingMonths }
 import ./ids { Id }
-import ./terms { balance_of }
+import ./terms { balance_of, balance_through }
 
 // One change to the ledger, which is made whole or not at all.
 pub type Entry =
@@ -72,6 +72,18 @@ spec fn sentence_for(prisoner: Id, entry: Entry) -> Sentence? {
 
 spec fn sentences_of(prisoner: Id, accounts: Map<Id, Account>) -> [Sentence] {
   if accounts.get(prisoner) is some(account) { [account.sentence] } else { [] }
+}
+
+// Whether everyone who earns credit by this entry is still held when its month begins, going by
+// their release date as of that month's end.
+pub spec fn Ledger.credits_only_custody(self, entry: Entry) -> Bool {
+  :posting(month, earned) = entry else return true
+  every prisoner, days in earned {
+    if days > 0 and @accounts.get(prisoner) is some(account) {
+      time.epoch_day(account.sentence.end) - balance_through(account.history, month) - days
+        >= time.epoch_day(month.first_day())
+    }
+  }
 }
 
 // Asking is separate from `apply`, so that an entry can be logged between the two.

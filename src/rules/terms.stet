@@ -21,6 +21,22 @@ internal spec fn balance_of(history: [Event]) -> Int {
   history.sum(event => days_earned(event) - days_forfeited(event) + days_restored(event))
 }
 
+// The balance at the end of `month`, which leaves out every event that's dated later.
+internal spec fn balance_through(history: [Event], month: YearMonth) -> Int {
+  history.sum(event => {
+    change = days_earned(event) - days_forfeited(event) + days_restored(event)
+    if month_of(event) <= month { change } else { 0 }
+  })
+}
+
+spec fn month_of(event: Event) -> YearMonth {
+  match event {
+    :accrual(accrual) => accrual.month
+    :ruling(ruling) => ruling.date.year_month()
+    :restoration(restoration) => restoration.date.year_month()
+  }
+}
+
 // The whole months that have passed between the end of `month` and `date`.
 internal spec fn months_held(month: YearMonth, date: Date) -> Int {
   (date.year * 12 + date.month) - (month.year * 12 + month.month) - 1

@@ -85,6 +85,13 @@ pub fn record<E>(folder: Path, decide: fn(Ledger) -> Entry fails E) -> Recorded 
   claim wal.write.calls.size <= 1
   claim before append(_, written) { is_replayable(written) }
 
+  // Nobody is credited for a month that would then be after their release.
+  claim before append(_, written) {
+    any recover returned opened {
+      written is :entry(entry) and opened.1 is some(ledger) and ledger.credits_only_custody(entry)
+    }
+  }
+
   // The ledger that's reported is the one that the next recovery will give.
   claim if succeeds {
     any recover returned opened {
