@@ -21,9 +21,6 @@ SPEC.md leaves these open. Each says what the program does today.
    rule 5. Say that a command is killed before it confirms its entry, and some sync of that entry
    fails with no repair after it. A later `history` can then show the entry, and a power cut lose it.
    Running the killed command again, until it's recorded or refused as already done, makes it last.
-7. **Does a sentence stop earning and losing credit at the release date?** No, only at its enrolled
-   end, since the ledger isn't told of releases. Months after the release date can be posted, and move
-   it earlier still. A hearing after it is accepted, and moves it later.
 8. **Should a credit.end that's whole but out of date bring the warning too?** It doesn't, since the
    log library doesn't tell, and its files can look the same with no crash. So a cut copy can silently
    lack an entry whose command was killed before confirming it. A copy that's made over an older
@@ -43,6 +40,10 @@ SPEC.md leaves these open. Each says what the program does today.
 6. Running a command again never credits a month, punishes an incident or grants a petition twice.
 7. The first command on a copy that was cut short gives the whole ledger's answer, a refusal or the
    warning. Question 8 has the cases that can't be told. A cleanly closed ledger never gets the warning.
+8. When a month's days are accepted, they don't put the release date, as of that month's end, before
+   the month began.
+9. Every whole ledger that an earlier version could open still opens, with the same balances and
+   release dates.
 
 ## Other rules
 - The vesting period is set when the ledger is created, and is the same for every prisoner.
@@ -54,7 +55,9 @@ SPEC.md leaves these open. Each says what the program does today.
   more than the sentence's length.
 - Months may be posted in any order, and a prisoner who was left out of one can be posted later. A
   month that earned 0 days still counts as posted.
-- One bad line refuses a whole roster.
+- One bad line refuses a whole roster. A month that's past a release date is reported only if nothing
+  else in the roster is refused.
+- Hearings and petitions after the release date are accepted.
 - An incident number is per prisoner, so several prisoners can be heard over one incident. A
   dismissed incident can't be heard again.
 - A petition is dated at least a day after its hearing, and is granted once for each incident. One

@@ -38,6 +38,12 @@ The last command prints this, with today's date in the balance:
 `post` reads a roster, with a line of `PRISONER DAYS` for each prisoner, from standard input, or from
 a file, as in `post 2025-02 roster.txt`.
 
+A month is refused if its days would put a prisoner's release date before that month's first day,
+counting only the entries dated up to its last day. The refusal says the most that they can earn, and
+0 days are never refused for this. It's checked only as the month is posted. So a month that's already
+recorded stays, and still counts, even if an older version, or an earlier month or petition that's
+entered late, leaves it past the release date.
+
 | Exit code | Meaning |
 |-|-|
 | 0 | Done, and any change is on disk |

@@ -632,6 +632,42 @@ test "no credit is earned for a month that it would put after the release date" 
   })
 }
 
+test "a month past the release refuses the whole roster, after every other refusal" with scenarios {
+  with_eight_months(() => {
+    _ = output("books enroll B2 --start 2020-01-01 --end 2030-01-01")
+    before = output("books history B2")
+    expect run_command("books post 2020-09", "B2 5\nA1 2")
+      == earns_too_much("A1", "2020-09", "1 day")
+    expect output("books history B2") == before
+
+    expect run_command("books post 2020-08", "A1 60")
+      == failure(1, "prisoner A1: 2020-08 is already posted")
+    expect run_command("books post 2020-09", "A1 400")
+      == failure(1, "prisoner A1: the credit earned would be longer than the sentence")
+    expect run_command("books post 2020-09", "A1 2\nC3 1")
+      == failure(1, "prisoner C3 isn't enrolled")
+    _ = output("books post 2020-09", "B2 5")
+    expect run_command("books post 2020-09", "A1 2\nB2 5")
+      == failure(1, "prisoner B2: 2020-09 is already posted")
+  })
+}
+
+test "what a month can earn depends on the entries dated up to its last day" with scenarios {
+  with_eight_months(() => {
+    // The release date is 2020-09-02, and these are accepted all the same.
+    _ = output("books hearing A1 I-1 2020-09-29 impose 10")
+    _ = output("books restore A1 I-1 2020-09-30 --petition P-1 --days 3")
+    _ = output("books restore A1 I-1 2020-10-01 --petition P-2 --days 1")
+    _ = output("books hearing A1 I-2 2020-10-01 impose 50")
+    _ = output("books post 2020-10", "A1 27")
+    expect run_command("books post 2020-09", "A1 9") == earns_too_much("A1", "2020-09", "8 days")
+
+    // Posted late, September leaves October's days past the release date, and they stay.
+    _ = output("books post 2020-09", "A1 8")
+    expect output("books history A1").contains("Release date  2020-09-23")
+  })
+}
+
 // The first version of the program wrote this folder, which has every kind of entry. Ledgers like
 // it are in use, so never write it again to make a test pass.
 const first_version = embed "golden/books/"

@@ -18,6 +18,10 @@ fn broken_rule(problem: Problem) -> Text {
     :month_outside_sentence(month) => "{month} is outside the sentence"
     :month_already_posted(month) => "{month} is already posted"
     :credit_exceeds_sentence => "the credit earned would be longer than the sentence"
+    :month_after_release(month, earnable) => {
+      most = reports.days(earnable)
+      "{month} can earn at most {most}, or the release date would be before it began"
+    }
     :hearing_outside_sentence(date) => "{date} is outside the sentence"
     :incident_already_heard(incident) => "incident {incident} has already been heard"
     :forfeiture_too_large => "a forfeiture can't exceed the days ordered or the vested credit"

@@ -39,7 +39,7 @@ fn event_table(account: Account) -> Text {
 
   // A hearing may take what was restored on the same day, so it's listed after that.
   for event in account.history.sorted_by(event => (event.date(), event is :ruling(_))) {
-    change = event.earned() - event.forfeited() + event.restored()
+    change = event.change()
     balance += change
     rows.push([
       "{event.date()}",

@@ -5,8 +5,8 @@ import time { Date, YearMonth }
 import ./events { Accrual, Event, Restoration, Ruling, Sentence, VestingMonths }
 import ./ids { Id }
 import ./terms {
-  balance_of, days_earned, days_forfeited, days_restored, forfeited_by, repeats, restored_against,
-  vested_credit,
+  balance_of, balance_through, days_earned, days_forfeited, days_restored, forfeited_by, repeats,
+  restored_against, vested_credit,
 }
 
 pub type Account {
@@ -49,6 +49,7 @@ pub type Problem =
   | month_outside_sentence(YearMonth)
   | month_already_posted(YearMonth)
   | credit_exceeds_sentence
+  | month_after_release(month: YearMonth, earnable: Int)
   | hearing_outside_sentence(Date)
   | incident_already_heard(Id)
   | forfeiture_too_large
@@ -154,6 +155,15 @@ pub fn Account.release_date(self) -> Date {
   proof time.epoch_day_round_trip(@sentence.end)
   proof time.date_round_trip_from_day(time.epoch_day(@sentence.end) - @balance())
   @sentence.end.plus_days(-@balance()) else panic("a balance is never longer than its sentence")
+}
+
+// The most that `month` can earn without putting the release date, as of its end, before it began.
+internal fn Account.earnable_in(self, month: YearMonth) -> Int {
+  spec release = time.epoch_day(@sentence.end) - balance_through(@history, month)
+  claim result == max(release - time.epoch_day(month.first_day()), 0)
+
+  balance = @history.sum(event => if event.date() <= month.last_day() { event.change() } else { 0 })
+  max(time.days_between(month.first_day(), @sentence.end) - balance, 0)
 }
 
 internal spec fn Account.allows(self, event: Event) -> Bool {

@@ -70,6 +70,9 @@ pub fn Event.restored(self) -> Days {
   if self is :restoration(restoration) { restoration.days } else { 0 }
 }
 
+// What this event adds to the balance, or takes from it.
+pub fn Event.change(self) -> Int { @earned() - @forfeited() + @restored() }
+
 // What this event has added to the vested credit, or taken from it, by the end of `date`.
 pub fn Event.vested_change(self, date: Date, vesting_months: VestingMonths) -> Int {
   match self {

@@ -104,6 +104,26 @@ pub fn Ledger.refusal(self, entry: Entry) -> Refusal? {
   none
 }
 
+// A new entry has one more rule to keep. Replay mustn't ask this, since older versions didn't.
+pub fn Ledger.refusal_of_new(self, entry: Entry) -> Refusal? {
+  claim (result is none) == (@allows(entry) and @credits_only_custody(entry))
+
+  // The other rules come first, for the whole roster.
+  claim if not @allows(entry) { result == @refusal(entry) }
+
+  if @refusal(entry) is some(refusal) { return refusal }
+  :posting(month, earned) = entry else return none
+  for prisoner, days in earned {
+    account = @accounts.get(prisoner) else panic("`refusal` has found everyone enrolled")
+    earnable = account.earnable_in(month)
+    if days > earnable {
+      return :against_rules(prisoner, :month_after_release(month, earnable))
+    }
+  }
+
+  none
+}
+
 fn Ledger.event_refusal(self, prisoner: Id, event: Event) -> Refusal? {
   claim (result is none) == can_add(@accounts, prisoner, event)
 

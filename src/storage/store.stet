@@ -106,7 +106,7 @@ pub fn record<E>(folder: Path, decide: fn(Ledger) -> Entry fails E) -> Recorded 
   var ledger = recovered else fail Failure.no_ledger
 
   entry = decide(ledger)
-  if ledger.refusal(entry) is some(refusal) { fail refusal }
+  if ledger.refusal_of_new(entry) is some(refusal) { fail refusal }
   append(log, :entry(entry))
   sync_end_note(folder)
   ledger.apply(entry)

@@ -217,6 +217,19 @@ test "permissions that the creator has widened stay that way" {
   expect mode_of("ledger") == 0o770 and mode_of("ledger/credit.0") == 0o660
 }
 
+test "a month that an older version logged after the release date stays" {
+  create("ledger", 3)
+  _ = record("ledger", enrollment)
+  late = Entry.posting(month("2029-12"), Map.of_pairs([(prisoner(), 100)]))
+  expect record("ledger", _ => late) fails Refusal.against_rules(_, :month_after_release(_, 45))
+  (log, _) = recover("ledger")
+  append(log, :entry(late))
+
+  expect read("ledger").account(prisoner())?.balance() == 100
+  earlier = Entry.posting(month("2020-02"), Map.of_pairs([(prisoner(), 4)]))
+  expect record("ledger", _ => earlier).ledger.account(prisoner())?.balance() == 104
+}
+
 test "a log whose checksums are right is still refused if a record doesn't belong there" {
   create("ledger", 3)
   _ = record("ledger", enrollment)
