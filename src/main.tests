@@ -107,6 +107,20 @@ test "a hearing is imposed, as far as credit has vested, or dismissed" with scen
   })
 }
 
+test "a hearing's remark stays true when an earlier month is posted after it" with scenarios {
+  scenarios.run(main, autostart: false, () => {
+    _ = run_command("books init --vesting-months 0")
+    _ = output("books enroll A1 --start 2025-01-01 --end 2030-01-01")
+    outcome = "0 days forfeited of 10 ordered (all that could be taken when it was recorded)"
+    expect output("books hearing A1 I-1 2025-02-03 impose 10")
+      == "Recorded for A1: incident I-1 imposed, {outcome}.\n"
+        + "Balance 0 days, release date 2030-01-01.\n"
+    _ = output("books post 2025-01", "A1 15")
+    expect output("books history A1")
+      .contains("2025-02-03     0       15  incident I-1 imposed, {outcome}\n")
+  })
+}
+
 test "a hearing that can't be opened records nothing" with scenarios {
   with_ledger(() => {
     _ = output("books hearing A1 I-1 2026-05-10 dismiss")
