@@ -22,7 +22,7 @@ type Step =
 
 const far_end = Date { year: 2030, month: 1, day: 1 }
 
-data Hearing { incident: Incident, day: Day, taken: Int }
+data Hearing { incident: Incident, day: Day, ordered: Int, taken: Int }
 data Grant { incident: Incident, petition: Petition, day: Day, days: Int }
 
 data Model {
@@ -55,7 +55,7 @@ fn Model.ever_overdraws(self) -> Bool {
 // Takes the days ordered, and gives them back one by one until the pool is never overdrawn.
 fn Model.hear(edit self, incident: Incident, day: Day, ordered: Int) -> Bool {
   if @hearings.any(hearing => hearing.incident == incident) { return false }
-  @hearings.push(Hearing { incident, day, taken: ordered })
+  @hearings.push(Hearing { incident, day, ordered, taken: ordered })
   while @ever_overdraws() { @hearings[@hearings.size - 1].taken -= 1 }
   true
 }
@@ -127,6 +127,14 @@ fn number_in(line: Str, column: Int) -> Int {
   line.words().get(column)?.to_int() else panic("a number is missing")
 }
 
+// All that a line may say of a hearing is what was known when it was recorded.
+fn Hearing.outcome(self) -> Text {
+  if @ordered == 0 { return "dismissed" }
+  forfeited = "imposed, {@taken} {if @taken == 1 { "day" } else { "days" }} forfeited"
+  if @taken == @ordered { return forfeited }
+  "{forfeited} of {@ordered} ordered (all that could be taken when it was recorded)"
+}
+
 fn check_history(prisoner: Prisoner, model: Model) {
   printed = run_command("books history A{prisoner}").stdout
   [_, events, summary] = printed.split_text("\n\n").list() else panic("a history has three parts")
@@ -136,6 +144,10 @@ fn check_history(prisoner: Prisoner, model: Model) {
   expect rows.size == model.months.size + model.hearings.size + model.grants.size
   expect rows.sum(row => number_in(row, 1)) == totals[3]
   expect rows.all(row => number_in(row, 2) >= 0)
+  for hearing in model.hearings {
+    expect rows.any(row => row.ends_with("incident I{hearing.incident} {hearing.outcome()}"))
+  }
+
   expect summary.lines()[..4].map(line => number_in(line, 1)) == totals
   release = model.end.plus_days(-totals[3]) else panic("out of range")
   expect summary.contains("Release date  {release} ")
