@@ -11,8 +11,7 @@ SPEC.md leaves these open. Each says what the program does today.
 3. **Does unvested credit count toward the release date?** Yes. The whole balance does.
 4. **What if entries are made out of order?** They're accepted, and a recorded outcome never changes.
    So a hearing can't take days that a later one has already taken, nor those of a month that's
-   posted after it. Its line in the history says "no more vested credit" in both cases, though the
-   lines above it may show vested days.
+   posted after it.
 5. **How is a mistaken entry corrected?** It isn't: nothing is ever edited or removed. A petition
    can undo a forfeiture, but a wrong accrual or sentence stays. That includes 400 days typed for 4,
    since a month has no limit of its own, and a roster whose last line was cut from `A1 15` to `A1 1`.

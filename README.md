@@ -25,7 +25,7 @@ The last command prints this, with today's date in the balance:
     Date        Days  Balance  Entry
     2025-02-28    +4        4  earned in 2025-02, vested from 2025-06-01
     2025-03-31    +5        9  earned in 2025-03, vested from 2025-07-01
-    2025-06-10    -4        5  incident I-17 imposed, 4 days forfeited of 30 ordered (no more vested credit)
+    2025-06-10    -4        5  incident I-17 imposed, 4 days forfeited of 30 ordered (all that could be taken when it was recorded)
     2025-07-02     0        5  incident I-18 dismissed
     2025-09-01    +3        8  petition P-3 restored 3 days of incident I-17
 

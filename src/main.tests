@@ -83,7 +83,7 @@ test "a hearing is imposed, as far as credit has vested, or dismissed" with scen
       == "Recorded for A1: incident I-1 imposed, 1 day forfeited.\n"
         + "Balance 8 days, release date 2030-01-07.\n"
     expect output("books hearing A1 I-2 2026-05-31 impose 30")
-      == "Recorded for A1: incident I-2 imposed, 3 days forfeited of 30 ordered (no more vested credit).\n"
+      == "Recorded for A1: incident I-2 imposed, 3 days forfeited of 30 ordered (all that could be taken when it was recorded).\n"
         + "Balance 5 days, release date 2030-01-10.\n"
     expect output("books hearing A1 I-3 2027-03-01 dismiss")
       == "Recorded for A1: incident I-3 dismissed.\n" + "Balance 5 days, release date 2030-01-10.\n"
@@ -94,7 +94,7 @@ test "a hearing is imposed, as far as credit has vested, or dismissed" with scen
       2026-01-31    +4        4  earned in 2026-01, vested from 2026-05-01
       2026-02-28    +5        9  earned in 2026-02, vested from 2026-06-01
       2026-05-10    -1        8  incident I-1 imposed, 1 day forfeited
-      2026-05-31    -3        5  incident I-2 imposed, 3 days forfeited of 30 ordered (no more vested credit)
+      2026-05-31    -3        5  incident I-2 imposed, 3 days forfeited of 30 ordered (all that could be taken when it was recorded)
       2027-03-01     0        5  incident I-3 dismissed
 
       Earned        9 days
@@ -701,7 +701,7 @@ test "a ledger that the first version wrote reads the same today" with scenarios
       Date        Days  Balance  Entry
       2026-01-31    +4        4  earned in 2026-01, vested from 2026-05-01
       2026-02-28    +5        9  earned in 2026-02, vested from 2026-06-01
-      2026-05-10    -4        5  incident I-1 imposed, 4 days forfeited of 30 ordered (no more vested credit)
+      2026-05-10    -4        5  incident I-1 imposed, 4 days forfeited of 30 ordered (all that could be taken when it was recorded)
       2026-07-01    +3        8  petition P-1 restored 3 days of incident I-1
 
       Earned        9 days
