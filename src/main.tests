@@ -682,6 +682,28 @@ test "what a month can earn depends on the entries dated up to its last day" wit
   })
 }
 
+test "a short sentence earns up to its release, with a hearing entered early" with scenarios {
+  scenarios.run(main, autostart: false, () => {
+    expect run_command("books init --vesting-months 0").stdout
+      == "Created a ledger whose credit vests after 0 months.\n"
+    expect output("books enroll A1 --start 2020-01-01 --end 2020-03-10")
+      == "Enrolled A1, 2020-01-01 to 2020-03-10.\n"
+    expect output("books hearing A1 I-1 2020-02-03 impose 10")
+      == "Recorded for A1: incident I-1 imposed, 0 days forfeited of 10 ordered "
+        + "(all that could be taken when it was recorded).\n"
+        + "Balance 0 days, release date 2020-03-10.\n"
+    expect output("books post 2020-01", "A1 15\n") == "Posted 2020-01: 15 days for 1 prisoner.\n"
+    expect run_command("books post 2020-02", "A1 24\n")
+      == earns_too_much("A1", "2020-02", "23 days")
+    expect output("books post 2020-02", "A1 23\n") == "Posted 2020-02: 23 days for 1 prisoner.\n"
+    expect run_command("books post 2020-02", "A1 23\n")
+      == failure(1, "prisoner A1: 2020-02 is already posted")
+    write_file("books/credit.end", "")
+    expect run_command("books post 2020-03", "A1 0\n")
+      == CommandResult { stdout: "Posted 2020-03: 0 days for 1 prisoner.\n", stderr: warning }
+  })
+}
+
 // The first version of the program wrote this folder, which has every kind of entry. Ledgers like
 // it are in use, so never write it again to make a test pass.
 const first_version = embed "golden/books/"
