@@ -1,32 +1,11 @@
 # Notes
 
 ## Open questions for the owner
-SPEC.md leaves these open. Each says what the program does today.
-
-1. **What if a hearing orders more days than are vested?** The hearing is recorded as imposed, with
-   the days ordered and the days taken. It takes what is vested, which may be nothing, and the rest
-   is never collected. Refusing it would leave a hearing that was held with no outcome.
-2. **When does credit start being held?** On the first day after the month that earned it, however
-   late that month is posted, so slow paperwork doesn't move a vesting date.
-3. **Does unvested credit count toward the release date?** Yes. The whole balance does.
-4. **What if entries are made out of order?** They're accepted, and a recorded outcome never changes.
-   So a hearing can't take days that a later one has already taken, nor those of a month that's
-   posted after it.
-5. **How is a mistaken entry corrected?** It isn't: nothing is ever edited or removed. A petition
-   can undo a forfeiture, but a wrong accrual or sentence stays. That includes 400 days typed for 4,
-   since a month has no limit of its own, and a roster whose last line was cut from `A1 15` to `A1 1`.
-6. **Should `history` repair the log after every crash?** It does so only when its own sync fails,
-   so that it otherwise needs no right to write, and works on a full disk. That leaves one hole in
-   rule 5. Say that a command is killed before it confirms its entry, and some sync of that entry
-   fails with no repair after it. A later `history` can then show the entry, and a power cut lose it.
-   Running the killed command again, until it's recorded or refused as already done, makes it last.
-8. **Should a credit.end that's whole but out of date bring the warning too?** It doesn't, since the
-   log library doesn't tell, and its files can look the same with no crash. So a cut copy can silently
-   lack an entry whose command was killed before confirming it. A copy that's made over an older
-   backup, and keeps that one's credit.end, can lack anything newer than that backup.
-9. **Should every command check that the ledger is still private?** Only `init` does, so that the
-   creator can share it. Nor does `init` check the folders above it, and a user who can write to one
-   of those may be able to swap the whole ledger for another.
+1. **Should a credit.end that's whole but out of date bring the warning too?** It doesn't, since the
+   log library doesn't tell, and a ledger that never crashed can have one. That leaves two holes in
+   rule 7. A cut copy can silently lack an entry whose command was killed before it confirmed it. And
+   a copy that's cut while it's made over an older backup, and keeps that one's credit.end, can
+   silently lack anything newer than that backup. README.md says to copy to a new place.
 
 ## Rules that must always hold
 1. A forfeiture never takes more than the credit that is vested on the hearing date, and unvested
@@ -38,14 +17,26 @@ SPEC.md leaves these open. Each says what the program does today.
 5. What an officer was told is recorded survives a crash, and nothing is ever half-recorded.
 6. Running a command again never credits a month, punishes an incident or grants a petition twice.
 7. The first command on a copy that was cut short gives the whole ledger's answer, a refusal or the
-   warning. Question 8 has the cases that can't be told. A cleanly closed ledger never gets the warning.
+   warning, apart from question 1 and a copy that README.md says counts as no ledger. A cleanly closed
+   ledger never gets the warning.
 8. When a month's days are accepted, they don't put the release date, as of that month's end, before
    the month began.
 9. Every whole ledger that an earlier version could open still opens, with the same balances and
    release dates.
+10. A history works on a full disk, and for a user who may only read the ledger, unless its own sync
+    fails.
 
 ## Other rules
 - The vesting period is set when the ledger is created, and is the same for every prisoner.
+- Credit is held from the first day after the month that earned it, however late that month is posted.
+- The whole balance counts toward the release date, vested or not.
+- A hearing that orders more days than are vested is recorded as imposed, with the days ordered and
+  the days taken. It takes what is vested, which may be nothing, and the rest is never collected.
+- Entries may be made out of order, and a recorded outcome never changes. So a hearing can't take days
+  that a later one has already taken, nor those of a month that's posted after it.
+- Nothing is ever edited or removed. A petition can undo a forfeiture, but a wrong accrual or sentence
+  stays. A month has no fixed cap, and a roster needs no final newline, so 400 days typed for 4 can be
+  accepted, and so can a last line that was cut from `A1 15` to `A1 1`.
 - A month can be posted once it's over. A hearing or a petition can't be dated after today, in the
   machine's time zone, or the one that TZ names.
 - A history divides the balance into vested and unvested days as of today. If the clock is behind the
@@ -66,5 +57,11 @@ SPEC.md leaves these open. Each says what the program does today.
 - Commands that run at the same time take turns.
 - After a crash or a failed write, the next change needs room on the disk for a copy of the log.
   Until there is some, it exits with 3, even if it would have been refused as already done.
+- A history repairs the log only when its own sync fails. So if a command is killed before it confirms
+  its entry, and a sync of that entry fails with no repair after it, a later history can show the
+  entry and a power cut lose it. Running the killed command again, until it's recorded or refused as
+  already done, makes it last.
 - Only the user who created the ledger can read or change it, unless they widen its permissions. So
-  `init` refuses a folder that belongs to another user, or that other users can write to.
+  `init` refuses a folder that belongs to another user, or that other users can write to. No other
+  command checks that, and `init` doesn't check the folders above it. A user who can write to one of
+  those may be able to swap the whole ledger for another.

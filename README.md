@@ -2,8 +2,7 @@
 
 Keeps each prisoner's good-conduct credit as monthly accruals, forfeitures and restorations.
 Records officers use one command to post months, run hearings, grant petitions, and print a
-prisoner's history and release date. NOTES.md has the rules, and the questions that SPEC.md leaves
-open.
+prisoner's history and release date. NOTES.md has the rules and their limits, and one open question.
 
 ## Running it
 Build it with `stet build`, which writes tmp/main. The first argument is the ledger's folder.
@@ -64,9 +63,9 @@ standard error:
 
     conduct: warning: this ledger wasn't closed cleanly. If it's a copy, it may lack the latest entries
 
-A crash can cause that too. The warning stops once a command writes an entry, since that writes
-credit.end again. A history or a refused command doesn't stop it. Entries that a copy lacks don't come
-back, so check the copy before you record anything in it.
+A crash can cause that too. The warning stops after the next change that's recorded, which writes
+credit.end again, and may stop after one that the disk fails. A history or a refused command doesn't
+stop it. Entries that a copy lacks don't come back, so check the copy before you record anything in it.
 
 A copy that lacks credit.0 or credit.1 is refused by every command, with exit code 3, and left as it
 is. But one that stopped before its first record, and has no credit.end, looks like an `init` that was
@@ -96,6 +95,8 @@ disk, and takes about 0.4 s and 130 MB of memory.
   If the disk fails or the command is killed, the hearing has to be run again.
 - No hearing or petition is logged with a date after today, and no month before it's over. Working
   out today's date is only tested.
+- No month is logged whose days put a prisoner's release date, as of that month's end, before it
+  began, and the rule refuses no other month. Its message is only tested.
 - A change is confirmed only once the log has reported its record synced.
 
 **Proved of recovery:**
@@ -108,13 +109,16 @@ disk, and takes about 0.4 s and 130 MB of memory.
 - These proofs stop at the log library. That every stored record is replayed, once and in order, and
   that no other command writes in between, is only tested.
 
-**Checked on every run:** each stored entry is put through the rules again as it's replayed. A log
-that breaks them or is damaged is refused. So is one that's shorter than when it was last closed, as
-long as the note of its length, credit.end, is intact.
+**Checked on every run:** each stored entry is put through the rules again as it's replayed, except
+the one about months after release. A log that breaks them or is damaged is refused. So is one that's
+shorter than when it was last closed, as long as the note of its length, credit.end, is intact.
 
 **Only tested,** besides what's named above:
 - Recovery from a kill, a power cut or a failing disk at each file operation, and commands that run
-  at once. Question 6 in NOTES.md has one run of faults that isn't survived.
+  at once. NOTES.md has one run of faults that an unconfirmed entry doesn't survive, though a history
+  showed it.
+- That a copy that was cut short is whole, refused or warned of, and that a closed ledger gets no
+  warning. Question 1 in NOTES.md has two kinds of copy that aren't noticed.
 - That the file format stays the same. Each kind of record is compared with fixed bytes, and
   src/golden/books is a ledger that the first version wrote.
 - That a ledger is private. The tests look at its modes, and don't run as a second user.
