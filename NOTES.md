@@ -1,11 +1,7 @@
 # Notes
 
 ## Open questions for the owner
-1. **Should a credit.end that's whole but out of date bring the warning too?** It doesn't, since the
-   log library doesn't tell, and a ledger that never crashed can have one. That leaves two holes in
-   rule 7. A cut copy can silently lack an entry whose command was killed before it confirmed it. And
-   a copy that's cut while it's made over an older backup, and keeps that one's credit.end, can
-   silently lack anything newer than that backup. README.md says to copy to a new place.
+None.
 
 ## Rules that must always hold
 1. A forfeiture never takes more than the credit that is vested on the hearing date, and unvested
@@ -13,18 +9,22 @@
 2. The total restored against an incident never exceeds what that incident forfeited.
 3. Every hearing that was opened ends in exactly one recorded outcome, imposed or dismissed.
 4. After recovery, each prisoner's balance equals the accruals, minus the forfeitures, plus the
-   restorations in the stored history.
+   restorations in the stored history, each at the last figure that was recorded for it.
 5. What an officer was told is recorded survives a crash, and nothing is ever half-recorded.
-6. Running a command again never credits a month, punishes an incident or grants a petition twice.
+6. Running a command again never credits a month, punishes an incident, grants a petition or applies
+   a correction twice, even after a later correction.
 7. The first command on a copy that was cut short gives the whole ledger's answer, a refusal or the
-   warning, apart from question 1 and a copy that README.md says counts as no ledger. A cleanly closed
+   warning, apart from the limits that README.md states under "Crashes and backups". A cleanly closed
    ledger never gets the warning.
-8. When a month's days are accepted, they don't put the release date, as of that month's end, before
-   the month began.
+8. When a month's days are posted or raised, they don't put the release date, as of that month's end,
+   before the month began.
 9. Every whole ledger that an earlier version could open still opens, with the same balances and
    release dates.
 10. A history works on a full disk, and for a user who may only read the ledger, unless its own sync
     fails.
+11. Nothing is erased. A history shows every figure that was ever recorded, and its Days column adds
+    up to the balance.
+12. Rules 1 and 2 still hold after any correction, and no correction changes a hearing's outcome.
 
 ## Other rules
 - The vesting period is set when the ledger is created, and is the same for every prisoner.
@@ -34,15 +34,21 @@
   the days taken. It takes what is vested, which may be nothing, and the rest is never collected.
 - Entries may be made out of order, and a recorded outcome never changes. So a hearing can't take days
   that a later one has already taken, nor those of a month that's posted after it.
-- Nothing is ever edited or removed. A petition can undo a forfeiture, but a wrong accrual or sentence
-  stays. A month has no fixed cap, and a roster needs no final newline, so 400 days typed for 4 can be
-  accepted, and so can a last line that was cut from `A1 15` to `A1 1`.
+- A month has no fixed cap, and a roster needs no final newline, so 400 days typed for 4 can be
+  accepted, and so can a last line that was cut from `A1 15` to `A1 1`. A correction puts that right.
+- A correction's id is per prisoner, and apart from incident and petition numbers. A correction that's
+  refused doesn't use up its id.
+- A correction is recorded with today's date, which is only shown. No rule reads it, and a month or
+  petition that's already recorded can be raised even if the clock has been set back to before it.
+- When a new sentence would leave out several entries, the one that's named is the first in the
+  history, where a month is dated by its last day. A dismissed hearing counts, and a petition doesn't.
 - A month can be posted once it's over. A hearing or a petition can't be dated after today, in the
   machine's time zone, or the one that TZ names.
 - A history divides the balance into vested and unvested days as of today. If the clock is behind the
   prisoner's latest entry, it uses that entry's date.
 - Months and hearings must fall within the prisoner's sentence, and the credit earned can't add up to
-  more than the sentence's length.
+  more than the sentence's length. A corrected sentence can leave a month of 0 days outside it, and
+  that month can't be raised while it's there.
 - Months may be posted in any order, and a prisoner who was left out of one can be posted later. A
   month that earned 0 days still counts as posted.
 - One bad line refuses a whole roster. A month that's past a release date is reported only if nothing

@@ -2,7 +2,7 @@
 
 Keeps each prisoner's good-conduct credit as monthly accruals, forfeitures and restorations.
 Records officers use one command to post months, run hearings, grant petitions, and print a
-prisoner's history and release date. NOTES.md has the rules and their limits, and one open question.
+prisoner's history and release date. NOTES.md has the rules and their limits.
 
 ## Running it
 Build it with `stet build`, which writes tmp/main. The first argument is the ledger's folder.
@@ -71,6 +71,10 @@ A copy that lacks credit.0 or credit.1 is refused by every command, with exit co
 is. But one that stopped before its first record, and has no credit.end, looks like an `init` that was
 cut short. It counts as no ledger, and `init` can be run on it.
 
+A credit.end that's whole but out of date brings no warning, so two kinds of cut copy aren't noticed.
+One can lack an entry whose command was killed before it confirmed it. And one that's cut while it's
+made over an older backup, and keeps that one's credit.end, can lack anything newer than that backup.
+
 Every command replays the whole log. With 3,000 prisoners and 30 years of months, that's 7 MB on
 disk, and takes about 0.4 s and 130 MB of memory.
 
@@ -118,7 +122,7 @@ shorter than when it was last closed, as long as the note of its length, credit.
   at once. NOTES.md has one run of faults that an unconfirmed entry doesn't survive, though a history
   showed it.
 - That a copy that was cut short is whole, refused or warned of, and that a closed ledger gets no
-  warning. Question 1 in NOTES.md has two kinds of copy that aren't noticed.
+  warning. "Crashes and backups" has two kinds of copy that aren't noticed.
 - That the file format stays the same. Each kind of record is compared with fixed bytes, and
   src/golden/books is a ledger that the first version wrote.
 - That a ledger is private. The tests look at its modes, and don't run as a second user.
