@@ -7,13 +7,14 @@ import io
 import system
 import time { Date, YearMonth }
 import zone
+import rules/corrections { Correction, Figure }
 import rules/events { PositiveDays, Restoration, Sentence }
 import rules/hearings
 import rules/ids { Id }
 import rules/ledgers { Entry, Refusal }
 import storage/store
 import ./messages
-import ./options { Command, Decision, Options }
+import ./options { Command, Correct, Decision, Options }
 import ./reports
 import ./rosters { BadRoster }
 
@@ -98,7 +99,17 @@ fn perform(given: Options) -> Text {
       restoration = Restoration { incident, petition: grant.petition, date, days: grant.days }
       record(folder, :petition(prisoner, restoration))
     }
+    :correct(prisoner, id, right) => {
+      correction = Correction { id, recorded: today(), figure: figure_given(right) }
+      record(folder, :correction(prisoner, correction))
+    }
     :history(prisoner) => history(folder, prisoner)
+  }
+}
+
+fn figure_given(right: Correct) -> Figure {
+  match right {
+    :month(month, days) => :month(month, days)
   }
 }
 
@@ -122,6 +133,11 @@ spec fn is_asked_for(entry: Entry, command: Command) -> Bool {
         and restoration
           == Restoration { incident, petition: grant.petition, date, days: grant.days }
     }
+    (:correction(subject, correction), :correct(prisoner, id, right)) => {
+      subject == prisoner and correction.id == id and match right {
+        :month(month, days) => correction.figure == :month(month, days)
+      }
+    }
     else => false
   }
 }
@@ -133,6 +149,7 @@ spec fn has_happened(entry: Entry) -> Bool {
     :posting(month, _) => any today returned now { month.last_day() < now }
     :hearing(_, ruling) => any today returned now { ruling.date <= now }
     :petition(_, restoration) => any today returned now { restoration.date <= now }
+    :correction(_, correction) => any today returned now { correction.recorded == now }
   }
 }
 

@@ -31,7 +31,15 @@ fn broken_rule(problem: Problem) -> Text {
     :restoration_too_large(incident, restorable) => {
       "incident {incident} has {reports.days(restorable)} left to restore"
     }
+    :correction_already_recorded(id) => "correction {id} is already recorded"
+    :month_not_posted(month) => "{month} isn't posted"
+    :nothing_changed => "the correction changes nothing"
+    :month_too_low(month, lowest) => too_low("{month}", lowest)
   }
+}
+
+fn too_low(what: Str, lowest: Int) -> Text {
+  "{what} can't go below {reports.days(lowest)}, since a hearing took them"
 }
 
 internal fn bad_roster(mistake: BadRoster) -> Text {

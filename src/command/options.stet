@@ -1,7 +1,7 @@
 // The command line. The comments on its types are the text of --help.
 import cli
 import time { Date, YearMonth }
-import rules/events { PositiveDays, VestingMonths }
+import rules/events { Days, PositiveDays, VestingMonths }
 import rules/ids { Id }
 
 // Keeps prisoners' good-conduct credit. Write dates as 2026-03-31, and months as 2026-03.
@@ -16,6 +16,7 @@ pub type Command =
   | post(month: YearMonth, roster: cli.FileOrDash?)  // post a month's lines of PRISONER DAYS
   | hearing(prisoner: Id, incident: Id, date: Date, Decision)  // record a hearing
   | restore(prisoner: Id, incident: Id, date: Date, Restore)  // grant a petition
+  | correct(prisoner: Id, id: Id, Correct)  // put a wrong figure right
   | history(prisoner: Id)  // print a prisoner's history and release date
 
 pub data Init {
@@ -35,6 +36,9 @@ pub data Restore {
   petition: Id,        // the petition's number
   days: PositiveDays,  // how many of the incident's forfeited days to give back
 }
+
+pub type Correct =
+  | month(month: YearMonth, days: Days)  // give the days that a month really earned
 
 pub Options is cli.Cli { ledger as "LEDGER", command as "COMMAND" }
 Init is cli.Cli { vesting_months as "--vesting-months MONTHS" }

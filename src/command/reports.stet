@@ -2,6 +2,7 @@
 import time { Date }
 import unicode
 import rules/accounts { Account, Standing }
+import rules/corrections { Figure, Revision }
 import rules/events { Event, Restoration, Ruling, VestingMonths }
 import rules/ids { Id }
 import rules/ledgers { Entry, Ledger }
@@ -19,6 +20,10 @@ internal fn confirmation(entry: Entry, ledger: Ledger) -> Text {
     :hearing(prisoner, ruling) => with_effect(ruling_description(ruling), prisoner, ledger)
     :petition(prisoner, restoration) => {
       with_effect(restoration_description(restoration), prisoner, ledger)
+    }
+    :correction(prisoner, _) => {
+      revision = ledger.account(prisoner)?.revisions.last() else panic("the correction was applied")
+      with_effect(revision_description(revision), prisoner, ledger)
     }
   }
 }
@@ -39,17 +44,33 @@ fn event_table(account: Account) -> Text {
 
   // A hearing may take what was restored on the same day, so it's listed after that.
   for event in account.history.sorted_by(event => (event.date(), event is :ruling(_))) {
-    change = event.change()
-    balance += change
-    rows.push([
-      "{event.date()}",
-      if change > 0 { "+{change}" } else { "{change}" },
-      "{balance}",
-      description(event, account.vesting_months),
-    ])
+    for (change, words) in lines_about(event, account) {
+      balance += change
+      rows.push([
+        "{event.date()}",
+        if change > 0 { "+{change}" } else { "{change}" },
+        "{balance}",
+        words,
+      ])
+    }
   }
 
   unicode.format_table(rows, [:left, :right, :right])
+}
+
+// The event as it was first recorded, and then its corrections, each with the days that it adds.
+fn lines_about(event: Event, account: Account) -> List<(Int, Text)> {
+  revisions = account.revisions.filter(revision => revision.replaced.is_of(event))
+  original = if revisions.first() is some(first) { first.replaced.put_in(event) } else { event }
+  var lines: List<(Int, Text)> = [
+    (original.change(), description(original, account.vesting_months)),
+  ]
+  for revision in revisions {
+    (was, now) = (revision.replaced.put_in(event), revision.correction.figure.put_in(event))
+    lines.push((now.change() - was.change(), dated_description(revision)))
+  }
+
+  lines
 }
 
 fn description(event: Event, vesting_months: VestingMonths) -> Text {
@@ -78,6 +99,22 @@ fn ruling_description(ruling: Ruling) -> Text {
 fn restoration_description(restoration: Restoration) -> Text {
   Restoration { incident, petition, .. } = restoration
   "petition {petition} restored {days(restoration.days)} of incident {incident}"
+}
+
+fn revision_description(revision: Revision) -> Text {
+  right = match revision.correction.figure {
+    :month(month, count) => "{month} earned {days(count)}"
+  }
+
+  wrong = match revision.replaced {
+    :month(_, count) => count.with_commas()
+  }
+
+  "correction {revision.correction.id}, {right}, not {wrong}"
+}
+
+fn dated_description(revision: Revision) -> Text {
+  "{revision_description(revision)} (recorded {revision.correction.recorded})"
 }
 
 fn summary(account: Account, today: Date) -> Text {

@@ -2,17 +2,20 @@
 pub module
 
 import time { Date, YearMonth }
-import ./events { Accrual, Event, Restoration, Ruling, Sentence, VestingMonths }
+import ./corrections { Correction, Figure, Revision }
+import ./events { Accrual, Days, Event, Restoration, Ruling, Sentence, VestingMonths }
 import ./ids { Id }
 import ./terms {
-  balance_of, balance_through, days_earned, days_forfeited, days_restored, forfeited_by, repeats,
-  restored_against, vested_credit,
+  balance_of, balance_through, corrected, days_earned, days_forfeited, days_restored, forfeited_by,
+  is_subject, repeats, restored_against, vested_credit, vested_part,
 }
 
+// The history holds the figures that now stand. Those that they replaced are in `revisions`.
 pub type Account {
   pub readonly sentence: Sentence,
   pub readonly vesting_months: VestingMonths,
-  pub readonly history: List<Event> = [],  // in the order recorded, which needn't be by date
+  pub readonly history: List<Event> = [],       // in the order recorded, which needn't be by date
+  pub readonly revisions: List<Revision> = [],  // oldest first
   pub readonly earned: Int = 0,
   pub readonly forfeited: Int = 0,
   pub readonly restored: Int = 0,
@@ -39,12 +42,19 @@ pub type Account {
     every earlier in 0..later { not repeats(@history[earlier], @history[later]) }
   }
 
+  // No correction is applied twice.
+  claim every later in 0..@revisions.size {
+    every earlier in 0..later {
+      @revisions[earlier].correction.id != @revisions[later].correction.id
+    }
+  }
+
   // `has_posted` relies on this.
   claim every event in @history {
     if event is :accrual(accrual) { accrual.month <= @latest_month }
   }
 
-// Why an event can't be added to an account.
+// Why an event or a correction can't be added to an account.
 pub type Problem =
   | month_outside_sentence(YearMonth)
   | month_already_posted(YearMonth)
@@ -57,6 +67,10 @@ pub type Problem =
   | petition_not_after_hearing(hearing: Date)
   | petition_already_granted(Id)
   | restoration_too_large(incident: Id, restorable: Int)
+  | correction_already_recorded(Id)
+  | month_not_posted(YearMonth)
+  | nothing_changed
+  | month_too_low(month: YearMonth, lowest: Int)
 
 pub fn Account.new(sentence: Sentence, vesting_months: VestingMonths) -> Account {
   Account { sentence, vesting_months, latest_month: sentence.start.year_month() }
@@ -158,12 +172,13 @@ pub fn Account.release_date(self) -> Date {
 }
 
 // The most that `month` can earn without putting the release date, as of its end, before it began.
-internal fn Account.earnable_in(self, month: YearMonth) -> Int {
-  spec release = time.epoch_day(@sentence.end) - balance_through(@history, month)
+// The new days would take the place of the `posted` ones that it has now.
+internal fn Account.earnable_in(self, month: YearMonth, posted: Days = 0) -> Int {
+  spec release = time.epoch_day(@sentence.end) - (balance_through(@history, month) - posted)
   claim result == max(release - time.epoch_day(month.first_day()), 0)
 
   balance = @history.sum(event => if event.date() <= month.last_day() { event.change() } else { 0 })
-  max(time.days_between(month.first_day(), @sentence.end) - balance, 0)
+  max(time.days_between(month.first_day(), @sentence.end) - (balance - posted), 0)
 }
 
 internal spec fn Account.allows(self, event: Event) -> Bool {
@@ -250,6 +265,7 @@ internal fn Account.add(edit self, event: Event) {
   proved require @allows(event)
   claim @history == old @history + [event]
   claim @sentence == old @sentence and @vesting_months == old @vesting_months
+  claim @revisions == old @revisions
 
   // A forfeiture takes no more than is vested on the hearing date.
   claim if event is :ruling(ruling) {
@@ -261,4 +277,75 @@ internal fn Account.add(edit self, event: Event) {
   @restored += event.restored()
   if event is :accrual(accrual) and accrual.month > @latest_month { @latest_month = accrual.month }
   @history.push(event)
+}
+
+internal spec fn Account.allows_correction(self, correction: Correction) -> Bool {
+  is_new = every earlier in @revisions { earlier.correction.id != correction.id }
+  is_new and any event in @history {
+    is_subject(event, correction.figure)
+      and @allows_instead(event, corrected(event, correction.figure))
+  }
+}
+
+// Whether `right` may take the place of `wrong`, which differs from it only in its days.
+spec fn Account.allows_instead(self, wrong: Event, right: Event) -> Bool {
+  match (wrong, right) {
+    (:accrual(was), :accrual(now)) if now.days > was.days => {
+      @sentence.covers_month(now.month) and @earned - was.days + now.days <= @sentence.days()
+    }
+    else => right != wrong and @is_never_overdrawn_with(wrong, right)
+  }
+}
+
+spec fn Account.is_never_overdrawn_with(self, wrong: Event, right: Event) -> Bool {
+  every date: Date {
+    vested_credit(@history, date, @vesting_months) + vested_part(right, date, @vesting_months)
+      >= vested_part(wrong, date, @vesting_months)
+  }
+}
+
+pub fn Account.problem_with_correction(self, correction: Correction) -> Problem? {
+  claim (result is none) == @allows_correction(correction)
+
+  if @revisions.any(revision => revision.correction.id == correction.id) {
+    return :correction_already_recorded(correction.id)
+  }
+
+  match correction.figure {
+    :month(month, days) => @problem_with_month(month, days)
+  }
+}
+
+internal fn Account.accrual_for(self, month: YearMonth) -> Accrual? {
+  :accrual(accrual) =
+    try @history.first_where(event => event.is_accrual_for(month)) else return none
+  accrual
+}
+
+fn Account.problem_with_month(self, month: YearMonth, days: Days) -> Problem? {
+  posted = @accrual_for(month) else return :month_not_posted(month)
+  if days == posted.days { return :nothing_changed }
+  if days < posted.days {
+    // No hearing can have taken days that never vest.
+    lowest = posted.days - @forfeitable_on(try posted.vesting_date(@vesting_months))
+    return if days < lowest { :month_too_low(month, lowest) } else { none }
+  }
+
+  if not @sentence.covers_month(month) { return :month_outside_sentence(month) }
+  if @earned - posted.days + days > @sentence.days() { return :credit_exceeds_sentence }
+  none
+}
+
+internal fn Account.correct(edit self, correction: Correction) {
+  proved require @allows_correction(correction)
+  claim @history == (old @history).map(event => corrected(event, correction.figure))
+  claim @sentence == old @sentence and @vesting_months == old @vesting_months
+
+  figure = correction.figure
+  at = @history.find_where(event => figure.is_of(event)) else panic("a correction has a subject")
+  wrong = @history[at]
+  right = figure.put_in(wrong)
+  @revisions.push(Revision { correction, replaced: figure.as_in(wrong) })
+  @earned += right.earned() - wrong.earned()
+  @history[at] = right
 }

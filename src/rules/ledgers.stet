@@ -3,9 +3,10 @@ pub module
 
 import time { YearMonth }
 import ./accounts { Account, Problem }
+import ./corrections { Correction }
 import ./events { Accrual, Days, Event, Restoration, Ruling, Sentence, VestingMonths }
 import ./ids { Id }
-import ./terms { balance_of, balance_through }
+import ./terms { balance_of, balance_through, corrected }
 
 // One change to the ledger, which is made whole or not at all.
 pub type Entry =
@@ -13,6 +14,7 @@ pub type Entry =
   | posting(month: YearMonth, earned: Map<Id, Days>)
   | hearing(prisoner: Id, ruling: Ruling)
   | petition(prisoner: Id, restoration: Restoration)
+  | correction(prisoner: Id, correction: Correction)
 
 pub type Refusal =
   | already_enrolled(prisoner: Id)
@@ -28,7 +30,13 @@ pub type Ledger {
 
   // Each prisoner's history is what the entries say of them, with nothing lost or added.
   claim every prisoner: Id {
-    history_of(prisoner, @accounts) == @applied.filter_map(entry => event_for(prisoner, entry))
+    history_of(prisoner, @accounts) == history_from(prisoner, @applied)
+  }
+
+  // So are their corrections.
+  claim every prisoner: Id {
+    corrections_of(prisoner, @accounts)
+      == @applied.filter_map(entry => correction_for(prisoner, entry))
   }
 
   // Each account has one enrollment and its sentence, and each enrollment has an account.
@@ -42,6 +50,10 @@ pub fn Ledger.account(self, prisoner: Id) -> read Account? { @accounts.get(priso
 
 pub spec fn Ledger.allows(self, entry: Entry) -> Bool {
   if entry is :enrollment(prisoner, _) { return not @accounts.has(prisoner) }
+  if entry is :correction(prisoner, correction) {
+    return can_correct(@accounts, prisoner, correction)
+  }
+
   every prisoner: Id {
     if event_for(prisoner, entry) is some(event) { can_add(@accounts, prisoner, event) }
   }
@@ -49,6 +61,10 @@ pub spec fn Ledger.allows(self, entry: Entry) -> Bool {
 
 spec fn can_add(accounts: Map<Id, Account>, prisoner: Id, event: Event) -> Bool {
   accounts.get(prisoner) is some(account) and account.allows(event)
+}
+
+spec fn can_correct(accounts: Map<Id, Account>, prisoner: Id, correction: Correction) -> Bool {
+  accounts.get(prisoner) is some(account) and account.allows_correction(correction)
 }
 
 // What an entry adds to one prisoner's history.
@@ -60,6 +76,24 @@ spec fn event_for(prisoner: Id, entry: Entry) -> Event? {
     :petition(petitioner, restoration) if petitioner == prisoner => :restoration(restoration)
     else => none
   }
+}
+
+spec fn correction_for(prisoner: Id, entry: Entry) -> Correction? {
+  if entry is :correction(subject, correction) and subject == prisoner { correction } else { none }
+}
+
+// One prisoner's events, each with the last figure that the entries give for it.
+spec fn history_from(prisoner: Id, entries: [Entry]) -> [Event] {
+  last = entries.last() else return []
+  before = history_from(prisoner, entries[..entries.size - 1])
+  if event_for(prisoner, last) is some(event) { return before + [event] }
+  correction = correction_for(prisoner, last) else return before
+  before.map(event => corrected(event, correction.figure))
+}
+
+spec fn corrections_of(prisoner: Id, accounts: Map<Id, Account>) -> [Correction] {
+  account = accounts.get(prisoner) else return []
+  account.revisions.map(revision => revision.correction)
 }
 
 spec fn history_of(prisoner: Id, accounts: Map<Id, Account>) -> [Event] {
@@ -77,13 +111,26 @@ spec fn sentences_of(prisoner: Id, accounts: Map<Id, Account>) -> [Sentence] {
 // Whether everyone who earns credit by this entry is still held when its month begins, going by
 // their release date as of that month's end.
 pub spec fn Ledger.credits_only_custody(self, entry: Entry) -> Bool {
-  :posting(month, earned) = entry else return true
-  every prisoner, days in earned {
-    if days > 0 and @accounts.get(prisoner) is some(account) {
-      time.epoch_day(account.sentence.end) - balance_through(account.history, month) - days
-        >= time.epoch_day(month.first_day())
+  match entry {
+    :posting(month, earned) => every prisoner, days in earned {
+      if @accounts.get(prisoner) is some(account) { can_earn_more(account, month, days) }
     }
+    :correction(prisoner, Correction { figure: :month(month, days), .. }) => {
+      every event in history_of(prisoner, @accounts) {
+        if event is :accrual(posted) and posted.month == month {
+          @accounts.get(prisoner) is some(account)
+            and can_earn_more(account, month, days - posted.days)
+        }
+      }
+    }
+    else => true
   }
+}
+
+spec fn can_earn_more(account: Account, month: YearMonth, more: Int) -> Bool {
+  more <= 0
+    or time.epoch_day(account.sentence.end) - balance_through(account.history, month) - more
+      >= time.epoch_day(month.first_day())
 }
 
 // Asking is separate from `apply`, so that an entry can be logged between the two.
@@ -99,6 +146,10 @@ pub fn Ledger.refusal(self, entry: Entry) -> Refusal? {
     }
     :hearing(prisoner, ruling) => return @event_refusal(prisoner, :ruling(ruling))
     :petition(prisoner, restoration) => return @event_refusal(prisoner, :restoration(restoration))
+    :correction(prisoner, correction) => {
+      account = @accounts.get(prisoner) else return :not_enrolled(prisoner)
+      return :against_rules(prisoner, try account.problem_with_correction(correction))
+    }
   }
 
   none
@@ -112,13 +163,23 @@ pub fn Ledger.refusal_of_new(self, entry: Entry) -> Refusal? {
   claim if not @allows(entry) { result == @refusal(entry) }
 
   if @refusal(entry) is some(refusal) { return refusal }
-  :posting(month, earned) = entry else return none
-  for prisoner, days in earned {
-    account = @accounts.get(prisoner) else panic("`refusal` has found everyone enrolled")
-    earnable = account.earnable_in(month)
-    if days > earnable {
-      return :against_rules(prisoner, :month_after_release(month, earnable))
+  match entry {
+    :posting(month, earned) => for prisoner, days in earned {
+      account = @accounts.get(prisoner) else panic("`refusal` has found everyone enrolled")
+      earnable = account.earnable_in(month)
+      if days > earnable {
+        return :against_rules(prisoner, :month_after_release(month, earnable))
+      }
     }
+    :correction(prisoner, Correction { figure: :month(month, days), .. }) => {
+      account = @accounts.get(prisoner) else panic("`refusal` has found them enrolled")
+      posted = account.accrual_for(month) else panic("`refusal` has found the month posted")
+      earnable = account.earnable_in(month, posted.days)
+      if days > posted.days and days > earnable {
+        return :against_rules(prisoner, :month_after_release(month, earnable))
+      }
+    }
+    else => {}
   }
 
   none
@@ -156,6 +217,10 @@ pub fn Ledger.apply(edit self, entry: Entry) {
     :hearing(prisoner, ruling) => add_event(edit @accounts, prisoner, :ruling(ruling))
     :petition(prisoner, restoration) =>
       add_event(edit @accounts, prisoner, :restoration(restoration))
+    :correction(prisoner, correction) => {
+      edit account = @accounts.get(prisoner) else panic("an entry is checked before it's applied")
+      account.correct(correction)
+    }
   }
 
   @applied = proof_only(@applied + [entry])
@@ -176,7 +241,7 @@ fn add_event(edit accounts: Map<Id, Account>, prisoner: Id, event: Event) {
 // A balance is the accruals, minus the forfeitures, plus the restorations in the entries applied.
 pub proof fn balance_matches_entries(ledger: Ledger, prisoner: Id) {
   claim if ledger.account(prisoner) is some(account) {
-    account.balance() == balance_of(ledger.applied.filter_map(entry => event_for(prisoner, entry)))
+    account.balance() == balance_of(history_from(prisoner, ledger.applied))
   }
 }
 
@@ -186,6 +251,5 @@ pub proof fn release_matches_entries(ledger: Ledger, prisoner: Id, sentence: Sen
   require ledger.applied.has(:enrollment(prisoner, sentence))
   claim ledger.account(prisoner) is some(account)
     and time.epoch_day(account.release_date())
-      == time.epoch_day(sentence.end)
-        - balance_of(ledger.applied.filter_map(entry => event_for(prisoner, entry)))
+      == time.epoch_day(sentence.end) - balance_of(history_from(prisoner, ledger.applied))
 }

@@ -1,7 +1,8 @@
 // The spec's words, as the claims use them. None of this is built, and it calls none of the code
 // that it judges.
 import time { Date, YearMonth }
-import ./events { Event }
+import ./corrections { Figure }
+import ./events { Accrual, Event }
 import ./ids { Id }
 
 internal spec fn days_earned(event: Event) -> Int {
@@ -83,6 +84,23 @@ internal spec fn repeats(first: Event, second: Event) -> Bool {
     (:ruling(a), :ruling(b)) => a.incident == b.incident
     (:restoration(a), :restoration(b)) => a.incident == b.incident and a.petition == b.petition
     else => false
+  }
+}
+
+// Whether `figure` gives the days of this event.
+internal spec fn is_subject(event: Event, figure: Figure) -> Bool {
+  match (event, figure) {
+    (:accrual(accrual), :month(month, _)) => accrual.month == month
+    else => false
+  }
+}
+
+// What an event says once `figure` stands. Only its subject changes, and only in its days.
+internal spec fn corrected(event: Event, figure: Figure) -> Event {
+  if not is_subject(event, figure) { return event }
+  match (event, figure) {
+    (:accrual(accrual), :month(_, days)) => :accrual(Accrual { ..accrual, days })
+    else => event
   }
 }
 

@@ -1,0 +1,130 @@
+// Corrections, through the real command on a simulated machine, where today is 2027-03-01.
+import command/commands
+import server/scenarios { CommandResult, run_command }
+
+// Runs a command that has to succeed with no complaint, and returns what it printed.
+fn output(command: Str, input: Str = "") -> Text {
+  ran = run_command("books {command}", input)
+  expect ran.exit_code == 0 and ran.stderr == ""
+  ran.stdout
+}
+
+// Checks that a correction for A1 is refused for this reason, and leaves their history as it was.
+fn check_refused(correction: Str, reason: Str) {
+  before = output("history A1")
+  expect run_command("books correct A1 {correction}")
+    == CommandResult { exit_code: 1, stderr: "conduct: prisoner A1: {reason}\n" }
+  expect output("history A1") == before
+}
+
+// A1 is sentenced from 2020-01-01 to 2025-01-01, and 2020-01 was posted as 400 days.
+fn with_typo(vesting_months: Int, scene: fn()) {
+  scenarios.run(commands.run, autostart: false, () => {
+    expect run_command("books init --vesting-months {vesting_months}").exit_code == 0
+    expect output("enroll A1 --start 2020-01-01 --end 2025-01-01")
+      == "Enrolled A1, 2020-01-01 to 2025-01-01.\n"
+    expect output("post 2020-01", "A1 400\n") == "Posted 2020-01: 400 days for 1 prisoner.\n"
+    scene()
+  })
+}
+
+test "a month's corrections are listed under it, and the last one stands" with scenarios {
+  with_typo(0, () => {
+    _ = output("post 2020-02", "A1 5")
+    expect output("correct A1 C-1 month 2020-01 40")
+      == "Recorded for A1: correction C-1, 2020-01 earned 40 days, not 400.\n"
+        + "Balance 45 days, release date 2024-11-17.\n"
+    _ = output("correct A1 C-2 month 2020-02 1000")
+    _ = output("correct A1 C-3 month 2020-02 1")
+    expect run_command("TZ=XXX23 books correct a1 c-0 month 2020-01 44").exit_code == 0
+    expect output("history A1") == """
+      Prisoner A1, sentenced from 2020-01-01 to 2025-01-01
+
+      Date        Days  Balance  Entry
+      2020-01-31  +400      400  earned in 2020-01, vested from 2020-02-01
+      2020-01-31  -360       40  correction C-1, 2020-01 earned 40 days, not 400 (recorded 2027-03-01)
+      2020-01-31    +4       44  correction C-0, 2020-01 earned 44 days, not 40 (recorded 2027-02-28)
+      2020-02-29    +5       49  earned in 2020-02, vested from 2020-03-01
+      2020-02-29  +995     1044  correction C-2, 2020-02 earned 1,000 days, not 5 (recorded 2027-03-01)
+      2020-02-29  -999       45  correction C-3, 2020-02 earned 1 day, not 1,000 (recorded 2027-03-01)
+
+      Earned        45 days
+      Forfeited     0 days
+      Restored      0 days
+      Balance       45 days (45 vested and 0 unvested on 2027-03-01)
+      Release date  2024-11-17 (45 days early)
+
+      """
+  })
+}
+
+test "a correction's id is used once for each prisoner, even after a later one" with scenarios {
+  with_typo(0, () => {
+    check_refused("C-1 month 2020-02 4", "2020-02 isn't posted")
+    check_refused("C-1 month 2020-01 400", "the correction changes nothing")
+    _ = output("correct A1 C-1 month 2020-01 40")
+    _ = output("correct A1 C-2 month 2020-01 4")
+    for figure in ["2020-01 40", "2020-01 4", "2020-02 4"] {
+      check_refused("c-1 month {figure}", "correction C-1 is already recorded")
+    }
+
+    expect run_command("books correct B2 C-1 month 2020-01 4")
+      == CommandResult { exit_code: 1, stderr: "conduct: prisoner B2 isn't enrolled\n" }
+    _ = output("enroll B2 --start 2020-01-01 --end 2025-01-01")
+    _ = output("post 2020-01", "B2 400")
+    _ = output("correct B2 C-1 month 2020-01 4")
+  })
+}
+
+test "a month can't be lowered below what hearings needed of it" with scenarios {
+  with_typo(3, () => {
+    _ = output("post 2020-02", "A1 7")
+    _ = output("post 2020-03", "A1 100")  // It vests the day after the hearing.
+    _ = output("hearing A1 I-1 2020-06-30 impose 30")
+    check_refused(
+      "C-1 month 2020-01 22",
+      "2020-01 can't go below 23 days, since a hearing took them",
+    )
+    _ = output("correct A1 C-1 month 2020-01 23")
+    check_refused("C-2 month 2020-02 0", "2020-02 can't go below 7 days, since a hearing took them")
+
+    _ = output("correct A1 C-2 month 2020-03 0")
+    expect run_command("books post 2020-03", "A1 4").stderr.contains("2020-03 is already posted")
+  })
+}
+
+test "a month that never vests can be lowered" with scenarios {
+  with_typo(Int.max_value(), () => {
+    expect output("correct A1 C-1 month 2020-01 0").contains("Balance 0 days")
+  })
+}
+
+test "a raised month vests when it always did, and changes no hearing" with scenarios {
+  with_typo(3, () => {
+    _ = output("hearing A1 I-1 2020-05-01 impose 500")
+    _ = output("correct A1 C-1 month 2020-01 450")
+    expect output("history A1").contains("-400       50  incident I-1 imposed, 400 days forfeited")
+    expect output("hearing A1 I-2 2020-04-30 impose 500").contains(", 0 days forfeited")
+    expect output("hearing A1 I-3 2020-05-01 impose 500").contains(", 50 days forfeited")
+  })
+}
+
+fn after_release(month: Str, most: Str) -> Text {
+  "{month} can earn at most {most}, or the release date would be before it began"
+}
+
+test "a month is raised no further than it could have been posted" with scenarios {
+  with_typo(0, () => {
+    check_refused("C-1 month 2020-01 1828", "the credit earned would be longer than the sentence")
+    _ = output("post 2023-11", "A1 20")
+    check_refused("C-1 month 2023-11 28", after_release("2023-11", "27 days"))
+    _ = output("correct A1 C-1 month 2023-11 27")
+
+    // That leaves November past the release date, where it can only be lowered.
+    _ = output("correct A1 C-2 month 2020-01 1800")
+    check_refused("C-3 month 2023-11 28", "the credit earned would be longer than the sentence")
+    _ = output("correct A1 C-3 month 2023-11 10")
+    check_refused("C-4 month 2023-11 11", after_release("2023-11", "0 days"))
+    _ = output("correct A1 C-4 month 2023-11 0")
+  })
+}

@@ -1,0 +1,36 @@
+// Corrections, which put a figure right and leave the mistake on the record.
+pub module
+
+import time { Date, YearMonth }
+import ./events { Accrual, Days, Event }
+import ./ids { Id }
+
+// Something that can be corrected, with its value.
+pub type Figure = month(month: YearMonth, days: Days)
+
+// `recorded` is the day that it was entered. The figure counts from its original entry's dates.
+pub data Correction { id: Id, recorded: Date, figure: Figure }
+
+// A correction that has been made, and the figure that stood just before it.
+pub data Revision { correction: Correction, replaced: Figure }
+
+pub fn Figure.is_of(self, event: Event) -> Bool {
+  match self {
+    :month(month, _) => event.is_accrual_for(month)
+  }
+}
+
+// The event with this figure in place of its own. Any other event is left as it is.
+pub fn Figure.put_in(self, event: Event) -> Event {
+  match (self, event) {
+    (:month(month, days), :accrual(_)) if @is_of(event) => :accrual(Accrual { month, days })
+    else => event
+  }
+}
+
+// The figure for the same entry that `event` holds.
+internal fn Figure.as_in(self, event: Event) -> Figure {
+  match self {
+    :month(month, _) => :month(month, event.earned())
+  }
+}
