@@ -128,3 +128,82 @@ test "a month is raised no further than it could have been posted" with scenario
     _ = output("correct A1 C-4 month 2023-11 0")
   })
 }
+
+// A1 has also forfeited 30 days for I-1, and P-1 has restored 20 of them.
+fn with_petition(scene: fn()) {
+  with_typo(0, () => {
+    expect output("hearing A1 I-1 2020-03-10 impose 30")
+      == "Recorded for A1: incident I-1 imposed, 30 days forfeited.\n"
+        + "Balance 370 days, release date 2023-12-28.\n"
+    expect output("restore A1 I-1 2020-06-01 --petition P-1 --days 20")
+      == "Recorded for A1: petition P-1 restored 20 days of incident I-1.\n"
+        + "Balance 390 days, release date 2023-12-08.\n"
+    scene()
+  })
+}
+
+test "a month and a petition are put right after a hearing" with scenarios {
+  with_petition(() => {
+    check_refused(
+      "C-1 month 2020-01 29",
+      "2020-01 can't go below 30 days, since a hearing took them",
+    )
+    expect output("correct A1 C-1 month 2020-01 40")
+      == "Recorded for A1: correction C-1, 2020-01 earned 40 days, not 400.\n"
+        + "Balance 30 days, release date 2024-12-02.\n"
+    expect output("correct A1 C-2 petition I-1 P-1 2")
+      == "Recorded for A1: correction C-2, petition P-1 restored 2 days of incident I-1, not 20.\n"
+        + "Balance 12 days, release date 2024-12-20.\n"
+    expect output("history A1") == """
+      Prisoner A1, sentenced from 2020-01-01 to 2025-01-01
+
+      Date        Days  Balance  Entry
+      2020-01-31  +400      400  earned in 2020-01, vested from 2020-02-01
+      2020-01-31  -360       40  correction C-1, 2020-01 earned 40 days, not 400 (recorded 2027-03-01)
+      2020-03-10   -30       10  incident I-1 imposed, 30 days forfeited
+      2020-06-01   +20       30  petition P-1 restored 20 days of incident I-1
+      2020-06-01   -18       12  correction C-2, petition P-1 restored 2 days of incident I-1, not 20 (recorded 2027-03-01)
+
+      Earned        40 days
+      Forfeited     30 days
+      Restored      2 days
+      Balance       12 days (12 vested and 0 unvested on 2027-03-01)
+      Release date  2024-12-20 (12 days early)
+
+      """
+  })
+}
+
+test "a petition is corrected for one incident, and is still granted at 0 days" with scenarios {
+  with_petition(() => {
+    _ = output("hearing A1 I-2 2020-03-10 impose 5")
+    check_refused("C-1 petition I-2 P-1 2", "petition P-1 wasn't granted for incident I-2")
+    check_refused("C-1 petition I-1 P-1 20", "the correction changes nothing")
+    _ = output("restore A1 I-2 2020-06-01 --petition P-1 --days 5")
+    expect output("correct A1 C-1 petition I-1 P-1 0").contains("Balance 370 days")
+    expect run_command("books restore A1 I-1 2020-06-01 --petition P-1 --days 1").stderr
+      == "conduct: prisoner A1: petition P-1 has already been granted\n"
+    _ = output("restore A1 I-1 2020-06-01 --petition P-2 --days 30")
+  })
+}
+
+test "a petition can't be lowered below what a hearing took of it" with scenarios {
+  with_petition(() => {
+    _ = output("hearing A1 I-2 {each("2020-06-01", "2021-01-01")} impose 371")
+    _ = output("post 2021-01", "A1 50")
+    check_refused(
+      "C-1 petition I-1 P-1 0",
+      "petition P-1 can't go below 1 day, since a hearing took them",
+    )
+    _ = output("correct A1 C-1 petition I-1 P-1 1")
+  })
+}
+
+test "a petition is raised no further than it could have been granted" with scenarios {
+  with_petition(() => {
+    _ = output("restore A1 I-1 2020-07-01 --petition P-2 --days 4")
+    check_refused("C-1 petition I-1 P-1 27", "incident I-1 has 26 days left to restore")
+    _ = output("correct A1 C-1 petition I-1 P-1 26")
+    check_refused("C-2 petition I-1 P-2 5", "incident I-1 has 4 days left to restore")
+  })
+}

@@ -110,6 +110,7 @@ fn perform(given: Options) -> Text {
 fn figure_given(right: Correct) -> Figure {
   match right {
     :month(month, days) => :month(month, days)
+    :petition(incident, petition, days) => :petition(incident, petition, days)
   }
 }
 
@@ -136,6 +137,9 @@ spec fn is_asked_for(entry: Entry, command: Command) -> Bool {
     (:correction(subject, correction), :correct(prisoner, id, right)) => {
       subject == prisoner and correction.id == id and match right {
         :month(month, days) => correction.figure == :month(month, days)
+        :petition(incident, petition, days) => {
+          correction.figure == :petition(incident, petition, days)
+        }
       }
     }
     else => false

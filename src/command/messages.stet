@@ -33,8 +33,12 @@ fn broken_rule(problem: Problem) -> Text {
     }
     :correction_already_recorded(id) => "correction {id} is already recorded"
     :month_not_posted(month) => "{month} isn't posted"
+    :petition_not_granted(incident, petition) => {
+      "petition {petition} wasn't granted for incident {incident}"
+    }
     :nothing_changed => "the correction changes nothing"
     :month_too_low(month, lowest) => too_low("{month}", lowest)
+    :petition_too_low(petition, lowest) => too_low("petition {petition}", lowest)
   }
 }
 

@@ -38,7 +38,8 @@ pub data Restore {
 }
 
 pub type Correct =
-  | month(month: YearMonth, days: Days)  // give the days that a month really earned
+  | month(month: YearMonth, days: Days)               // give the days that a month really earned
+  | petition(incident: Id, petition: Id, days: Days)  // give the days that it really restored
 
 pub Options is cli.Cli { ledger as "LEDGER", command as "COMMAND" }
 Init is cli.Cli { vesting_months as "--vesting-months MONTHS" }

@@ -97,17 +97,21 @@ fn ruling_description(ruling: Ruling) -> Text {
 }
 
 fn restoration_description(restoration: Restoration) -> Text {
-  Restoration { incident, petition, .. } = restoration
-  "petition {petition} restored {days(restoration.days)} of incident {incident}"
+  petition_description(restoration.incident, restoration.petition, restoration.days)
+}
+
+fn petition_description(incident: Id, petition: Id, restored: Int) -> Text {
+  "petition {petition} restored {days(restored)} of incident {incident}"
 }
 
 fn revision_description(revision: Revision) -> Text {
   right = match revision.correction.figure {
     :month(month, count) => "{month} earned {days(count)}"
+    :petition(incident, petition, count) => petition_description(incident, petition, count)
   }
 
   wrong = match revision.replaced {
-    :month(_, count) => count.with_commas()
+    :month(_, count) | :petition(_, _, count) => count.with_commas()
   }
 
   "correction {revision.correction.id}, {right}, not {wrong}"

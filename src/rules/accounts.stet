@@ -69,8 +69,10 @@ pub type Problem =
   | restoration_too_large(incident: Id, restorable: Int)
   | correction_already_recorded(Id)
   | month_not_posted(YearMonth)
+  | petition_not_granted(incident: Id, petition: Id)
   | nothing_changed
   | month_too_low(month: YearMonth, lowest: Int)
+  | petition_too_low(petition: Id, lowest: Int)
 
 pub fn Account.new(sentence: Sentence, vesting_months: VestingMonths) -> Account {
   Account { sentence, vesting_months, latest_month: sentence.start.year_month() }
@@ -293,6 +295,10 @@ spec fn Account.allows_instead(self, wrong: Event, right: Event) -> Bool {
     (:accrual(was), :accrual(now)) if now.days > was.days => {
       @sentence.covers_month(now.month) and @earned - was.days + now.days <= @sentence.days()
     }
+    (:restoration(was), :restoration(now)) if now.days > was.days => {
+      restored_against(@history, now.incident) - was.days + now.days
+        <= forfeited_by(@history, now.incident)
+    }
     else => right != wrong and @is_never_overdrawn_with(wrong, right)
   }
 }
@@ -313,6 +319,7 @@ pub fn Account.problem_with_correction(self, correction: Correction) -> Problem?
 
   match correction.figure {
     :month(month, days) => @problem_with_month(month, days)
+    :petition(incident, petition, days) => @problem_with_petition(incident, petition, days)
   }
 }
 
@@ -336,6 +343,20 @@ fn Account.problem_with_month(self, month: YearMonth, days: Days) -> Problem? {
   none
 }
 
+fn Account.problem_with_petition(self, incident: Id, petition: Id, days: Days) -> Problem? {
+  granted = @history.first_where(event => event.grants(incident, petition))
+    else return :petition_not_granted(incident, petition)
+  if days == granted.restored() { return :nothing_changed }
+  if days < granted.restored() {
+    lowest = granted.restored() - @forfeitable_on(granted.date())
+    return if days < lowest { :petition_too_low(petition, lowest) } else { none }
+  }
+
+  restorable = @restorable(incident) + granted.restored()
+  if days > restorable { return :restoration_too_large(incident, restorable) }
+  none
+}
+
 internal fn Account.correct(edit self, correction: Correction) {
   proved require @allows_correction(correction)
   claim @history == (old @history).map(event => corrected(event, correction.figure))
@@ -347,5 +368,6 @@ internal fn Account.correct(edit self, correction: Correction) {
   right = figure.put_in(wrong)
   @revisions.push(Revision { correction, replaced: figure.as_in(wrong) })
   @earned += right.earned() - wrong.earned()
+  @restored += right.restored() - wrong.restored()
   @history[at] = right
 }

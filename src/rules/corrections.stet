@@ -2,11 +2,13 @@
 pub module
 
 import time { Date, YearMonth }
-import ./events { Accrual, Days, Event }
+import ./events { Accrual, Days, Event, Restoration }
 import ./ids { Id }
 
 // Something that can be corrected, with its value.
-pub type Figure = month(month: YearMonth, days: Days)
+pub type Figure =
+  | month(month: YearMonth, days: Days)
+  | petition(incident: Id, petition: Id, days: Days)
 
 // `recorded` is the day that it was entered. The figure counts from its original entry's dates.
 pub data Correction { id: Id, recorded: Date, figure: Figure }
@@ -17,6 +19,7 @@ pub data Revision { correction: Correction, replaced: Figure }
 pub fn Figure.is_of(self, event: Event) -> Bool {
   match self {
     :month(month, _) => event.is_accrual_for(month)
+    :petition(incident, petition, _) => event.grants(incident, petition)
   }
 }
 
@@ -24,6 +27,9 @@ pub fn Figure.is_of(self, event: Event) -> Bool {
 pub fn Figure.put_in(self, event: Event) -> Event {
   match (self, event) {
     (:month(month, days), :accrual(_)) if @is_of(event) => :accrual(Accrual { month, days })
+    (:petition(_, _, days), :restoration(restoration)) if @is_of(event) => {
+      :restoration(Restoration { ..restoration, days })
+    }
     else => event
   }
 }
@@ -32,5 +38,6 @@ pub fn Figure.put_in(self, event: Event) -> Event {
 internal fn Figure.as_in(self, event: Event) -> Figure {
   match self {
     :month(month, _) => :month(month, event.earned())
+    :petition(incident, petition, _) => :petition(incident, petition, event.restored())
   }
 }

@@ -46,7 +46,10 @@ pub fn Ruling.forfeited(self) -> Days {
   }
 }
 
-pub data Restoration { incident: Id, petition: Id, date: Date, days: PositiveDays }
+pub data Restoration { incident: Id, petition: Id, date: Date, days: Days }
+
+// A restoration as it's first recorded. Only a correction can leave one at 0 days.
+pub type Grant = Restoration where it.days >= 1
 
 pub type Event = accrual(Accrual) | ruling(Ruling) | restoration(Restoration)
 

@@ -4,7 +4,7 @@ pub module
 import time { YearMonth }
 import ./accounts { Account, Problem }
 import ./corrections { Correction }
-import ./events { Accrual, Days, Event, Restoration, Ruling, Sentence, VestingMonths }
+import ./events { Accrual, Days, Event, Grant, Ruling, Sentence, VestingMonths }
 import ./ids { Id }
 import ./terms { balance_of, balance_through, corrected }
 
@@ -13,7 +13,7 @@ pub type Entry =
   | enrollment(prisoner: Id, sentence: Sentence)
   | posting(month: YearMonth, earned: Map<Id, Days>)
   | hearing(prisoner: Id, ruling: Ruling)
-  | petition(prisoner: Id, restoration: Restoration)
+  | petition(prisoner: Id, restoration: Grant)
   | correction(prisoner: Id, correction: Correction)
 
 pub type Refusal =

@@ -2,7 +2,7 @@
 // that it judges.
 import time { Date, YearMonth }
 import ./corrections { Figure }
-import ./events { Accrual, Event }
+import ./events { Accrual, Event, Restoration }
 import ./ids { Id }
 
 internal spec fn days_earned(event: Event) -> Int {
@@ -91,6 +91,9 @@ internal spec fn repeats(first: Event, second: Event) -> Bool {
 internal spec fn is_subject(event: Event, figure: Figure) -> Bool {
   match (event, figure) {
     (:accrual(accrual), :month(month, _)) => accrual.month == month
+    (:restoration(restoration), :petition(incident, petition, _)) => {
+      restoration.incident == incident and restoration.petition == petition
+    }
     else => false
   }
 }
@@ -100,6 +103,9 @@ internal spec fn corrected(event: Event, figure: Figure) -> Event {
   if not is_subject(event, figure) { return event }
   match (event, figure) {
     (:accrual(accrual), :month(_, days)) => :accrual(Accrual { ..accrual, days })
+    (:restoration(restoration), :petition(_, _, days)) => {
+      :restoration(Restoration { ..restoration, days })
+    }
     else => event
   }
 }

@@ -72,6 +72,11 @@ fn records_and_bytes() -> List<(Record, Text)> {
   ]
 }
 
+test "a stored petition of 0 days is refused" {
+  stored = codec.from_hex("c1501dc2d5e8424131842b081b24fec1d5e8199b500043492d3143502d31")
+  expect bytes.try_decode<Record>(stored else panic("not hex")) is none
+}
+
 test "each kind of record is written as, and read from, the bytes that it has always had" {
   for (record, hex) in records_and_bytes() {
     expect codec.hex(encode(record)) == hex
