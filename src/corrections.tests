@@ -207,3 +207,82 @@ test "a petition is raised no further than it could have been granted" with scen
     check_refused("C-2 petition I-1 P-2 5", "incident I-1 has 4 days left to restore")
   })
 }
+
+test "a sentence's corrections are listed under the heading, and the last one stands"
+    with scenarios {
+  with_typo(0, () => {
+    expect output("correct A1 C-3 sentence 2020-01-01 2024-01-01")
+      == "Recorded for A1: correction C-3, sentenced from 2020-01-01 to 2024-01-01, "
+        + "not from 2020-01-01 to 2025-01-01.\nBalance 400 days, release date 2022-11-27.\n"
+    _ = output("correct A1 C-2 month 2020-01 4")
+    _ = output("correct A1 C-1 sentence 2019-06-15 2026-01-01")
+    check_refused("C-3 sentence 2020-01-01 2024-01-01", "correction C-3 is already recorded")
+    check_refused("C-4 sentence 2019-06-15 2026-01-01", "the correction changes nothing")
+    _ = output("post 2019-06", "A1 1")
+    expect output("history A1") == """
+      Prisoner A1, sentenced from 2019-06-15 to 2026-01-01
+      correction C-3, sentenced from 2020-01-01 to 2024-01-01, not from 2020-01-01 to 2025-01-01 (recorded 2027-03-01)
+      correction C-1, sentenced from 2019-06-15 to 2026-01-01, not from 2020-01-01 to 2024-01-01 (recorded 2027-03-01)
+
+      Date        Days  Balance  Entry
+      2019-06-30    +1        1  earned in 2019-06, vested from 2019-07-01
+      2020-01-31  +400      401  earned in 2020-01, vested from 2020-02-01
+      2020-01-31  -396        5  correction C-2, 2020-01 earned 4 days, not 400 (recorded 2027-03-01)
+
+      Earned        5 days
+      Forfeited     0 days
+      Restored      0 days
+      Balance       5 days (5 vested and 0 unvested on 2027-03-01)
+      Release date  2025-12-27 (5 days early)
+
+      """
+  })
+}
+
+test "a sentence is refused for the earliest entry that it leaves out" with scenarios {
+  with_typo(0, () => {
+    _ = output("post 2024-06", "A1 0")
+    _ = output("hearing A1 I-2 2023-09-01 impose 5")
+    _ = output("restore A1 I-2 2024-08-01 --petition P-1 --days 1")
+    _ = output("post 2023-05", "A1 3")
+    _ = output("hearing A1 I-1 2023-05-10 dismiss")
+    check_refused("C-1 sentence 2020-02-01 2020-02-01", "2020-01 is outside the sentence")
+    check_refused(
+      "C-1 sentence 2020-01-01 2023-04-30",
+      "the hearing of incident I-1 on 2023-05-10 is outside the sentence",
+    )
+    check_refused(
+      "C-1 sentence 2020-01-01 2023-08-31",
+      "the hearing of incident I-2 on 2023-09-01 is outside the sentence",
+    )
+
+    // This leaves out a petition and a month of 0 days, and 2023-05 is past the release date.
+    expect output("correct A1 C-1 sentence 2020-01-31 2023-09-01").contains("date 2022-07-29")
+    check_refused("C-2 month 2024-06 1", "2024-06 is outside the sentence")
+    _ = output("correct A1 C-2 month 2023-05 0")
+  })
+}
+
+test "a sentence can't be shorter than the credit earned" with scenarios {
+  with_petition(() => {
+    check_refused(
+      "C-1 sentence 2020-01-01 2021-02-03",
+      "the credit earned would be longer than the sentence",
+    )
+    expect output("correct A1 C-1 sentence 2020-01-01 2021-02-04").contains("date 2020-01-11")
+  })
+}
+
+test "a correction that's written wrongly exits with 2" with scenarios {
+  with_petition(() => {
+    before = output("history A1")
+    expect run_command("books correct A1 C-1 sentence 2024-01-02 2024-01-01")
+      == CommandResult { exit_code: 2, stderr: "conduct: END is before START (see --help)\n" }
+    for rest in ["", "month 2020-01", "month 2020-01 -1", "petition P-1 2", "sentence 2020-01-01"] {
+      expect run_command("books correct A1 C-1 {rest}").exit_code == 2
+    }
+
+    expect run_command("books correct A1 C,1 month 2020-01 40").exit_code == 2
+    expect output("history A1") == before
+  })
+}

@@ -111,6 +111,7 @@ fn figure_given(right: Correct) -> Figure {
   match right {
     :month(month, days) => :month(month, days)
     :petition(incident, petition, days) => :petition(incident, petition, days)
+    :sentence(term) => :sentence(Sentence { start: term.start, end: term.end })
   }
 }
 
@@ -139,6 +140,9 @@ spec fn is_asked_for(entry: Entry, command: Command) -> Bool {
         :month(month, days) => correction.figure == :month(month, days)
         :petition(incident, petition, days) => {
           correction.figure == :petition(incident, petition, days)
+        }
+        :sentence(term) => {
+          correction.figure == :sentence(Sentence { start: term.start, end: term.end })
         }
       }
     }

@@ -39,6 +39,9 @@ fn broken_rule(problem: Problem) -> Text {
     :nothing_changed => "the correction changes nothing"
     :month_too_low(month, lowest) => too_low("{month}", lowest)
     :petition_too_low(petition, lowest) => too_low("petition {petition}", lowest)
+    :hearing_left_out(incident, date) => {
+      "the hearing of incident {incident} on {date} is outside the sentence"
+    }
   }
 }
 

@@ -40,8 +40,15 @@ pub data Restore {
 pub type Correct =
   | month(month: YearMonth, days: Days)               // give the days that a month really earned
   | petition(incident: Id, petition: Id, days: Days)  // give the days that it really restored
+  | sentence(Term)                                    // give the sentence that now stands
+
+pub data Term {
+  start: Date,  // the first day of the sentence
+  end: Date,    // the release date with no credit
+} where start <= end, "END is before START"
 
 pub Options is cli.Cli { ledger as "LEDGER", command as "COMMAND" }
 Init is cli.Cli { vesting_months as "--vesting-months MONTHS" }
 Enroll is cli.Cli { start as "--start DATE", end as "--end DATE" }
+Term is cli.Cli { start as "START", end as "END" }
 Restore is cli.Cli { petition as "--petition ID", days as "--days DAYS" }

@@ -3,7 +3,7 @@ import time { Date }
 import unicode
 import rules/accounts { Account, Standing }
 import rules/corrections { Figure, Revision }
-import rules/events { Event, Restoration, Ruling, VestingMonths }
+import rules/events { Event, Restoration, Ruling, Sentence, VestingMonths }
 import rules/ids { Id }
 import rules/ledgers { Entry, Ledger }
 
@@ -35,15 +35,20 @@ fn with_effect(what: Str, prisoner: Id, ledger: Ledger) -> Text {
 }
 
 internal fn history(prisoner: Id, account: Account, today: Date) -> Text {
-  heading = "Prisoner {prisoner}, sentenced from {account.sentence.start} to {account.sentence.end}"
-  "{heading}\n\n{event_table(account)}\n{summary(account, today)}"
+  var heading = "Prisoner {prisoner}, sentenced {span(account.sentence)}\n"
+  for revision in account.revisions {
+    if revision.replaced is :sentence(_) { heading.add("{dated_description(revision)}\n") }
+  }
+
+  "{heading}\n{event_table(account)}\n{summary(account, today)}"
 }
+
+fn span(sentence: Sentence) -> Text { "from {sentence.start} to {sentence.end}" }
 
 fn event_table(account: Account) -> Text {
   var rows: List<List<Text>> = [["Date", "Days", "Balance", "Entry"]], balance = 0
 
-  // A hearing may take what was restored on the same day, so it's listed after that.
-  for event in account.history.sorted_by(event => (event.date(), event is :ruling(_))) {
+  for event in account.history.sorted_by(event => event.sort_key()) {
     for (change, words) in lines_about(event, account) {
       balance += change
       rows.push([
@@ -108,10 +113,12 @@ fn revision_description(revision: Revision) -> Text {
   right = match revision.correction.figure {
     :month(month, count) => "{month} earned {days(count)}"
     :petition(incident, petition, count) => petition_description(incident, petition, count)
+    :sentence(sentence) => "sentenced {span(sentence)}"
   }
 
   wrong = match revision.replaced {
     :month(_, count) | :petition(_, _, count) => count.with_commas()
+    :sentence(sentence) => span(sentence)
   }
 
   "correction {revision.correction.id}, {right}, not {wrong}"

@@ -6,8 +6,8 @@ import ./corrections { Correction, Figure, Revision }
 import ./events { Accrual, Days, Event, Restoration, Ruling, Sentence, VestingMonths }
 import ./ids { Id }
 import ./terms {
-  balance_of, balance_through, corrected, days_earned, days_forfeited, days_restored, forfeited_by,
-  is_subject, repeats, restored_against, vested_credit, vested_part,
+  balance_of, balance_through, corrected, days_earned, days_forfeited, days_restored, falls_outside,
+  forfeited_by, is_subject, repeats, restored_against, vested_credit, vested_part,
 }
 
 // The history holds the figures that now stand. Those that they replaced are in `revisions`.
@@ -28,6 +28,9 @@ pub type Account {
 
   // The credit earned is no longer than the sentence.
   claim @earned <= time.epoch_day(@sentence.end) - time.epoch_day(@sentence.start)
+
+  // No hearing is outside the sentence, and no credit is earned for a month outside it.
+  claim every event in @history { not falls_outside(event, @sentence) }
 
   // Unvested credit is never touched: on no date have forfeitures overdrawn the vested credit.
   claim every date: Date { vested_credit(@history, date, @vesting_months) >= 0 }
@@ -73,6 +76,7 @@ pub type Problem =
   | nothing_changed
   | month_too_low(month: YearMonth, lowest: Int)
   | petition_too_low(petition: Id, lowest: Int)
+  | hearing_left_out(incident: Id, date: Date)
 
 pub fn Account.new(sentence: Sentence, vesting_months: VestingMonths) -> Account {
   Account { sentence, vesting_months, latest_month: sentence.start.year_month() }
@@ -283,6 +287,11 @@ internal fn Account.add(edit self, event: Event) {
 
 internal spec fn Account.allows_correction(self, correction: Correction) -> Bool {
   is_new = every earlier in @revisions { earlier.correction.id != correction.id }
+  if correction.figure is :sentence(sentence) {
+    has_room = every event in @history { not falls_outside(event, sentence) }
+    return is_new and sentence != @sentence and has_room and @earned <= sentence.days()
+  }
+
   is_new and any event in @history {
     is_subject(event, correction.figure)
       and @allows_instead(event, corrected(event, correction.figure))
@@ -320,6 +329,7 @@ pub fn Account.problem_with_correction(self, correction: Correction) -> Problem?
   match correction.figure {
     :month(month, days) => @problem_with_month(month, days)
     :petition(incident, petition, days) => @problem_with_petition(incident, petition, days)
+    :sentence(sentence) => @problem_with_sentence(sentence)
   }
 }
 
@@ -357,17 +367,49 @@ fn Account.problem_with_petition(self, incident: Id, petition: Id, days: Days) -
   none
 }
 
+fn Account.problem_with_sentence(self, sentence: Sentence) -> Problem? {
+  if sentence == @sentence { return :nothing_changed }
+  for event in @history.sorted_by(event => event.sort_key()) {
+    match event {
+      :accrual(Accrual { month, days }) if days > 0 and not sentence.covers_month(month) => {
+        return :month_outside_sentence(month)
+      }
+      :ruling(Ruling { incident, date, .. }) if not sentence.covers(date) => {
+        return :hearing_left_out(incident, date)
+      }
+      else => {}
+    }
+  }
+
+  if @earned > sentence.days() { return :credit_exceeds_sentence }
+  none
+}
+
 internal fn Account.correct(edit self, correction: Correction) {
   proved require @allows_correction(correction)
   claim @history == (old @history).map(event => corrected(event, correction.figure))
-  claim @sentence == old @sentence and @vesting_months == old @vesting_months
+  claim @sentence == if correction.figure is :sentence(right) { right } else { old @sentence }
+  claim @vesting_months == old @vesting_months
 
   figure = correction.figure
+  replaced: Figure = match figure {
+    :month(month, _) => :month(month, @replace_days(figure).earned())
+    :petition(incident, petition, _) => {
+      :petition(incident, petition, @replace_days(figure).restored())
+    }
+    :sentence(sentence) => :sentence(replace(edit @sentence, sentence))
+  }
+
+  @revisions.push(Revision { correction, replaced })
+}
+
+// Returns the event as it stood before.
+fn Account.replace_days(edit self, figure: Figure) -> Event {
   at = @history.find_where(event => figure.is_of(event)) else panic("a correction has a subject")
   wrong = @history[at]
   right = figure.put_in(wrong)
-  @revisions.push(Revision { correction, replaced: figure.as_in(wrong) })
   @earned += right.earned() - wrong.earned()
   @restored += right.restored() - wrong.restored()
   @history[at] = right
+  wrong
 }

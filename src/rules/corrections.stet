@@ -2,13 +2,14 @@
 pub module
 
 import time { Date, YearMonth }
-import ./events { Accrual, Days, Event, Restoration }
+import ./events { Accrual, Days, Event, Restoration, Sentence }
 import ./ids { Id }
 
 // Something that can be corrected, with its value.
 pub type Figure =
   | month(month: YearMonth, days: Days)
   | petition(incident: Id, petition: Id, days: Days)
+  | sentence(Sentence)
 
 // `recorded` is the day that it was entered. The figure counts from its original entry's dates.
 pub data Correction { id: Id, recorded: Date, figure: Figure }
@@ -20,6 +21,7 @@ pub fn Figure.is_of(self, event: Event) -> Bool {
   match self {
     :month(month, _) => event.is_accrual_for(month)
     :petition(incident, petition, _) => event.grants(incident, petition)
+    :sentence(_) => false
   }
 }
 
@@ -31,13 +33,5 @@ pub fn Figure.put_in(self, event: Event) -> Event {
       :restoration(Restoration { ..restoration, days })
     }
     else => event
-  }
-}
-
-// The figure for the same entry that `event` holds.
-internal fn Figure.as_in(self, event: Event) -> Figure {
-  match self {
-    :month(month, _) => :month(month, event.earned())
-    :petition(incident, petition, _) => :petition(incident, petition, event.restored())
   }
 }

@@ -61,6 +61,10 @@ pub fn Event.date(self) -> Date {
   }
 }
 
+// Where it comes in a history. A hearing may take what was restored on the same day, so it's listed
+// after that.
+pub fn Event.sort_key(self) -> (Date, Bool) { (@date(), self is :ruling(_)) }
+
 pub fn Event.earned(self) -> Days {
   if self is :accrual(accrual) { accrual.days } else { 0 }
 }

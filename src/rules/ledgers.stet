@@ -3,7 +3,7 @@ pub module
 
 import time { YearMonth }
 import ./accounts { Account, Problem }
-import ./corrections { Correction }
+import ./corrections { Correction, Figure }
 import ./events { Accrual, Days, Event, Grant, Ruling, Sentence, VestingMonths }
 import ./ids { Id }
 import ./terms { balance_of, balance_through, corrected }
@@ -39,7 +39,8 @@ pub type Ledger {
       == @applied.filter_map(entry => correction_for(prisoner, entry))
   }
 
-  // Each account has one enrollment and its sentence, and each enrollment has an account.
+  // Each account has one enrollment, and each enrollment has an account. It keeps every sentence
+  // that the entries give, and the last one stands.
   claim every prisoner: Id {
     sentences_of(prisoner, @accounts) == @applied.filter_map(entry => sentence_for(prisoner, entry))
   }
@@ -101,11 +102,20 @@ spec fn history_of(prisoner: Id, accounts: Map<Id, Account>) -> [Event] {
 }
 
 spec fn sentence_for(prisoner: Id, entry: Entry) -> Sentence? {
-  if entry is :enrollment(enrolled, sentence) and enrolled == prisoner { sentence } else { none }
+  match entry {
+    :enrollment(enrolled, sentence) if enrolled == prisoner => sentence
+    :correction(subject, correction) if subject == prisoner => sentence_in(correction.figure)
+    else => none
+  }
+}
+
+spec fn sentence_in(figure: Figure) -> Sentence? {
+  if figure is :sentence(sentence) { sentence } else { none }
 }
 
 spec fn sentences_of(prisoner: Id, accounts: Map<Id, Account>) -> [Sentence] {
-  if accounts.get(prisoner) is some(account) { [account.sentence] } else { [] }
+  account = accounts.get(prisoner) else return []
+  account.revisions.filter_map(revision => sentence_in(revision.replaced)) + [account.sentence]
 }
 
 // Whether everyone who earns credit by this entry is still held when its month begins, going by
@@ -245,10 +255,9 @@ pub proof fn balance_matches_entries(ledger: Ledger, prisoner: Id) {
   }
 }
 
-// A prisoner who was enrolled is released that balance ahead of the end that they were enrolled
-// with.
+// A prisoner is released that balance ahead of the last end that was recorded for them.
 pub proof fn release_matches_entries(ledger: Ledger, prisoner: Id, sentence: Sentence) {
-  require ledger.applied.has(:enrollment(prisoner, sentence))
+  require ledger.applied.filter_map(entry => sentence_for(prisoner, entry)).last() == sentence
   claim ledger.account(prisoner) is some(account)
     and time.epoch_day(account.release_date())
       == time.epoch_day(sentence.end) - balance_of(history_from(prisoner, ledger.applied))

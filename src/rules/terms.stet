@@ -2,7 +2,7 @@
 // that it judges.
 import time { Date, YearMonth }
 import ./corrections { Figure }
-import ./events { Accrual, Event, Restoration }
+import ./events { Accrual, Event, Restoration, Sentence }
 import ./ids { Id }
 
 internal spec fn days_earned(event: Event) -> Int {
@@ -84,6 +84,17 @@ internal spec fn repeats(first: Event, second: Event) -> Bool {
     (:ruling(a), :ruling(b)) => a.incident == b.incident
     (:restoration(a), :restoration(b)) => a.incident == b.incident and a.petition == b.petition
     else => false
+  }
+}
+
+// Whether this is a hearing, or a month of more than 0 days, that's outside the sentence.
+internal spec fn falls_outside(event: Event, sentence: Sentence) -> Bool {
+  match event {
+    :accrual(Accrual { month, days }) => {
+      days > 0 and (month < sentence.start.year_month() or month > sentence.end.year_month())
+    }
+    :ruling(ruling) => ruling.date < sentence.start or ruling.date > sentence.end
+    :restoration(_) => false
   }
 }
 
