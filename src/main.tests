@@ -235,8 +235,8 @@ test "an entry stands even if its confirmation can't be printed" with scenarios 
   })
 }
 
-// Every command that changes a ledger. The hearings compete for the same vested days, and the
-// petitions for the same loss.
+// Every command that changes a ledger. The hearings and the lowered month compete for the same
+// vested days, the petitions for the same loss, and two corrections for the same id.
 table Change    | command: Str {
   enroll        | "books enroll C3 --start 2021-01-01 --end 2022-01-01"
   post          | "books post 2026-03 january"
@@ -245,6 +245,9 @@ table Change    | command: Str {
   dismiss       | "books hearing A1 I-2 2026-06-10 dismiss"
   restore       | "books restore A1 I-1 2026-06-01 --petition P-1 --days 2"
   restore_other | "books restore A1 I-1 2026-06-01 --petition P-2 --days 2"
+  lower_month   | "books correct A1 C-1 month 2026-02 0"
+  raise_month   | "books correct A1 C-1 month 2026-02 7"
+  shorten       | "books correct A1 C-2 sentence 2020-01-15 2026-06-01"
 }
 
 const histories: List<Text> = ["books history A1", "books history B2", "books history C3"]
@@ -280,6 +283,19 @@ test "whatever fails, a change is recorded whole or not at all" with scenarios {
   )
 }
 
+test "whatever fails, a correction is recorded whole or not at all" with scenarios {
+  set_time_limit(120s)
+  command = each(
+    Change.lower_month.command,
+    Change.shorten.command,
+    "books correct A1 C-1 petition I-1 P-1 1",
+  )
+  with_forfeiture(() => {
+    _ = output(Change.restore.command)
+    check_all_or_nothing(command, reads: histories, ignored_files: end_note)
+  })
+}
+
 type WarningFilter {}
 
 WarningFilter is Log {
@@ -308,6 +324,17 @@ test "whatever fails, a ledger is created whole or not at all" with scenarios {
 test "two changes at once act as if one ran after the other" (first: Change, second: Change)
     with scenarios {
   set_time_limit(120s)
+  with_forfeiture(() => check_concurrent(first.command, second.command, reads: histories))
+}
+
+test "a correction and a change that it competes with act as if one ran after the other"
+    with scenarios {
+  set_time_limit(120s)
+  (first, second) = each(
+    (Change.lower_month, Change.impose),
+    (Change.lower_month, Change.raise_month),
+    (Change.shorten, Change.dismiss),
+  )
   with_forfeiture(() => check_concurrent(first.command, second.command, reads: histories))
 }
 
@@ -755,5 +782,14 @@ test "a ledger that the first version wrote can be added to" with scenarios {
   with_first_version(() => {
     _ = output("books restore A1 I-1 2026-08-01 --petition P-2 --days 1")
     expect output("books history A1").ends_with("Release date  2030-01-06 (9 days early)\n")
+  })
+}
+
+test "a ledger that the first version wrote can be corrected" with scenarios {
+  with_first_version(() => {
+    _ = output("books correct A1 C-1 month 2026-02 15")
+    _ = output("books correct A1 C-2 petition I-1 P-1 4")
+    _ = output("books correct A1 C-3 sentence 2020-01-15 2029-01-31")
+    expect output("books history A1").ends_with("Release date  2029-01-12 (19 days early)\n")
   })
 }

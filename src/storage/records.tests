@@ -1,9 +1,14 @@
 import codec
 import time { Date }
+import rules/corrections { Correction, Figure }
 import rules/events { Accrual, Outcome, PositiveDays, Restoration, Ruling, Sentence }
 import rules/samples { date, id, month, ten_years }
 
 fn enrollment() -> List<u8> { encode(:entry(:enrollment(id("A1"), ten_years()))) }
+
+fn correction(figure: Figure) -> Record {
+  :entry(:correction(id("A1"), Correction { id: id("C-1"), recorded: date("2027-01-07"), figure }))
+}
 
 // Returns which of the records are accepted.
 fn accepted(log: [List<u8>]) -> List<Bool> {
@@ -27,6 +32,9 @@ test "a record reads back as it was written" (
     :entry(:posting(accrual.month, Map.of_pairs([(name, accrual.days)]))),
     :entry(:hearing(name, Ruling { incident: name, date, outcome })),
     :entry(:petition(name, Restoration { incident: name, petition: name, date, days })),
+    correction(:month(accrual.month, accrual.days)),
+    correction(:petition(name, name, accrual.days)),
+    correction(:sentence(sentence)),
   ]
   for record in written { expect bytes.try_decode<Record>(encode(record)) == record }
 }
@@ -37,6 +45,13 @@ test "the header comes first, and only once" {
 
 test "a stored entry has to keep the rules too" {
   expect accepted([encode(:header(3)), enrollment(), enrollment()]) == [true, true, false]
+}
+
+test "a stored correction has to keep the rules too" {
+  posting = encode(:entry(:posting(month("2020-01"), Map.of_pairs([(id("A1"), 400)]))))
+  lowering = encode(correction(:month(month("2020-01"), 4)))
+  expect accepted([encode(:header(3)), enrollment(), lowering, posting, lowering, lowering])
+    == [true, true, false, true, true, false]
 }
 
 test "a record that's cut short is refused" {
@@ -68,6 +83,18 @@ fn records_and_bytes() -> List<(Record, Text)> {
     (
       :entry(:petition(prisoner, restoration)),
       "c1501dc2d5e8424131842b081b24fec1d5e8199b500343492d3143502d31",
+    ),
+    (
+      correction(:month(month("2026-01"), 40)),
+      "c1501dc2553e42413183da4ed85dafb419595143432d31c27fd047323032362d30311828",
+    ),
+    (
+      correction(:petition(incident, id("P-1"), 0)),
+      "c1501dc2553e42413183da4ed85dafb419595143432d31c3d5e843492d3143502d3100",
+    ),
+    (
+      correction(:sentence(ten_years())),
+      "c1501dc2553e42413183da4ed85dafb419595143432d31c1947c82241ff46119a955196447",
     ),
   ]
 }
