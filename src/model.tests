@@ -11,6 +11,8 @@ type Incident = Int where 1 <= it <= 6
 type Petition = Int where 1 <= it <= 3
 type Month = Int where 1 <= it <= 12
 type Count = Int where 1 <= it <= 9
+type CorrectionId = Int where 1 <= it <= 40
+type RightDays = Int where 0 <= it <= 9
 type Vesting = Int where 0 <= it <= 3
 data Day { month: Month, is_late: Bool }
 
@@ -19,18 +21,32 @@ type Step =
   | impose(Incident, Day, Count)
   | dismiss(Incident, Day)
   | restore(Incident, Petition, Day, Count)
+  | correct(CorrectionId, Right)
+
+// A sentence with no end runs to `far_end`.
+type Right =
+  | month(Month, RightDays)
+  | petition(Incident, Petition, RightDays)
+  | sentence(start: Day, end: Day?)
 
 const far_end = Date { year: 2030, month: 1, day: 1 }
 
 data Hearing { incident: Incident, day: Day, ordered: Int, taken: Int }
 data Grant { incident: Incident, petition: Petition, day: Day, days: Int }
 
+// A figure that was recorded, as the days that its line adds and the words that begin it.
+data Line { days: Int, words: Text }
+
 data Model {
   vesting: Vesting,
+  start: Date = Date { year: 2025, month: 1, day: 1 },
   end: Date,
   months: Map<Int, Int> = Map(),
   hearings: List<Hearing> = [],
   grants: List<Grant> = [],
+  corrections: List<Int> = [],
+  lines: Map<Text, List<Line>> = Map(),  // for each month and petition, oldest first
+  under_heading: List<Text> = [],
 }
 
 fn Day.date(self) -> Date {
@@ -55,6 +71,7 @@ fn Model.ever_overdraws(self) -> Bool {
 // Takes the days ordered, and gives them back one by one until the pool is never overdrawn.
 fn Model.hear(edit self, incident: Incident, day: Day, ordered: Int) -> Bool {
   if @hearings.any(hearing => hearing.incident == incident) { return false }
+  if day.date() < @start or day.date() > @end { return false }
   @hearings.push(Hearing { incident, day, ordered, taken: ordered })
   while @ever_overdraws() { @hearings[@hearings.size - 1].taken -= 1 }
   true
@@ -82,18 +99,96 @@ fn Model.release_if_posted(self, month: Month, days: Int) -> Date {
   @end.plus_days(-balance) else panic("out of range")
 }
 
+fn Model.covers(self, month: Int) -> Bool {
+  @start.month <= month and Date { year: 2025, month, day: 1 } <= @end
+}
+
+fn Model.post(edit self, month: Month, days: Int) -> Bool {
+  if @months.has(month) or not @covers(month) { return false }
+  if @months.values().sum() + days > time.days_between(@start, @end) { return false }
+  if @release_if_posted(month, days) < Date { year: 2025, month, day: 1 } { return false }
+  @months[month] = days
+  true
+}
+
+fn in_days(count: Int) -> Text {
+  if count == 1 { "1 day" } else { "{count} days" }
+}
+
+fn Grant.words(self) -> Text {
+  "petition P{@petition} restored {in_days(@days)} of incident I{@incident}"
+}
+
+fn Model.add_line(edit self, subject: Str, days: Int, words: Str) {
+  @lines.get_or_insert(subject, []).push(Line { days, words })
+}
+
+// A figure is raised by taking its entry out and making it again. This may leave the model changed
+// when it refuses.
+fn Model.correct(edit self, id: CorrectionId, right: Right) -> Bool {
+  if @corrections.has(id) { return false }
+  @corrections.push(id)
+  name = "correction C{id}"
+  match right {
+    :month(month, days) => {
+      was = @months.swap_remove(month) else return false
+      if days == was or (days > was and not @post(month, days)) { return false }
+      @months[month] = days
+      words = "{name}, 2025-{month.zero_pad(2)} earned {in_days(days)}, not {was} (recorded"
+      @add_line("{month}", days - was, words)
+    }
+    :petition(incident, petition, days) => {
+      at = @grants.find_where(grant => grant.incident == incident and grant.petition == petition)
+        else return false
+      was = @grants.remove(at)
+      now = Grant { ..was, days }
+      if days == was.days or (days > was.days and not @grant(now)) { return false }
+      if days < was.days { @grants.push(now) }
+      words = "{name}, {now.words()}, not {was.days} (recorded"
+      @add_line("{incident} {petition}", days - was.days, words)
+    }
+    :sentence(start, end) => {
+      was = "from {@start} to {@end}"
+      @start = start.date()
+      @end = end?.date() else far_end
+      now = "from {@start} to {@end}"
+      if now == was or @months.values().sum() > time.days_between(@start, @end) { return false }
+      if @months.any((month, days) => days > 0 and not @covers(month)) { return false }
+      if not @hearings.all(held => @start <= held.day.date() <= @end) { return false }
+      @under_heading.push("{name}, sentenced {now}, not {was} (recorded 2027-03-01)")
+    }
+  }
+
+  not @ever_overdraws()
+}
+
+fn Model.exit_code_of(edit self, step: Step) -> Int {
+  if step is :correct(_, :sentence(start, some(end))) and end.date() < start.date() { return 2 }
+  if @follow(step) { 0 } else { 1 }
+}
+
 // Returns whether the step is accepted.
 fn Model.follow(edit self, step: Step) -> Bool {
   match step {
     :post(month, days) => {
-      if @months.has(month) { return false }
-      if @release_if_posted(month, days) < Date { year: 2025, month, day: 1 } { return false }
-      @months[month] = days
+      if not @post(month, days) { return false }
+      @add_line("{month}", days, "earned in 2025-{month.zero_pad(2)}, vested from")
       true
     }
     :impose(incident, day, days) => @hear(incident, day, days)
     :dismiss(incident, day) => @hear(incident, day, 0)
-    :restore(incident, petition, day, days) => @grant(Grant { incident, petition, day, days })
+    :restore(incident, petition, day, days) => {
+      grant = Grant { incident, petition, day, days }
+      if not @grant(grant) { return false }
+      @add_line("{incident} {petition}", days, grant.words())
+      true
+    }
+    :correct(id, right) => {
+      var trial = copy self
+      if not trial.correct(id, right) { return false }
+      self = trial
+      true
+    }
   }
 }
 
@@ -103,6 +198,14 @@ fn Model.totals(self) -> List<Int> {
   forfeited = @hearings.sum(hearing => hearing.taken)
   restored = @grants.sum(grant => grant.days)
   [earned, forfeited, restored, earned - forfeited + restored]
+}
+
+fn Right.operands(self) -> Text {
+  match self {
+    :month(month, days) => "month 2025-{month.zero_pad(2)} {days}"
+    :petition(incident, petition, days) => "petition I{incident} P{petition} {days}"
+    :sentence(start, end) => "sentence {start.date()} {end?.date() else far_end}"
+  }
 }
 
 fn run_step(prisoner: Prisoner, step: Step) -> Int {
@@ -118,6 +221,7 @@ fn run_step(prisoner: Prisoner, step: Step) -> Int {
         "books restore A{prisoner} I{incident} {day.date()} --petition P{petition} --days {days}"
       )
     }
+    :correct(id, right) => run_command("books correct A{prisoner} C{id} {right.operands()}")
   }
 
   ran.exit_code
@@ -135,13 +239,29 @@ fn Hearing.outcome(self) -> Text {
   "{forfeited} of {@ordered} ordered (all that could be taken when it was recorded)"
 }
 
+// An entry's corrections come directly under it, and have its date.
+fn check_lines(rows: [Str], lines: [Line]) {
+  first = rows.find_where(row => row.contains("  {lines[0].words}")) else panic("a line is missing")
+  for offset, line in lines {
+    row = rows[first + offset]
+    expect row.words().first() == rows[first].words().first()
+    expect number_in(row, 1) == line.days and row.contains("  {line.words}")
+  }
+}
+
 fn check_history(prisoner: Prisoner, model: Model) {
   printed = run_command("books history A{prisoner}").stdout
-  [_, events, summary] = printed.split_text("\n\n").list() else panic("a history has three parts")
+  [heading, events, summary] =
+    printed.split_text("\n\n").list() else panic("a history has three parts")
   rows = events.lines().filter(line => not line.starts_with("Date"))
   totals = model.totals()
 
-  expect rows.size == model.months.size + model.hearings.size + model.grants.size
+  expect heading.lines()[0] == "Prisoner A{prisoner}, sentenced from {model.start} to {model.end}"
+  expect heading.lines()[1..].join("\n") == model.under_heading.join("\n")
+
+  corrections = model.corrections.size - model.under_heading.size
+  expect rows.size == model.months.size + model.hearings.size + model.grants.size + corrections
+  for _, lines in model.lines { check_lines(rows, lines) }
   expect rows.sum(row => number_in(row, 1)) == totals[3]
   expect rows.all(row => number_in(row, 2) >= 0)
   for hearing in model.hearings {
@@ -162,7 +282,7 @@ fn check_against_model(vesting: Vesting, end: Date, steps: [(Prisoner, Step)]) {
   var models = List.filled(2, Model { vesting, end })
   for (prisoner, step) in steps {
     edit model = models[prisoner - 1]
-    expect run_step(prisoner, step) == if model.follow(step) { 0 } else { 1 }
+    expect run_step(prisoner, step) == model.exit_code_of(step)
   }
 
   for prisoner in 1..=2 { check_history(prisoner, models[prisoner - 1]) }
@@ -207,5 +327,34 @@ test "the program agrees with the model around the release date" with scenarios 
   }
 
   (vesting, end) = (rng.below(4), Date { year: 2025, month: 12, day: 28 + rng.below(4) })
+  scenarios.run(commands.run, autostart: false, () => check_against_model(vesting, end, steps))
+}
+
+// It mostly names a month or a petition that the model has.
+fn random_correction(edit rng: random.Rng, model: Model) -> Step {
+  days = rng.below(10)
+  right: Right = match (rng.below(5), rng.choice(model.grants)) {
+    (0, _) => {
+      start = Day { month: 1 + rng.below(3), is_late: rng.below(2) == 0 }
+      end = Day { month: 3 + rng.below(10), is_late: rng.below(2) == 0 }
+      :sentence(start, if rng.below(4) == 0 { none } else { end })
+    }
+    (1 | 2, some(grant)) => :petition(grant.incident, grant.petition, days / 2)
+    else => :month(rng.choice(model.months.keys()) else 1, days)
+  }
+
+  :correct(1 + rng.below(40), right)
+}
+
+test "the program agrees with the model over a year of corrections" with scenarios {
+  var rng = random.new(each(0..100))
+  (vesting, end) = (rng.below(4), Date { year: 2025, month: 9 + rng.below(4), day: 28 })
+  var model = Model { vesting, end }, steps = List<(Prisoner, Step)>()
+  for _ in 0..90 {
+    step = if rng.below(5) < 2 { random_correction(edit rng, model) } else { random_step(edit rng) }
+    _ = model.exit_code_of(step)
+    steps.push((1, step))
+  }
+
   scenarios.run(commands.run, autostart: false, () => check_against_model(vesting, end, steps))
 }
