@@ -292,9 +292,12 @@ internal spec fn Account.allows_correction(self, correction: Correction) -> Bool
     return is_new and sentence != @sentence and has_room and @earned <= sentence.days()
   }
 
-  is_new and any event in @history {
-    is_subject(event, correction.figure)
-      and @allows_instead(event, corrected(event, correction.figure))
+  is_new and @allows_days(correction.figure)
+}
+
+spec fn Account.allows_days(self, figure: Figure) -> Bool {
+  any event in @history {
+    is_subject(event, figure) and @allows_instead(event, corrected(event, figure))
   }
 }
 
@@ -319,6 +322,12 @@ spec fn Account.is_never_overdrawn_with(self, wrong: Event, right: Event) -> Boo
   }
 }
 
+spec fn Account.stays_covered(self, figure: Figure) -> Bool {
+  every event in @history {
+    if is_subject(event, figure) { @is_never_overdrawn_with(event, corrected(event, figure)) }
+  }
+}
+
 pub fn Account.problem_with_correction(self, correction: Correction) -> Problem? {
   claim (result is none) == @allows_correction(correction)
 
@@ -340,6 +349,13 @@ internal fn Account.accrual_for(self, month: YearMonth) -> Accrual? {
 }
 
 fn Account.problem_with_month(self, month: YearMonth, days: Days) -> Problem? {
+  claim (result is none) == @allows_days(:month(month, days))
+
+  // The figure that a refusal names is the lowest that overdraws nothing.
+  claim if result is some(:month_too_low(_, lowest)) {
+    every other: Days { (other >= lowest) == @stays_covered(:month(month, other)) }
+  }
+
   posted = @accrual_for(month) else return :month_not_posted(month)
   if days == posted.days { return :nothing_changed }
   if days < posted.days {
@@ -354,6 +370,13 @@ fn Account.problem_with_month(self, month: YearMonth, days: Days) -> Problem? {
 }
 
 fn Account.problem_with_petition(self, incident: Id, petition: Id, days: Days) -> Problem? {
+  claim (result is none) == @allows_days(:petition(incident, petition, days))
+  claim if result is some(:petition_too_low(_, lowest)) {
+    every other: Days {
+      (other >= lowest) == @stays_covered(:petition(incident, petition, other))
+    }
+  }
+
   granted = @history.first_where(event => event.grants(incident, petition))
     else return :petition_not_granted(incident, petition)
   if days == granted.restored() { return :nothing_changed }
@@ -391,6 +414,24 @@ internal fn Account.correct(edit self, correction: Correction) {
   claim @sentence == if correction.figure is :sentence(right) { right } else { old @sentence }
   claim @vesting_months == old @vesting_months
 
+  // No hearing's outcome changes, and no entry is moved to another date.
+  claim every at, was in old @history {
+    @history[at].date() == was.date() and (was is not :ruling(_) or @history[at] == was)
+  }
+
+  // The figure that it replaces is kept, and so is every earlier one.
+  claim @revisions.last() is some(made)
+    and @revisions == old @revisions + [made]
+    and made.correction == correction
+    and match made.replaced {
+      :sentence(was) => correction.figure is :sentence(_) and was == old @sentence
+      else => any event in old @history {
+        is_subject(event, correction.figure)
+          and is_subject(event, made.replaced)
+          and corrected(event, made.replaced) == event
+      }
+    }
+
   figure = correction.figure
   replaced: Figure = match figure {
     :month(month, _) => :month(month, @replace_days(figure).earned())
@@ -405,6 +446,12 @@ internal fn Account.correct(edit self, correction: Correction) {
 
 // Returns the event as it stood before.
 fn Account.replace_days(edit self, figure: Figure) -> Event {
+  proved require @allows_days(figure)
+  claim (old @history).has(result) and is_subject(result, figure)
+  claim @history == (old @history).map(event => corrected(event, figure))
+  claim @sentence == old @sentence and @vesting_months == old @vesting_months
+  claim @revisions == old @revisions
+
   at = @history.find_where(event => figure.is_of(event)) else panic("a correction has a subject")
   wrong = @history[at]
   right = figure.put_in(wrong)

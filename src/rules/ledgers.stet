@@ -227,10 +227,7 @@ pub fn Ledger.apply(edit self, entry: Entry) {
     :hearing(prisoner, ruling) => add_event(edit @accounts, prisoner, :ruling(ruling))
     :petition(prisoner, restoration) =>
       add_event(edit @accounts, prisoner, :restoration(restoration))
-    :correction(prisoner, correction) => {
-      edit account = @accounts.get(prisoner) else panic("an entry is checked before it's applied")
-      account.correct(correction)
-    }
+    :correction(prisoner, correction) => correct(edit @accounts, prisoner, correction)
   }
 
   @applied = proof_only(@applied + [entry])
@@ -246,6 +243,19 @@ fn add_event(edit accounts: Map<Id, Account>, prisoner: Id, event: Event) {
 
   edit account = accounts.get(prisoner) else panic("an entry is checked before it's applied")
   account.add(event)
+}
+
+fn correct(edit accounts: Map<Id, Account>, prisoner: Id, correction: Correction) {
+  proved require can_correct(accounts, prisoner, correction)
+  claim sentences_of(prisoner, accounts)
+    == sentences_of(prisoner, old accounts) + [correction.figure].filter_map(sentence_in)
+  claim accounts.get(prisoner)?.vesting_months == (old accounts).get(prisoner)?.vesting_months
+  claim every other: Id {
+    other == prisoner or identical(accounts.get(other), (old accounts).get(other))
+  }
+
+  edit account = accounts.get(prisoner) else panic("an entry is checked before it's applied")
+  account.correct(correction)
 }
 
 // A balance is the accruals, minus the forfeitures, plus the restorations in the entries applied.
