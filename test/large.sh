@@ -24,3 +24,17 @@ if grep . warnings; then exit 1; fi
 "$PROGRAM" books history "A$prisoners" | tail -n 5 | tee summary
 grep -qx 'Forfeited     216 days' summary
 grep -qx 'Release date  2039-11-22 (40 days early)' summary
+
+# That hearing took all that had vested, so only the six months after those can be lowered.
+for year in $(seq 2020 2024); do
+  for month in $(seq -w 12); do
+    "$PROGRAM" books correct "A$prisoners" "C-$year-$month" month "$year-$month" 1 || test $? = 1
+  done
+done > /dev/null 2> refusals
+test "$(grep -c "can't go below 4 days" refusals)" = 54
+
+"$PROGRAM" books correct "A$prisoners" C-1 petition I-1 P-1 6
+"$PROGRAM" books correct "A$prisoners" C-2 sentence 2020-01-01 2030-01-01
+"$PROGRAM" books history "A$prisoners" > history
+test "$(grep -c '(recorded ' history)" = 8
+grep -qx 'Release date  2029-12-20 (12 days early)' history
