@@ -1,8 +1,8 @@
 # Good Conduct Credit Ledger
 
 Keeps each prisoner's good-conduct credit as monthly accruals, forfeitures and restorations.
-Records officers use one command to post months, run hearings, grant petitions, and print a
-prisoner's history and release date. NOTES.md has the rules and their limits.
+Records officers use one command to post months, run hearings, grant petitions, correct mistakes,
+and print a prisoner's history and release date. NOTES.md has the rules and their limits.
 
 ## Running it
 Build it with `stet build`, which writes tmp/main. The first argument is the ledger's folder.
@@ -39,9 +39,9 @@ a file, as in `post 2025-02 roster.txt`.
 
 A month is refused if its days would put a prisoner's release date before that month's first day,
 counting only the entries dated up to its last day. The refusal says the most that they can earn, and
-0 days are never refused for this. It's checked only as the month is posted. So a month that's already
-recorded stays, and still counts, even if an older version, or an earlier month or petition that's
-entered late, leaves it past the release date.
+0 days are never refused for this. It's checked only as the month is posted or raised. So a month
+that's already recorded stays, and still counts, even if an older version, a correction, or an earlier
+month or petition that's entered late, leaves it past the release date.
 
 | Exit code | Meaning |
 |-|-|
@@ -50,6 +50,47 @@ entered late, leaves it past the release date.
 | 2 | The command line, the roster or the time zone is wrong |
 | 3 | The ledger is missing or damaged, or the disk failed |
 | 4 | Done, but the output couldn't be written |
+
+## Corrections
+A correction gives the right figure for a month, a petition or a sentence, and leaves the mistake on
+the record. Each has an id that's used once for each prisoner. Going on from the example above:
+
+    ./conduct books correct A1042 C-1 month 2025-03 2
+    ./conduct books correct A1042 C-2 petition I-17 P-3 1
+    ./conduct books correct A1042 C-3 sentence 2025-01-15 2029-01-15
+    ./conduct books history A1042
+
+The history is now:
+
+    Prisoner A1042, sentenced from 2025-01-15 to 2029-01-15
+    correction C-3, sentenced from 2025-01-15 to 2029-01-15, not from 2025-01-15 to 2030-01-15 (recorded 2027-01-07)
+
+    Date        Days  Balance  Entry
+    2025-02-28    +4        4  earned in 2025-02, vested from 2025-06-01
+    2025-03-31    +5        9  earned in 2025-03, vested from 2025-07-01
+    2025-03-31    -3        6  correction C-1, 2025-03 earned 2 days, not 5 (recorded 2027-01-07)
+    2025-06-10    -4        2  incident I-17 imposed, 4 days forfeited of 30 ordered (all that could be taken when it was recorded)
+    2025-07-02     0        2  incident I-18 dismissed
+    2025-09-01    +3        5  petition P-3 restored 3 days of incident I-17
+    2025-09-01    -2        3  correction C-2, petition P-3 restored 1 day of incident I-17, not 3 (recorded 2027-01-07)
+
+    Earned        6 days
+    Forfeited     4 days
+    Restored      1 day
+    Balance       3 days (3 vested and 0 unvested on 2027-01-07)
+    Release date  2029-01-12 (3 days early)
+
+The new days count from the original entry's dates, and may be 0. A figure can be corrected again, and
+the last one stands. No hearing's outcome changes. A correction is refused, in this order, if:
+1. Its id is used.
+2. That month isn't posted, that petition wasn't granted for that incident, or nothing would change.
+3. It lowers a month or a petition so far that vested credit would be overdrawn on some date. The
+   refusal names the lowest figure allowed.
+4. It raises one to days that `post` or `restore` would refuse, if it weren't yet recorded.
+5. The new sentence leaves out a hearing or a month of more than 0 days, or is shorter than the credit
+   earned.
+
+Once a ledger has a correction, a version from before corrections can't open it, and exits with 3.
 
 ## Crashes and backups
 Each change is one record in a write-ahead log, and a hearing's record includes its outcome. After a
@@ -79,17 +120,24 @@ Every command replays the whole log. With 3,000 prisoners and 30 years of months
 disk, and takes about 0.4 s and 130 MB of memory.
 
 ## What's checked
-**Proved of the rules,** for every history, with entries made in any order of dates:
+**Proved of the rules,** for every history, with entries made in any order of dates, and after any
+corrections:
 - A forfeiture takes no more than is vested on the hearing date, and vested credit is never overdrawn
   on any date.
 - The total restored against an incident never exceeds what that incident forfeited.
-- No month is credited twice, no incident has two outcomes, and no petition is granted twice for one
-  incident.
-- A prisoner's history is exactly what the ledger's entries say of them, and their balance is its
-  accruals, minus its forfeitures, plus its restorations.
+- No month is credited twice, no incident has two outcomes, no petition is granted twice for one
+  incident, and no correction's id is used twice for one prisoner.
+- A prisoner's history is exactly what the ledger's entries say of them, with the last figure that was
+  recorded for each month and petition. Their balance is its accruals, minus its forfeitures, plus its
+  restorations.
+- Every correction is kept, with the figure that it replaced. None changes a hearing's outcome or an
+  entry's date. That a history prints them all, and that its Days column adds up, is only tested.
+- A correction is refused for just the five reasons above, and the lowest figure that a refusal names
+  is the lowest that overdraws nothing. Which reason is given first, which entry a refused sentence
+  names, and the wording, are only tested.
 - A balance divides into vested and unvested days, and neither is ever negative.
-- The release date is the end that the prisoner was enrolled with, less that balance, and it always
-  falls within the sentence. Printing these numbers and the date is only tested.
+- The release date is the end of the last sentence that was recorded, less that balance, and it always
+  falls within that sentence. Printing these numbers and the date is only tested.
 
 **Proved of the commands:**
 - A command logs one record at most, which says what the officer asked for. Reading the command line
@@ -97,10 +145,10 @@ disk, and takes about 0.4 s and 130 MB of memory.
 - Once a hearing is opened, its outcome is handed to the log, and the rules never refuse it. That
   outcome is the officer's decision: dismissed, or the days ordered, or else all that can be taken.
   If the disk fails or the command is killed, the hearing has to be run again.
-- No hearing or petition is logged with a date after today, and no month before it's over. Working
-  out today's date is only tested.
-- No month is logged whose days put a prisoner's release date, as of that month's end, before it
-  began, and the rule refuses no other month. Its message is only tested.
+- No hearing or petition is logged with a date after today, and no month before it's over. A
+  correction is logged with today's date. Working out today's date is only tested.
+- No month is posted or raised to days that put a prisoner's release date, as of that month's end,
+  before it began, and the rule refuses no other month. Its message is only tested.
 - A change is confirmed only once the log has reported its record synced.
 
 **Proved of recovery:**
