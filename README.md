@@ -132,9 +132,9 @@ corrections:
   restorations.
 - Every correction is kept, with the figure that it replaced. None changes a hearing's outcome or an
   entry's date. That a history prints them all, and that its Days column adds up, is only tested.
-- A correction is refused for just the five reasons above, and the lowest figure that a refusal names
-  is the lowest that overdraws nothing. Which reason is given first, which entry a refused sentence
-  names, and the wording, are only tested.
+- An enrolled prisoner's correction is refused for just the five reasons above, and the lowest figure
+  that a refusal names is the lowest that overdraws nothing. Which reason is given first, which entry
+  a refused sentence names, and the wording, are only tested.
 - A balance divides into vested and unvested days, and neither is ever negative.
 - The release date is the end of the last sentence that was recorded, less that balance, and it always
   falls within that sentence. Printing these numbers and the date is only tested.
