@@ -1,7 +1,10 @@
 # Notes
 
 ## Open questions for the owner
-None.
+1. Is it right to refuse a hearing's correction that would break rule 1 or 2? The ticket lets the days
+   go up or down, and doesn't list those among its refusals. The rules were kept. So a hearing can't be
+   raised until vested credit is overdrawn, or lowered below what its petitions restored. The refusal
+   names the limit, and the officer has to correct the month, petition or other hearing first.
 
 ## Rules that must always hold
 1. A forfeiture never takes more than the credit that is vested on the hearing date, and unvested
@@ -24,22 +27,26 @@ None.
     fails.
 11. Nothing is erased. A history shows every figure that was ever recorded, and its Days column adds
     up to the balance.
-12. Rules 1 and 2 still hold after any correction, and no correction changes a hearing's outcome.
+12. Rules 1 and 2 still hold after any correction. Only a hearing's own correction changes it, and only
+    in the days forfeited: it stays imposed, on its own date.
 
 ## Other rules
 - The vesting period is set when the ledger is created, and is the same for every prisoner.
 - Credit is held from the first day after the month that earned it, however late that month is posted.
 - The whole balance counts toward the release date, vested or not.
 - A hearing that orders more days than are vested is recorded as imposed, with the days ordered and
-  the days taken. It takes what is vested, which may be nothing, and the rest is never collected.
-- Entries may be made out of order, and a recorded outcome never changes. So a hearing can't take days
-  that a later one has already taken, nor those of a month that's posted after it.
+  the days taken. It takes what is vested, which may be nothing, and the rest isn't collected unless
+  the hearing is corrected.
+- Entries may be made out of order, and no entry changes another hearing's days. So a hearing can't take
+  days that a later one has already taken. Nor does it get those of a month that's posted after it, or
+  those that another hearing's correction gives back, unless it's then raised by a correction of its own.
 - A month has no fixed cap, and a roster needs no final newline, so 400 days typed for 4 can be
   accepted, and so can a last line that was cut from `A1 15` to `A1 1`. A correction puts that right.
 - A correction's id is per prisoner, and apart from incident and petition numbers. A correction that's
   refused doesn't use up its id.
-- A correction is recorded with today's date, which is only shown. No rule reads it, and a month or
-  petition that's already recorded can be raised even if the clock has been set back to before it.
+- A correction is recorded with today's date, which is only shown. No rule reads it, and a month,
+  petition or hearing that's already recorded can be raised even if the clock has been set back to
+  before it.
 - When a new sentence would leave out several entries, the one that's named is the first in the
   history, where a month is dated by its last day. A dismissed hearing counts, and a petition doesn't.
 - A month can be posted once it's over. A hearing or a petition can't be dated after today, in the
