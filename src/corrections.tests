@@ -17,16 +17,18 @@ fn check_refused(correction: Str, reason: Str) {
   expect output("history A1") == before
 }
 
-// A1 is sentenced from 2020-01-01 to 2025-01-01, and 2020-01 was posted as 400 days.
-fn with_typo(vesting_months: Int, scene: fn()) {
+// A1 is sentenced from 2020-01-01 to 2025-01-01, and 2020-01 was posted as this many days.
+fn with_month(vesting_months: Int, days: Int, scene: fn()) {
   scenarios.run(commands.run, autostart: false, () => {
     expect run_command("books init --vesting-months {vesting_months}").exit_code == 0
     expect output("enroll A1 --start 2020-01-01 --end 2025-01-01")
       == "Enrolled A1, 2020-01-01 to 2025-01-01.\n"
-    expect output("post 2020-01", "A1 400\n") == "Posted 2020-01: 400 days for 1 prisoner.\n"
+    expect output("post 2020-01", "A1 {days}\n") == "Posted 2020-01: {days} days for 1 prisoner.\n"
     scene()
   })
 }
+
+fn with_typo(vesting_months: Int, scene: fn()) { with_month(vesting_months, 400, scene) }
 
 test "a month's corrections are listed under it, and the last one stands" with scenarios {
   with_typo(0, () => {
@@ -208,6 +210,158 @@ test "a petition is raised no further than it could have been granted" with scen
   })
 }
 
+// A1 earned 100 days in 2020-01, and I-1 forfeited 90 of them.
+fn with_hearing(scene: fn()) {
+  with_month(0, 100, () => {
+    expect output("hearing A1 I-1 2020-03-10 impose 90")
+      == "Recorded for A1: incident I-1 imposed, 90 days forfeited.\n"
+        + "Balance 10 days, release date 2024-12-22.\n"
+    scene()
+  })
+}
+
+test "a hearing's corrections are listed under it, and the last one stands" with scenarios {
+  with_hearing(() => {
+    expect output("correct A1 C-1 hearing I-1 9")
+      == "Recorded for A1: correction C-1, incident I-1 forfeited 9 days, not 90.\n"
+        + "Balance 91 days, release date 2024-10-02.\n"
+    expect output("correct A1 C-2 hearing I-1 95")
+      == "Recorded for A1: correction C-2, incident I-1 forfeited 95 days, not 9.\n"
+        + "Balance 5 days, release date 2024-12-27.\n"
+    expect output("hearing A1 I-2 2020-04-02 dismiss")
+      == "Recorded for A1: incident I-2 dismissed.\nBalance 5 days, release date 2024-12-27.\n"
+    check_refused("C-3 hearing I-2 3", "incident I-2 was dismissed")
+    expect output("history A1") == """
+      Prisoner A1, sentenced from 2020-01-01 to 2025-01-01
+
+      Date        Days  Balance  Entry
+      2020-01-31  +100      100  earned in 2020-01, vested from 2020-02-01
+      2020-03-10   -90       10  incident I-1 imposed, 90 days forfeited
+      2020-03-10   +81       91  correction C-1, incident I-1 forfeited 9 days, not 90 (recorded 2027-03-01)
+      2020-03-10   -86        5  correction C-2, incident I-1 forfeited 95 days, not 9 (recorded 2027-03-01)
+      2020-04-02     0        5  incident I-2 dismissed
+
+      Earned        100 days
+      Forfeited     95 days
+      Restored      0 days
+      Balance       5 days (5 vested and 0 unvested on 2027-03-01)
+      Release date  2024-12-27 (5 days early)
+
+      """
+  })
+}
+
+test "a hearing's correction needs a new id, an imposed hearing and other days" with scenarios {
+  with_hearing(() => {
+    _ = output("hearing A1 I-2 2020-04-02 dismiss")
+    check_refused("C-1 hearing I-3 9", "incident I-3 has had no hearing")
+    check_refused("C-1 hearing I-2 0", "incident I-2 was dismissed")
+    check_refused("C-1 hearing I-1 90", "the correction changes nothing")
+    _ = output("correct A1 C-1 hearing i-1 9")
+    check_refused("C-2 hearing I-1 9", "the correction changes nothing")
+    _ = output("correct A1 C-2 month 2020-01 99")
+    _ = output("correct A1 C-3 hearing I-1 90")
+    for figure in ["hearing I-1 9", "hearing I-2 9", "hearing I-3 9", "month 2020-01 98"] {
+      check_refused("C-1 {figure}", "correction C-1 is already recorded")
+    }
+
+    check_refused("C-2 hearing I-1 9", "correction C-2 is already recorded")
+  })
+}
+
+fn overdraws(incident: Str, most: Str) -> Text {
+  "incident {incident} can't go above {most}, or vested credit would be overdrawn"
+}
+
+test "a hearing can't be raised past what was vested on its date" with scenarios {
+  with_hearing(() => {
+    _ = output("post 2020-03", "A1 50")  // It vests after the hearing.
+    _ = output("restore A1 I-1 2020-03-11 --petition P-1 --days 20")
+    check_refused("C-1 hearing I-1 101", overdraws("I-1", "100 days"))
+    _ = output("post 2020-02", "A1 7")  // It's posted late, and had vested.
+    check_refused("C-1 hearing I-1 108", overdraws("I-1", "107 days"))
+    _ = output("correct A1 C-1 hearing I-1 107")
+  })
+}
+
+test "a hearing can't be raised to days that another one took" with scenarios {
+  with_hearing(() => {
+    _ = output("hearing A1 I-2 {each("2020-03-09", "2020-03-10", "2021-01-01")} impose 6")
+    _ = output("post 2021-01", "A1 50")
+    check_refused("C-1 hearing I-1 95", overdraws("I-1", "94 days"))
+    _ = output("correct A1 C-1 hearing I-1 94")
+    check_refused("C-2 hearing I-2 7", overdraws("I-2", "6 days"))
+  })
+}
+
+test "a hearing can't be lowered below what its petitions restored" with scenarios {
+  with_petition(() => {
+    _ = output("restore A1 I-1 2020-07-01 --petition P-2 --days 4")
+    _ = output("hearing A1 I-2 2020-03-10 impose 5")
+    _ = output("restore A1 I-2 2020-06-01 --petition P-1 --days 5")
+    check_refused(
+      "C-1 hearing I-1 23",
+      "incident I-1 can't go below 24 days, since a petition restored them",
+    )
+    _ = output("correct A1 C-1 hearing I-1 24")
+    _ = output("correct A1 C-2 petition I-1 P-1 0")
+    _ = output("correct A1 C-3 hearing I-1 4")
+  })
+}
+
+test "later commands use a hearing's corrected days, and it's still heard at 0" with scenarios {
+  with_hearing(() => {
+    _ = output("correct A1 C-1 hearing I-1 0")
+    expect run_command("books hearing A1 I-1 2020-03-10 impose 90").stderr
+      == "conduct: prisoner A1: incident I-1 has already been heard\n"
+    expect run_command("books restore A1 I-1 2020-06-01 --petition P-1 --days 1").stderr
+      == "conduct: prisoner A1: incident I-1 has 0 days left to restore\n"
+
+    _ = output("correct A1 C-2 hearing I-1 95")
+    check_refused(
+      "C-3 month 2020-01 94",
+      "2020-01 can't go below 95 days, since a hearing took them",
+    )
+    expect output("hearing A1 I-2 2020-04-02 impose 9").contains(", 5 days forfeited of 9 ordered")
+    _ = output("restore A1 I-1 2020-06-01 --petition P-1 --days 95")
+  })
+}
+
+test "a corrected hearing keeps its words, though the balance on its line goes negative"
+    with scenarios {
+  with_hearing(() => {
+    _ = output("hearing A1 I-2 2020-03-10 impose 30")
+    _ = output("correct A1 C-1 hearing I-1 1")
+    expect output("history A1").contains("Forfeited     11 days")  // I-2 takes no more for that.
+    _ = output("correct A1 C-2 hearing I-2 30")
+    _ = output("correct A1 C-3 month 2020-01 31")
+    expect output("history A1") == """
+      Prisoner A1, sentenced from 2020-01-01 to 2025-01-01
+
+      Date        Days  Balance  Entry
+      2020-01-31  +100      100  earned in 2020-01, vested from 2020-02-01
+      2020-01-31   -69       31  correction C-3, 2020-01 earned 31 days, not 100 (recorded 2027-03-01)
+      2020-03-10   -90      -59  incident I-1 imposed, 90 days forfeited
+      2020-03-10   +89       30  correction C-1, incident I-1 forfeited 1 day, not 90 (recorded 2027-03-01)
+      2020-03-10   -10       20  incident I-2 imposed, 10 days forfeited of 30 ordered (all that could be taken when it was recorded)
+      2020-03-10   -20        0  correction C-2, incident I-2 forfeited 30 days, not 10 (recorded 2027-03-01)
+
+      Earned        31 days
+      Forfeited     31 days
+      Restored      0 days
+      Balance       0 days (0 vested and 0 unvested on 2027-03-01)
+      Release date  2025-01-01 (0 days early)
+
+      """
+  })
+}
+
+test "the help shows how to correct a hearing" with scenarios {
+  with_hearing(() => {
+    expect output("correct --help").contains("  hearing INCIDENT DAYS ")
+  })
+}
+
 test "a sentence's corrections are listed under the heading, and the last one stands"
     with scenarios {
   with_typo(0, () => {
@@ -280,6 +434,10 @@ test "a correction that's written wrongly exits with 2" with scenarios {
       == CommandResult { exit_code: 2, stderr: "conduct: END is before START (see --help)\n" }
     for rest in ["", "month 2020-01", "month 2020-01 -1", "petition P-1 2", "sentence 2020-01-01"] {
       expect run_command("books correct A1 C-1 {rest}").exit_code == 2
+    }
+
+    for rest in ["I-1", "I-1 -1", "I-1 1.5", "I-1 2020-03-10 9"] {
+      expect run_command("books correct A1 C-1 hearing {rest}").exit_code == 2
     }
 
     expect run_command("books correct A1 C,1 month 2020-01 40").exit_code == 2

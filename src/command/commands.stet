@@ -111,6 +111,7 @@ fn figure_given(right: Correct) -> Figure {
   match right {
     :month(month, days) => :month(month, days)
     :petition(incident, petition, days) => :petition(incident, petition, days)
+    :hearing(incident, days) => :hearing(incident, days)
     :sentence(term) => :sentence(Sentence { start: term.start, end: term.end })
   }
 }
@@ -141,6 +142,7 @@ spec fn is_asked_for(entry: Entry, command: Command) -> Bool {
         :petition(incident, petition, days) => {
           correction.figure == :petition(incident, petition, days)
         }
+        :hearing(incident, days) => correction.figure == :hearing(incident, days)
         :sentence(term) => {
           correction.figure == :sentence(Sentence { start: term.start, end: term.end })
         }

@@ -39,6 +39,14 @@ fn broken_rule(problem: Problem) -> Text {
     :nothing_changed => "the correction changes nothing"
     :month_too_low(month, lowest) => too_low("{month}", lowest)
     :petition_too_low(petition, lowest) => too_low("petition {petition}", lowest)
+    :incident_dismissed(incident) => "incident {incident} was dismissed"
+    :hearing_too_low(incident, lowest) => {
+      "incident {incident} can't go below {reports.days(lowest)}, since a petition restored them"
+    }
+    :hearing_too_high(incident, highest) => {
+      most = reports.days(highest)
+      "incident {incident} can't go above {most}, or vested credit would be overdrawn"
+    }
     :hearing_left_out(incident, date) => {
       "the hearing of incident {incident} on {date} is outside the sentence"
     }

@@ -40,6 +40,7 @@ pub data Restore {
 pub type Correct =
   | month(month: YearMonth, days: Days)               // give the days that a month really earned
   | petition(incident: Id, petition: Id, days: Days)  // give the days that it really restored
+  | hearing(incident: Id, days: Days)                 // give the days that it really forfeited
   | sentence(Term)                                    // give the sentence that now stands
 
 pub data Term {

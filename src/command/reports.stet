@@ -113,11 +113,12 @@ fn revision_description(revision: Revision) -> Text {
   right = match revision.correction.figure {
     :month(month, count) => "{month} earned {days(count)}"
     :petition(incident, petition, count) => petition_description(incident, petition, count)
+    :hearing(incident, count) => "incident {incident} forfeited {days(count)}"
     :sentence(sentence) => "sentenced {span(sentence)}"
   }
 
   wrong = match revision.replaced {
-    :month(_, count) | :petition(_, _, count) => count.with_commas()
+    :month(_, count) | :petition(_, _, count) | :hearing(_, count) => count.with_commas()
     :sentence(sentence) => span(sentence)
   }
 

@@ -76,6 +76,9 @@ pub type Problem =
   | nothing_changed
   | month_too_low(month: YearMonth, lowest: Int)
   | petition_too_low(petition: Id, lowest: Int)
+  | incident_dismissed(Id)
+  | hearing_too_low(incident: Id, lowest: Int)
+  | hearing_too_high(incident: Id, highest: Int)
   | hearing_left_out(incident: Id, date: Date)
 
 pub fn Account.new(sentence: Sentence, vesting_months: VestingMonths) -> Account {
@@ -311,6 +314,10 @@ spec fn Account.allows_instead(self, wrong: Event, right: Event) -> Bool {
       restored_against(@history, now.incident) - was.days + now.days
         <= forfeited_by(@history, now.incident)
     }
+    (:ruling(was), :ruling(_)) if days_forfeited(right) < days_forfeited(wrong) => {
+      restored_against(@history, was.incident)
+        <= forfeited_by(@history, was.incident) - days_forfeited(wrong) + days_forfeited(right)
+    }
     else => right != wrong and @is_never_overdrawn_with(wrong, right)
   }
 }
@@ -338,6 +345,7 @@ pub fn Account.problem_with_correction(self, correction: Correction) -> Problem?
   match correction.figure {
     :month(month, days) => @problem_with_month(month, days)
     :petition(incident, petition, days) => @problem_with_petition(incident, petition, days)
+    :hearing(incident, days) => @problem_with_forfeiture(incident, days)
     :sentence(sentence) => @problem_with_sentence(sentence)
   }
 }
@@ -390,6 +398,23 @@ fn Account.problem_with_petition(self, incident: Id, petition: Id, days: Days) -
   none
 }
 
+fn Account.problem_with_forfeiture(self, incident: Id, days: Days) -> Problem? {
+  claim (result is none) == @allows_days(:hearing(incident, days))
+
+  some(:ruling(ruling)) = @history.first_where(event => event.is_ruling_on(incident))
+    else return :incident_not_heard(incident)
+  :imposed(_, forfeited) = ruling.outcome else return :incident_dismissed(incident)
+  if days == forfeited { return :nothing_changed }
+  if days < forfeited {
+    lowest = forfeited - @restorable(incident)
+    return if days < lowest { :hearing_too_low(incident, lowest) } else { none }
+  }
+
+  highest = forfeited + @forfeitable_on(ruling.date)
+  if days > highest { return :hearing_too_high(incident, highest) }
+  none
+}
+
 fn Account.problem_with_sentence(self, sentence: Sentence) -> Problem? {
   if sentence == @sentence { return :nothing_changed }
   for event in @history.sorted_by(event => event.sort_key()) {
@@ -414,9 +439,19 @@ internal fn Account.correct(edit self, correction: Correction) {
   claim @sentence == if correction.figure is :sentence(right) { right } else { old @sentence }
   claim @vesting_months == old @vesting_months
 
-  // No hearing's outcome changes, and no entry is moved to another date.
+  // No entry is moved to another date.
+  claim every at, was in old @history { @history[at].date() == was.date() }
+
+  // A hearing changes only if it's the one named. Then it stays imposed, and forfeits the new days.
   claim every at, was in old @history {
-    @history[at].date() == was.date() and (was is not :ruling(_) or @history[at] == was)
+    if was is :ruling(before) {
+      if correction.figure is :hearing(incident, days) and incident == before.incident {
+        before.outcome is :imposed(ordered, _)
+          and @history[at] == :ruling(Ruling { ..before, outcome: :imposed(ordered, days) })
+      } else {
+        @history[at] == was
+      }
+    }
   }
 
   // The figure that it replaces is kept, and so is every earlier one.
@@ -438,6 +473,7 @@ internal fn Account.correct(edit self, correction: Correction) {
     :petition(incident, petition, _) => {
       :petition(incident, petition, @replace_days(figure).restored())
     }
+    :hearing(incident, _) => :hearing(incident, @replace_days(figure).forfeited())
     :sentence(sentence) => :sentence(replace(edit @sentence, sentence))
   }
 
@@ -456,6 +492,7 @@ fn Account.replace_days(edit self, figure: Figure) -> Event {
   wrong = @history[at]
   right = figure.put_in(wrong)
   @earned += right.earned() - wrong.earned()
+  @forfeited += right.forfeited() - wrong.forfeited()
   @restored += right.restored() - wrong.restored()
   @history[at] = right
   wrong

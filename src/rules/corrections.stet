@@ -2,13 +2,14 @@
 pub module
 
 import time { Date, YearMonth }
-import ./events { Accrual, Days, Event, Restoration, Sentence }
+import ./events { Accrual, Days, Event, Restoration, Ruling, Sentence }
 import ./ids { Id }
 
 // Something that can be corrected, with its value.
 pub type Figure =
   | month(month: YearMonth, days: Days)
   | petition(incident: Id, petition: Id, days: Days)
+  | hearing(incident: Id, days: Days)
   | sentence(Sentence)
 
 // `recorded` is the day that it was entered. The figure counts from its original entry's dates.
@@ -21,6 +22,9 @@ pub fn Figure.is_of(self, event: Event) -> Bool {
   match self {
     :month(month, _) => event.is_accrual_for(month)
     :petition(incident, petition, _) => event.grants(incident, petition)
+    :hearing(incident, _) => {
+      event is :ruling(ruling) and ruling.incident == incident and ruling.outcome is not :dismissed
+    }
     :sentence(_) => false
   }
 }
@@ -31,6 +35,10 @@ pub fn Figure.put_in(self, event: Event) -> Event {
     (:month(month, days), :accrual(_)) if @is_of(event) => :accrual(Accrual { month, days })
     (:petition(_, _, days), :restoration(restoration)) if @is_of(event) => {
       :restoration(Restoration { ..restoration, days })
+    }
+    (:hearing(_, days), :ruling(ruling))
+        if @is_of(event) and ruling.outcome is :imposed(ordered, _) => {
+      :ruling(Ruling { ..ruling, outcome: :imposed(ordered, days) })
     }
     else => event
   }

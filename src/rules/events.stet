@@ -37,6 +37,7 @@ pub fn Accrual.vesting_date(self, vesting_months: VestingMonths) -> Date? {
 // A hearing is stored only together with its outcome, so it can't be half-recorded.
 pub data Ruling { incident: Id, date: Date, outcome: Outcome }
 
+// Only a correction can leave more days forfeited than were ordered.
 pub type Outcome = imposed(ordered: PositiveDays, forfeited: Days) | dismissed
 
 pub fn Ruling.forfeited(self) -> Days {

@@ -2,7 +2,7 @@
 // that it judges.
 import time { Date, YearMonth }
 import ./corrections { Figure }
-import ./events { Accrual, Event, Restoration, Sentence }
+import ./events { Accrual, Event, Restoration, Ruling, Sentence }
 import ./ids { Id }
 
 internal spec fn days_earned(event: Event) -> Int {
@@ -105,6 +105,9 @@ internal spec fn is_subject(event: Event, figure: Figure) -> Bool {
     (:restoration(restoration), :petition(incident, petition, _)) => {
       restoration.incident == incident and restoration.petition == petition
     }
+    (:ruling(ruling), :hearing(incident, _)) => {
+      ruling.incident == incident and ruling.outcome is :imposed(_, _)
+    }
     else => false
   }
 }
@@ -116,6 +119,9 @@ internal spec fn corrected(event: Event, figure: Figure) -> Event {
     (:accrual(accrual), :month(_, days)) => :accrual(Accrual { ..accrual, days })
     (:restoration(restoration), :petition(_, _, days)) => {
       :restoration(Restoration { ..restoration, days })
+    }
+    (:ruling(Ruling { incident, date, outcome: :imposed(ordered, _) }), :hearing(_, days)) => {
+      :ruling(Ruling { incident, date, outcome: :imposed(ordered, days) })
     }
     else => event
   }
