@@ -27,6 +27,7 @@ type Step =
 type Right =
   | month(Month, RightDays)
   | petition(Incident, Petition, RightDays)
+  | hearing(Incident, RightDays)
   | sentence(start: Day, end: Day?)
 
 const far_end = Date { year: 2030, month: 1, day: 1 }
@@ -45,7 +46,7 @@ data Model {
   hearings: List<Hearing> = [],
   grants: List<Grant> = [],
   corrections: List<Int> = [],
-  lines: Map<Text, List<Line>> = Map(),  // for each month and petition, oldest first
+  lines: Map<Text, List<Line>> = Map(),  // for each month, hearing and petition, oldest first
   under_heading: List<Text> = [],
 }
 
@@ -74,6 +75,8 @@ fn Model.hear(edit self, incident: Incident, day: Day, ordered: Int) -> Bool {
   if day.date() < @start or day.date() > @end { return false }
   @hearings.push(Hearing { incident, day, ordered, taken: ordered })
   while @ever_overdraws() { @hearings[@hearings.size - 1].taken -= 1 }
+  held = @hearings[@hearings.size - 1]
+  @add_line("I{incident}", -held.taken, "incident I{incident} {held.outcome()}")
   true
 }
 
@@ -123,8 +126,8 @@ fn Model.add_line(edit self, subject: Str, days: Int, words: Str) {
   @lines.get_or_insert(subject, []).push(Line { days, words })
 }
 
-// A figure is raised by taking its entry out and making it again. This may leave the model changed
-// when it refuses.
+// A month or a petition is raised by taking its entry out and making it again. This may leave the
+// model changed when it refuses.
 fn Model.correct(edit self, id: CorrectionId, right: Right) -> Bool {
   if @corrections.has(id) { return false }
   @corrections.push(id)
@@ -146,6 +149,18 @@ fn Model.correct(edit self, id: CorrectionId, right: Right) -> Bool {
       if days < was.days { @grants.push(now) }
       words = "{name}, {now.words()}, not {was.days} (recorded"
       @add_line("{incident} {petition}", days - was.days, words)
+    }
+    :hearing(incident, days) => {
+      at = @hearings.find_where(held => held.incident == incident) else return false
+      was = @hearings[at].taken
+      if @hearings[at].ordered == 0 or days == was { return false }
+      @hearings[at].taken = days
+      if @grants.filter(grant => grant.incident == incident).sum(grant => grant.days) > days {
+        return false
+      }
+
+      words = "{name}, incident I{incident} forfeited {in_days(days)}, not {was} (recorded"
+      @add_line("I{incident}", was - days, words)
     }
     :sentence(start, end) => {
       was = "from {@start} to {@end}"
@@ -204,6 +219,7 @@ fn Right.operands(self) -> Text {
   match self {
     :month(month, days) => "month 2025-{month.zero_pad(2)} {days}"
     :petition(incident, petition, days) => "petition I{incident} P{petition} {days}"
+    :hearing(incident, days) => "hearing I{incident} {days}"
     :sentence(start, end) => "sentence {start.date()} {end?.date() else far_end}"
   }
 }
@@ -249,6 +265,10 @@ fn check_lines(rows: [Str], lines: [Line]) {
   }
 }
 
+fn is_hearing_correction(row: Str) -> Bool {
+  row.contains("  correction ") and row.contains(" forfeited ")
+}
+
 fn check_history(prisoner: Prisoner, model: Model) {
   printed = run_command("books history A{prisoner}").stdout
   [heading, events, summary] =
@@ -263,9 +283,14 @@ fn check_history(prisoner: Prisoner, model: Model) {
   expect rows.size == model.months.size + model.hearings.size + model.grants.size + corrections
   for _, lines in model.lines { check_lines(rows, lines) }
   expect rows.sum(row => number_in(row, 1)) == totals[3]
-  expect rows.all(row => number_in(row, 2) >= 0)
+
+  // The balance can be negative only on a hearing's line that the next one corrects.
+  for at, row in rows {
+    expect number_in(row, 2) >= 0 or is_hearing_correction(rows[at + 1])
+  }
+
   for hearing in model.hearings {
-    expect rows.any(row => row.ends_with("incident I{hearing.incident} {hearing.outcome()}"))
+    expect rows.any(row => row.ends_with(model.lines["I{hearing.incident}"][0].words))
   }
 
   expect summary.lines()[..4].map(line => number_in(line, 1)) == totals
@@ -330,16 +355,17 @@ test "the program agrees with the model around the release date" with scenarios 
   scenarios.run(commands.run, autostart: false, () => check_against_model(vesting, end, steps))
 }
 
-// It mostly names a month or a petition that the model has.
+// It mostly names a month, a petition or a hearing that the model has.
 fn random_correction(edit rng: random.Rng, model: Model) -> Step {
   days = rng.below(10)
-  right: Right = match (rng.below(5), rng.choice(model.grants)) {
-    (0, _) => {
+  right: Right = match (rng.below(7), rng.choice(model.grants), rng.choice(model.hearings)) {
+    (0, _, _) => {
       start = Day { month: 1 + rng.below(3), is_late: rng.below(2) == 0 }
       end = Day { month: 3 + rng.below(10), is_late: rng.below(2) == 0 }
       :sentence(start, if rng.below(4) == 0 { none } else { end })
     }
-    (1 | 2, some(grant)) => :petition(grant.incident, grant.petition, days / 2)
+    (1 | 2, some(grant), _) => :petition(grant.incident, grant.petition, days / 2)
+    (3 | 4, _, some(held)) => :hearing(held.incident, days)
     else => :month(rng.choice(model.months.keys()) else 1, days)
   }
 
@@ -350,8 +376,13 @@ test "the program agrees with the model over a year of corrections" with scenari
   var rng = random.new(each(0..100))
   (vesting, end) = (rng.below(4), Date { year: 2025, month: 9 + rng.below(4), day: 28 })
   var model = Model { vesting, end }, steps = List<(Prisoner, Step)>()
-  for _ in 0..90 {
-    step = if rng.below(5) < 2 { random_correction(edit rng, model) } else { random_step(edit rng) }
+  for _ in 0..110 {
+    step = if rng.below(2) == 0 {
+      random_correction(edit rng, model)
+    } else {
+      random_step(edit rng)
+    }
+
     _ = model.exit_code_of(step)
     steps.push((1, step))
   }
