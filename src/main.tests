@@ -235,19 +235,23 @@ test "an entry stands even if its confirmation can't be printed" with scenarios 
   })
 }
 
-// Every command that changes a ledger. The hearings and the lowered month compete for the same
-// vested days, the petitions for the same loss, and two corrections for the same id.
+// Every command that changes a ledger. The hearings, the raised one and the lowered month compete
+// for the same vested days, the petitions and the lowered hearing for the same loss, and some
+// corrections for the same id.
 table Change    | command: Str {
   enroll        | "books enroll C3 --start 2021-01-01 --end 2022-01-01"
   post          | "books post 2026-03 january"
   impose        | "books hearing A1 I-2 2026-06-10 impose 4"
   impose_other  | "books hearing A1 I-3 2026-06-10 impose 5"
+  impose_all    | "books hearing A1 I-4 2026-05-20 impose 9"
   dismiss       | "books hearing A1 I-2 2026-06-10 dismiss"
   restore       | "books restore A1 I-1 2026-06-01 --petition P-1 --days 2"
   restore_other | "books restore A1 I-1 2026-06-01 --petition P-2 --days 2"
   lower_month   | "books correct A1 C-1 month 2026-02 0"
   raise_month   | "books correct A1 C-1 month 2026-02 7"
   shorten       | "books correct A1 C-2 sentence 2020-01-15 2026-06-01"
+  lower_hearing | "books correct A1 C-1 hearing I-1 1"
+  raise_hearing | "books correct A1 C-3 hearing I-1 4"
 }
 
 const histories: List<Text> = ["books history A1", "books history B2", "books history C3"]
@@ -296,6 +300,25 @@ test "whatever fails, a correction is recorded whole or not at all" with scenari
   })
 }
 
+test "whatever fails, a hearing's correction is recorded whole or not at all" with scenarios {
+  set_time_limit(120s)
+  command = each(Change.lower_hearing, Change.raise_hearing).command
+  with_forfeiture(() => check_all_or_nothing(command, reads: histories, ignored_files: end_note))
+}
+
+test "a hearing's correction isn't applied again after a later one and a crash" with scenarios {
+  with_forfeiture(() => {
+    _ = output(Change.lower_hearing.command)
+    _ = output(Change.raise_hearing.command)
+    before = output("books history A1")
+    power_loss()
+
+    expect run_command(Change.lower_hearing.command)
+      == failure(1, "prisoner A1: correction C-1 is already recorded")
+    expect output("books history A1") == before
+  })
+}
+
 type WarningFilter {}
 
 WarningFilter is Log {
@@ -334,6 +357,9 @@ test "a correction and a change that it competes with act as if one ran after th
     (Change.lower_month, Change.impose),
     (Change.lower_month, Change.raise_month),
     (Change.shorten, Change.dismiss),
+    (Change.lower_hearing, Change.restore),
+    (Change.lower_hearing, Change.raise_hearing),
+    (Change.raise_hearing, Change.impose_all),
   )
   with_forfeiture(() => check_concurrent(first.command, second.command, reads: histories))
 }
@@ -791,5 +817,13 @@ test "a ledger that the first version wrote can be corrected" with scenarios {
     _ = output("books correct A1 C-2 petition I-1 P-1 4")
     _ = output("books correct A1 C-3 sentence 2020-01-15 2029-01-31")
     expect output("books history A1").ends_with("Release date  2029-01-12 (19 days early)\n")
+  })
+}
+
+test "a hearing that the first version wrote can be corrected" with scenarios {
+  with_first_version(() => {
+    expect output("books correct A1 C-1 hearing I-1 3")
+      == "Recorded for A1: correction C-1, incident I-1 forfeited 3 days, not 4.\n"
+        + "Balance 9 days, release date 2030-01-06.\n"
   })
 }

@@ -34,6 +34,7 @@ test "a record reads back as it was written" (
     :entry(:petition(name, Restoration { incident: name, petition: name, date, days })),
     correction(:month(accrual.month, accrual.days)),
     correction(:petition(name, name, accrual.days)),
+    correction(:hearing(name, accrual.days)),
     correction(:sentence(sentence)),
   ]
   for record in written { expect bytes.try_decode<Record>(encode(record)) == record }
@@ -52,6 +53,16 @@ test "a stored correction has to keep the rules too" {
   lowering = encode(correction(:month(month("2020-01"), 4)))
   expect accepted([encode(:header(3)), enrollment(), lowering, posting, lowering, lowering])
     == [true, true, false, true, true, false]
+}
+
+test "a stored correction of a hearing can't overdraw vested credit, or apply twice" {
+  posting = encode(:entry(:posting(month("2020-01"), Map.of_pairs([(id("A1"), 100)]))))
+  ruling = Ruling { incident: id("I-1"), date: date("2021-01-10"), outcome: :imposed(9, 9) }
+  hearing = encode(:entry(:hearing(id("A1"), ruling)))
+  too_high = encode(correction(:hearing(id("I-1"), 101)))
+  raising = encode(correction(:hearing(id("I-1"), 100)))
+  expect accepted([encode(:header(3)), enrollment(), posting, hearing, too_high, raising, raising])
+    == [true, true, true, true, false, true, false]
 }
 
 test "a record that's cut short is refused" {
@@ -91,6 +102,10 @@ fn records_and_bytes() -> List<(Record, Text)> {
     (
       correction(:petition(incident, id("P-1"), 0)),
       "c1501dc2553e42413183da4ed85dafb419595143432d31c3d5e843492d3143502d3100",
+    ),
+    (
+      correction(:hearing(incident, 9)),
+      "c1501dc2553e42413183da4ed85dafb419595143432d31c2231e43492d3109",
     ),
     (
       correction(:sentence(ten_years())),
