@@ -401,6 +401,18 @@ fn Account.problem_with_petition(self, incident: Id, petition: Id, days: Days) -
 fn Account.problem_with_forfeiture(self, incident: Id, days: Days) -> Problem? {
   claim (result is none) == @allows_days(:hearing(incident, days))
 
+  // The limits that a refusal names are what petitions restored, and the most that overdraws
+  // nothing.
+  claim if result is some(:hearing_too_low(_, lowest)) {
+    lowest == restored_against(@history, incident)
+  }
+
+  claim if result is some(:hearing_too_high(_, highest)) {
+    every other: Days {
+      (other <= highest) == @stays_covered(:hearing(incident, other))
+    }
+  }
+
   some(:ruling(ruling)) = @history.first_where(event => event.is_ruling_on(incident))
     else return :incident_not_heard(incident)
   :imposed(_, forfeited) = ruling.outcome else return :incident_dismissed(incident)
