@@ -38,3 +38,17 @@ test "$(grep -c "can't go below 4 days" refusals)" = 54
 "$PROGRAM" books history "A$prisoners" > history
 test "$(grep -c '(recorded ' history)" = 8
 grep -qx 'Release date  2029-12-20 (12 days early)' history
+
+# The hearing can go no higher than it is, and no lower than the 6 days that P-1 restored.
+for days in 217 5; do
+  "$PROGRAM" books correct "A$prisoners" C-3 hearing I-1 "$days" || test $? = 1
+done 2> refusals
+grep -q "can't go above 216 days" refusals
+grep -q "can't go below 6 days" refusals
+
+for days in $(seq 215 -1 6); do
+  "$PROGRAM" books correct "A$prisoners" "H-$days" hearing I-1 "$days" > /dev/null
+done
+"$PROGRAM" books history "A$prisoners" > history
+test "$(grep -c ', incident I-1 forfeited ' history)" = 210
+grep -qx 'Release date  2029-05-24 (222 days early)' history
