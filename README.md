@@ -52,12 +52,14 @@ month or petition that's entered late, leaves it past the release date.
 | 4 | Done, but the output couldn't be written |
 
 ## Corrections
-A correction gives the right figure for a month, a petition or a sentence, and leaves the mistake on
-the record. Each has an id that's used once for each prisoner. Going on from the example above:
+A correction gives the right figure for a month, a petition, a sentence or a hearing, and leaves the
+mistake on the record. Each has an id that's used once for each prisoner. Going on from the example
+above:
 
     ./conduct books correct A1042 C-1 month 2025-03 2
     ./conduct books correct A1042 C-2 petition I-17 P-3 1
     ./conduct books correct A1042 C-3 sentence 2025-01-15 2029-01-15
+    ./conduct books correct A1042 C-4 hearing I-17 3
     ./conduct books history A1042
 
 The history is now:
@@ -70,27 +72,34 @@ The history is now:
     2025-03-31    +5        9  earned in 2025-03, vested from 2025-07-01
     2025-03-31    -3        6  correction C-1, 2025-03 earned 2 days, not 5 (recorded 2027-01-07)
     2025-06-10    -4        2  incident I-17 imposed, 4 days forfeited of 30 ordered (all that could be taken when it was recorded)
-    2025-07-02     0        2  incident I-18 dismissed
-    2025-09-01    +3        5  petition P-3 restored 3 days of incident I-17
-    2025-09-01    -2        3  correction C-2, petition P-3 restored 1 day of incident I-17, not 3 (recorded 2027-01-07)
+    2025-06-10    +1        3  correction C-4, incident I-17 forfeited 3 days, not 4 (recorded 2027-01-07)
+    2025-07-02     0        3  incident I-18 dismissed
+    2025-09-01    +3        6  petition P-3 restored 3 days of incident I-17
+    2025-09-01    -2        4  correction C-2, petition P-3 restored 1 day of incident I-17, not 3 (recorded 2027-01-07)
 
     Earned        6 days
-    Forfeited     4 days
+    Forfeited     3 days
     Restored      1 day
-    Balance       3 days (3 vested and 0 unvested on 2027-01-07)
-    Release date  2029-01-12 (3 days early)
+    Balance       4 days (4 vested and 0 unvested on 2027-01-07)
+    Release date  2029-01-11 (4 days early)
 
 The new days count from the original entry's dates, and may be 0. A figure can be corrected again, and
-the last one stands. No hearing's outcome changes. A correction is refused, in this order, if:
+the last one stands. A hearing changes only by a correction that names it. It stays imposed, and may
+forfeit more days than were first ordered. The Balance column can be negative on a hearing's line whose
+figure has been replaced. A correction is refused, in this order, if:
 1. Its id is used.
-2. That month isn't posted, that petition wasn't granted for that incident, or nothing would change.
-3. It lowers a month or a petition so far that vested credit would be overdrawn on some date. The
-   refusal names the lowest figure allowed.
-4. It raises one to days that `post` or `restore` would refuse, if it weren't yet recorded.
+2. That month isn't posted, that petition wasn't granted for that incident, that incident hasn't been
+   heard or was dismissed, or nothing would change.
+3. It lowers a month or a petition, or raises a hearing, so far that vested credit would be overdrawn
+   on some date. Or it lowers a hearing below what its petitions restored. The refusal names the lowest
+   or highest figure allowed.
+4. It raises a month or a petition to days that `post` or `restore` would refuse, if it weren't yet
+   recorded.
 5. The new sentence leaves out a hearing or a month of more than 0 days, or is shorter than the credit
    earned.
 
-Once a ledger has a correction, a version from before corrections can't open it, and exits with 3.
+Once a ledger has a correction, a version from before that kind of correction can't open it, and exits
+with 3.
 
 ## Crashes and backups
 Each change is one record in a write-ahead log, and a hearing's record includes its outcome. After a
@@ -128,12 +137,13 @@ corrections:
 - No month is credited twice, no incident has two outcomes, no petition is granted twice for one
   incident, and no correction's id is used twice for one prisoner.
 - A prisoner's history is exactly what the ledger's entries say of them, with the last figure that was
-  recorded for each month and petition. Their balance is its accruals, minus its forfeitures, plus its
-  restorations.
-- Every correction is kept, with the figure that it replaced. None changes a hearing's outcome or an
-  entry's date. That a history prints them all, and that its Days column adds up, is only tested.
-- An enrolled prisoner's correction is refused for just the five reasons above, and the lowest figure
-  that a refusal names is the lowest that overdraws nothing. Which reason is given first, which entry
+  recorded for each month, hearing and petition. Their balance is its accruals, minus its forfeitures,
+  plus its restorations.
+- Every correction is kept, with the figure that it replaced. None changes an entry's date, or a hearing
+  that it doesn't name, and a corrected hearing stays imposed. That a history prints them all, and that
+  its Days column adds up, is only tested.
+- An enrolled prisoner's correction is refused for just the five reasons above, and the lowest or
+  highest figure that a refusal for the third names is exact. Which reason is given first, which entry
   a refused sentence names, and the wording, are only tested.
 - A balance divides into vested and unvested days, and neither is ever negative.
 - The release date is the end of the last sentence that was recorded, less that balance, and it always
