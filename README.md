@@ -140,14 +140,12 @@ corrections:
   recorded for each month, hearing and petition. Their balance is its accruals, minus its forfeitures,
   plus its restorations.
 - Every correction is kept, with the figure that it replaced. None changes an entry's date, or a hearing
-  that it doesn't name, and a corrected hearing stays imposed. That a history prints them all, and that
-  its Days column adds up, is only tested.
-- An enrolled prisoner's correction is refused for just the five reasons above, and the lowest or
-  highest figure that a refusal for the third names is exact. Which reason is given first, which entry
-  a refused sentence names, and the wording, are only tested.
+  that it doesn't name, and a corrected hearing stays imposed.
+- The rules refuse an enrolled prisoner's correction for just the five reasons under "Corrections".
+  When they work out how low or high a figure can go, for reason 3, that limit is exact.
 - A balance divides into vested and unvested days, and neither is ever negative.
 - The release date is the end of the last sentence that was recorded, less that balance, and it always
-  falls within that sentence. Printing these numbers and the date is only tested.
+  falls within that sentence.
 
 **Proved of the commands:**
 - A command logs one record at most, which says what the officer asked for. Reading the command line
@@ -158,24 +156,26 @@ corrections:
 - No hearing or petition is logged with a date after today, and no month before it's over. A
   correction is logged with today's date. Working out today's date is only tested.
 - No month is posted or raised to days that put a prisoner's release date, as of that month's end,
-  before it began, and the rule refuses no other month. Its message is only tested.
-- A change is confirmed only once the log has reported its record synced.
+  before it began, and the rule refuses no other month.
+- A change is confirmed only once the log has reported that it's on disk.
 
 **Proved of recovery:**
 - A record reads back as it was written, and one is logged only if replay would accept it after the
   records that were recovered.
 - Replaying a stored entry applies it exactly once. A record that's unreadable, out of place or
   against the rules is refused, and changes nothing.
-- Recovery succeeds only once the log has reported that what it replayed is synced. A history doesn't
-  usually run recovery, so that what it shows will last is only tested.
+- A change goes ahead only once the log has reported that the entries before it are on disk. It's only
+  tested that the entries which a history shows are on disk too.
 - These proofs stop at the log library. That every stored record is replayed, once and in order, and
   that no other command writes in between, is only tested.
 
 **Checked on every run:** each stored entry is put through the rules again as it's replayed, except
-the one about months after release. A log that breaks them or is damaged is refused. So is one that's
-shorter than when it was last closed, as long as the note of its length, credit.end, is intact.
+those about months after release and dates in the future. A log that breaks them or is damaged is
+refused. So is one that's shorter than the length noted in credit.end, if that file is intact.
 
 **Only tested,** besides what's named above:
+- Everything that's printed. That includes each balance and date that's shown, that a history lists
+  every correction and its Days column adds up, and the reason, entry or limit that a refusal names.
 - Recovery from a kill, a power cut or a failing disk at each file operation, and commands that run
   at once. NOTES.md has one run of faults that an unconfirmed entry doesn't survive, though a history
   showed it.
