@@ -1,5 +1,73 @@
 # Reviews
 
+## 2027-01-07, second review, of commit 0e2b1dc
+One new bug, which makes a change wait for minutes. No confirmed entry was lost from a ledger. The
+program is the same as in the first review below, and that review's bug is still there.
+
+### Bug: a change doesn't get its turn while histories are being printed side by side
+The ledger is the size that README.md names, and takes 90 s to make. Four loops then print every
+prisoner's history, on a machine with four cores, while an officer corrects a hearing.
+
+    conduct books init --vesting-months 3
+    for n in $(seq 3000); do conduct books enroll A$n --start 1996-01-01 --end 2040-01-01; done
+    seq 3000 | sed 's/.*/A& 4/' > roster
+    for y in $(seq 1996 2025); do for m in $(seq -w 12); do conduct books post $y-$m roster; done; done
+    conduct books hearing A3000 I-1 2025-06-10 impose 90
+    for k in 1 2 3 4; do
+      for n in $(seq $k 4 3000); do conduct books history A$n; done > histories.$k &
+    done
+    sleep 2; time conduct books correct A3000 C-1 hearing I-1 9
+
+- **The right answer:** the correction is recorded in a second or two, since NOTES.md says "Commands
+  that run at the same time take turns", and each takes under 0.4 s. With the four loops reading a copy
+  of the ledger, a change took 0.45 s.
+- **What it did:** it waited 4 min 36 s, until the whole batch was over. Nearly 3,000 histories that
+  began after it went first, so A3000's, printed minutes after the correction was typed, still gave
+  2036-04-21 in place of 2036-01-31. Meanwhile it said "waiting for the lock on …: end the run that has
+  it". Behind one loop a change waited 0.9 s, behind two 4 s, and behind three until they stopped, a
+  minute later. With 500 prisoners and five years, it waited under a second behind four.
+
+### For the owner to decide
+Each of these was tried. They look deliberate, but could hurt someone.
+1. **A refusal that reads as "already done" may be of something that wasn't done.** If A1 alone has
+   2020-01, a roster of A1 and B2 gets "prisoner A1: 2020-01 is already posted", just as it would if it
+   had all been posted, and B2 has nothing. Likewise, a new sentence under the id of a month's correction
+   gets "correction C-1 is already recorded". After a crash, README.md has the officer rely on these.
+2. **A hearing can block a shorter sentence for good,** even if it was dismissed or corrected to 0 days.
+   After one dated 2024-06-01, say for the wrong prisoner, a sentence can't be corrected to end on
+   2024-01-01. The nearest that's accepted gives a release date 152 days late.
+3. **The order of posting can move a release by months,** as README.md allows, and nothing remarks on
+   it. For a sentence of 2020-01-01 to 2020-12-31, with 30 days a month, posting in order refuses July
+   onward and gives 2020-07-04. Posting newest first accepts all twelve, and gives 2020-01-06.
+4. **A shortened sentence keeps the credit earned after its new release date.** With 15 days for each
+   month of 2020 and 2021, correcting the end to 2021-12-31 gave 2021-01-05, with no remark.
+5. **The gap in NOTES.md about an entry that a history showed needs no kill.** If the disk fails a
+   change's syncs and truncations, it exits with 3, and a history then shows its entry with no warning.
+   If the disk has dropped that write, a simulated power cut loses it. That was so in 10 of the runs
+   below, 9 of them with a change that exited with 3. None of those entries had been confirmed.
+6. **Entering old months after newer ones slows every later command.** With 3,000 prisoners and 30
+   years posted newest first, a history takes 3.2 s, and not README.md's 0.4 s.
+7. **Slips on the command line are accepted.** `--days 3 --days 20` restores 20, and I-7 and I-07 are
+   punished as two incidents.
+
+### What else was tried
+- 70,000 hearings and histories on 5,000 ledgers, with up to two kinds of fault in each: KILL, TERM, INT,
+  and EIO, ENOSPC or EDQUOT, once or from then on. Some also had a limit on a file's size. Between and
+  during them came 31,000 power cuts, simulated from the traced writes by keeping any of the unsynced
+  sectors. Every ledger opened, nothing confirmed was lost or applied twice, and "nothing was
+  recorded" was always true.
+- 101,000 cut copies of ledgers that had been through repeated kills and repairs. Each had every
+  confirmed entry, was refused or warned. With single write errors too, 37,000 more showed only the
+  first review's bug.
+- A sync that stalls for 35 s, too few open files, a closed standard error while the warning is due,
+  and read-only files and folder.
+- Rosters from a named pipe, a slow pipe, a link and the ledger's own log, and with CR alone.
+- Ids and folders that are named like commands, and folder names that aren't UTF-8.
+- A ledger or backup in a subfolder named `from`, where the log library looks. Neither ledger was
+  harmed, though `init` then refuses the outer folder, with exit code 3 and a message about DATA_MOVE.
+
+Not tried: a real power cut, a second user, or a network disk.
+
 ## 2027-01-07, of commit 480577b
 One bug, which needs a disk fault and then a cut copy. None in the credit rules or the corrections.
 
