@@ -3,7 +3,7 @@
 import random
 import time { Date }
 import command/commands
-import server/scenarios { run_command }
+import server/scenarios { CommandResult, run_command }
 
 // Few choices, so that commands often meet. The year is 2025, and a day is the 1st or the 28th.
 type Prisoner = Int where 1 <= it <= 2
@@ -224,8 +224,8 @@ fn Right.operands(self) -> Text {
   }
 }
 
-fn run_step(prisoner: Prisoner, step: Step) -> Int {
-  ran = match step {
+fn run_step(prisoner: Prisoner, step: Step) -> CommandResult {
+  match step {
     :post(month, days) => run_command("books post 2025-{month.zero_pad(2)}", "A{prisoner} {days}")
     :impose(incident, day, days) => {
       run_command("books hearing A{prisoner} I{incident} {day.date()} impose {days}")
@@ -239,8 +239,11 @@ fn run_step(prisoner: Prisoner, step: Step) -> Int {
     }
     :correct(id, right) => run_command("books correct A{prisoner} C{id} {right.operands()}")
   }
+}
 
-  ran.exit_code
+// Whether an officer would take this for a command that had already been carried out.
+fn reads_as_done(ran: CommandResult) -> Bool {
+  ran.exit_code == 1 and ran.stderr.contains("already") and not ran.stderr.contains("differs")
 }
 
 fn number_in(line: Str, column: Int) -> Int {
@@ -304,11 +307,17 @@ fn check_against_model(vesting: Vesting, end: Date, steps: [(Prisoner, Step)]) {
     _ = run_command("books enroll A{prisoner} --start 2025-01-01 --end {end}")
   }
 
-  var models = List.filled(2, Model { vesting, end })
+  var models = List.filled(2, Model { vesting, end }), accepted = List<(Prisoner, Step)>()
   for (prisoner, step) in steps {
     edit model = models[prisoner - 1]
-    expect run_step(prisoner, step) == model.exit_code_of(step)
+    ran = run_step(prisoner, step)
+    expect ran.exit_code == model.exit_code_of(step)
+    expect reads_as_done(ran) == accepted.has((prisoner, step))
+    if ran.exit_code == 0 { accepted.push((prisoner, step)) }
   }
+
+  // Each is still a repeat, whatever has been corrected since.
+  for (prisoner, step) in accepted { expect reads_as_done(run_step(prisoner, step)) }
 
   for prisoner in 1..=2 { check_history(prisoner, models[prisoner - 1]) }
 }

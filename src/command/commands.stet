@@ -8,7 +8,7 @@ import system
 import time { Date, YearMonth }
 import zone
 import rules/corrections { Correction, Figure }
-import rules/events { PositiveDays, Restoration, Sentence }
+import rules/events { Outcome, PositiveDays, Restoration, Ruling, Sentence }
 import rules/hearings
 import rules/ids { Id }
 import rules/ledgers { Entry, Refusal }
@@ -163,7 +163,14 @@ spec fn has_happened(entry: Entry) -> Bool {
   }
 }
 
+spec fn was_recorded(entry: Entry) -> Bool {
+  any store.recover returned opened { opened.1 is some(ledger) and ledger.was_recorded(entry) }
+}
+
 fn record(folder: Path, entry: Entry) -> Text {
+  // It's refused as already done only if all that it asks for was recorded as given.
+  claim if fails Refusal(reason) and ledgers.says_already_done(reason) { was_recorded(entry) }
+
   recorded = store.record(folder, _ => entry)
   reports.confirmation(recorded.entry, recorded.ledger)
 }
@@ -192,6 +199,12 @@ fn hear(folder: Path, prisoner: Id, incident: Id, date: Date, decision: Decision
   claim hearings.open.calls.size <= 1 and store.append.calls.size <= 1
   claim after hearings.open returned _ { store.append called }
   claim if succeeds { hearings.open returned _ and store.append returned _ }
+
+  // It's refused as already done only if it was heard on this date, with this decision.
+  claim if fails Refusal(reason) and ledgers.says_already_done(reason) {
+    outcome: Outcome = if decision is :impose(days) { :imposed(days, 0) } else { :dismissed }
+    was_recorded(:hearing(prisoner, Ruling { incident, date, outcome }))
+  }
 
   check_has_come(date)
   recorded = store.record(folder, ledger => {

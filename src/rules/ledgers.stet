@@ -6,7 +6,7 @@ import ./accounts { Account, Problem }
 import ./corrections { Correction, Figure }
 import ./events { Accrual, Days, Event, Grant, Ruling, Sentence, VestingMonths }
 import ./ids { Id }
-import ./terms { balance_of, balance_through, corrected }
+import ./terms { asks_same, balance_of, balance_through, corrected }
 
 // One change to the ledger, which is made whole or not at all.
 pub type Entry =
@@ -20,6 +20,18 @@ pub type Refusal =
   | already_enrolled(prisoner: Id)
   | not_enrolled(prisoner: Id)
   | against_rules(prisoner: Id, problem: Problem)
+
+// Whether an officer is told that this has been done already, with nothing added.
+pub spec fn says_already_done(refusal: Refusal) -> Bool {
+  match refusal {
+    :already_enrolled(_) => true
+    :against_rules(_, problem) => problem is :month_already_posted(_)
+      | :incident_already_heard(_)
+      | :petition_already_granted(_)
+      | :correction_already_recorded(_)
+    else => false
+  }
+}
 
 pub type Ledger {
   pub readonly vesting_months: VestingMonths,
@@ -116,6 +128,27 @@ spec fn sentence_in(figure: Figure) -> Sentence? {
 spec fn sentences_of(prisoner: Id, accounts: Map<Id, Account>) -> [Sentence] {
   account = accounts.get(prisoner) else return []
   account.revisions.filter_map(revision => sentence_in(revision.replaced)) + [account.sentence]
+}
+
+// Whether the entries applied hold all that `asked` asks for, as it's given there.
+pub spec fn Ledger.was_recorded(self, asked: Entry) -> Bool {
+  match asked {
+    :enrollment(prisoner, sentence) => {
+      @applied.filter_map(entry => sentence_for(prisoner, entry)).first() == sentence
+    }
+    :correction(prisoner, correction) => {
+      any made in @applied.filter_map(entry => correction_for(prisoner, entry)) {
+        made.id == correction.id and made.figure == correction.figure
+      }
+    }
+    else => every prisoner: Id {
+      if event_for(prisoner, asked) is some(event) { was_entered(prisoner, event, @applied) }
+    }
+  }
+}
+
+spec fn was_entered(prisoner: Id, asked: Event, entries: [Entry]) -> Bool {
+  any event in entries.filter_map(entry => event_for(prisoner, entry)) { asks_same(event, asked) }
 }
 
 // Whether everyone who earns credit by this entry is still held when its month begins, going by

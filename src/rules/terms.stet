@@ -87,6 +87,16 @@ internal spec fn repeats(first: Event, second: Event) -> Bool {
   }
 }
 
+// Whether an officer gave the same values for two events. A hearing's days are those ordered.
+internal spec fn asks_same(first: Event, second: Event) -> Bool {
+  (:ruling(a), :ruling(b)) = (first, second) else return first == second
+  a.incident == b.incident and a.date == b.date and match (a.outcome, b.outcome) {
+    (:imposed(ordered, _), :imposed(other, _)) => ordered == other
+    (:dismissed, :dismissed) => true
+    else => false
+  }
+}
+
 // Whether this is a hearing, or a month of more than 0 days, that's outside the sentence.
 internal spec fn falls_outside(event: Event, sentence: Sentence) -> Bool {
   match event {

@@ -41,6 +41,11 @@ pub fn create(folder: Path, vesting_months: VestingMonths) {
   claim before append(_, written) { is_replayable(written) }
   claim if succeeds { append(record: :header(vesting_months)) returned _ }
 
+  // It's refused as already done only if the ledger has this vesting period.
+  claim if fails Failure.ledger_exists {
+    any recover returned opened { opened.1?.vesting_months == vesting_months }
+  }
+
   io.make_private_folders(folder)
 
   // If the folder is closed to this user, the next check says why.
