@@ -29,6 +29,8 @@
     up to the balance.
 12. Rules 1 and 2 still hold after any correction. Only a hearing's own correction changes it, and only
     in the days forfeited: it stays imposed, on its own date.
+13. A command is refused as already done, with nothing added, only if all that it asks for was
+    recorded as given.
 
 ## Other rules
 - The vesting period is set when the ledger is created, and is the same for every prisoner.
@@ -55,11 +57,13 @@
   prisoner's latest entry, it uses that entry's date.
 - Months and hearings must fall within the prisoner's sentence, and the credit earned can't add up to
   more than the sentence's length. A corrected sentence can leave a month of 0 days outside it, and
-  that month can't be raised while it's there.
+  that month can't be raised while it's there. A repeat of its posting is still refused as already done.
 - Months may be posted in any order, and a prisoner who was left out of one can be posted later. A
   month that earned 0 days still counts as posted.
 - One bad line refuses a whole roster. A month that's past a release date is reported only if nothing
   else in the roster is refused.
+- A roster is a repeat if each of its lines is, even if they were posted apart. One whose first refused
+  line has another fault, such as a prisoner who isn't enrolled, is refused for that alone.
 - Hearings and petitions after the release date are accepted.
 - An incident number is per prisoner, so several prisoners can be heard over one incident. A
   dismissed incident can't be heard again.

@@ -104,7 +104,11 @@ with 3.
 ## Crashes and backups
 Each change is one record in a write-ahead log, and a hearing's record includes its outcome. After a
 crash, or exit code 3, run the same command again: it's either recorded then, or refused as already
-done.
+done. Only a true repeat is refused with nothing added. There every value is as it was first recorded,
+whatever has been corrected since, and a hearing's days are those ordered. If the command differs, the
+refusal goes on to say so, and for a roster it names the first prisoner whose line isn't a repeat:
+
+    conduct: prisoner A1: 2020-01 is already posted. This roster differs from the record for B2, and none of it was posted
 
 To back up a ledger, copy its whole folder to a new place while no command is running, and check that
 the copy finished. The file credit.end notes the log's length, and a log that's shorter is refused. If
@@ -157,6 +161,8 @@ corrections:
   correction is logged with today's date. Working out today's date is only tested.
 - No month is posted or raised to days that put a prisoner's release date, as of that month's end,
   before it began, and the rule refuses no other month.
+- A command is refused as already done, with nothing added, only if all that it asks for was recorded
+  as given. That every true repeat gets that refusal is only tested.
 - A change is confirmed only once the log has reported that it's on disk.
 
 **Proved of recovery:**

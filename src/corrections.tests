@@ -2,6 +2,8 @@
 import command/commands
 import server/scenarios { CommandResult, run_command }
 
+const differs = ". This command differs from the record, and wasn't carried out"
+
 // Runs a command that has to succeed with no complaint, and returns what it printed.
 fn output(command: Str, input: Str = "") -> Text {
   ran = run_command("books {command}", input)
@@ -66,8 +68,9 @@ test "a correction's id is used once for each prisoner, even after a later one" 
     check_refused("C-1 month 2020-01 400", "the correction changes nothing")
     _ = output("correct A1 C-1 month 2020-01 40")
     _ = output("correct A1 C-2 month 2020-01 4")
-    for figure in ["2020-01 40", "2020-01 4", "2020-02 4"] {
-      check_refused("c-1 month {figure}", "correction C-1 is already recorded")
+    check_refused("c-1 month 2020-01 40", "correction C-1 is already recorded")
+    for figure in ["2020-01 4", "2020-02 4"] {
+      check_refused("c-1 month {figure}", "correction C-1 is already recorded{differs}")
     }
 
     expect run_command("books correct B2 C-1 month 2020-01 4")
@@ -184,7 +187,7 @@ test "a petition is corrected for one incident, and is still granted at 0 days" 
     _ = output("restore A1 I-2 2020-06-01 --petition P-1 --days 5")
     expect output("correct A1 C-1 petition I-1 P-1 0").contains("Balance 370 days")
     expect run_command("books restore A1 I-1 2020-06-01 --petition P-1 --days 1").stderr
-      == "conduct: prisoner A1: petition P-1 has already been granted\n"
+      == "conduct: prisoner A1: petition P-1 has already been granted{differs}\n"
     _ = output("restore A1 I-1 2020-06-01 --petition P-2 --days 30")
   })
 }
@@ -261,11 +264,12 @@ test "a hearing's correction needs a new id, an imposed hearing and other days" 
     check_refused("C-2 hearing I-1 9", "the correction changes nothing")
     _ = output("correct A1 C-2 month 2020-01 99")
     _ = output("correct A1 C-3 hearing I-1 90")
-    for figure in ["hearing I-1 9", "hearing I-2 9", "hearing I-3 9", "month 2020-01 98"] {
-      check_refused("C-1 {figure}", "correction C-1 is already recorded")
+    check_refused("C-1 hearing I-1 9", "correction C-1 is already recorded")
+    for figure in ["hearing I-2 9", "hearing I-3 9", "month 2020-01 98"] {
+      check_refused("C-1 {figure}", "correction C-1 is already recorded{differs}")
     }
 
-    check_refused("C-2 hearing I-1 9", "correction C-2 is already recorded")
+    check_refused("C-2 hearing I-1 9", "correction C-2 is already recorded{differs}")
   })
 }
 

@@ -16,6 +16,13 @@ fn failure(exit_code: Int, message: Str) -> CommandResult {
   CommandResult { exit_code, stderr: "conduct: {message}\n" }
 }
 
+fn already_posted(prisoner: Str, month: Str, differs_for: Str) -> CommandResult {
+  added = "This roster differs from the record for {differs_for}, and none of it was posted"
+  failure(1, "prisoner {prisoner}: {month} is already posted. {added}")
+}
+
+const differs = ". This command differs from the record, and wasn't carried out"
+
 // The ledger is in books/. A1 has 4 days that vest on 2026-05-01, and 5 that vest on 2026-06-01.
 fn with_ledger(scene: fn()) {
   scenarios.run(main, autostart: false, () => {
@@ -57,8 +64,7 @@ test "a history is printed by date, with its effect on the release date" with sc
 test "a posting that's refused credits nobody" with scenarios {
   with_ledger(() => {
     before = output("books history B2")
-    expect run_command("books post 2026-02", "B2 1\nA1 1")
-      == failure(1, "prisoner A1: 2026-02 is already posted")
+    expect run_command("books post 2026-02", "B2 1\nA1 1") == already_posted("A1", "2026-02", "B2")
     expect run_command("books post 2026-02", "B2 1\nC3 1")
       == failure(1, "prisoner C3 isn't enrolled")
     expect run_command("books post 2027-03", "B2 1") == failure(1, "2027-03 isn't over yet")
@@ -126,7 +132,7 @@ test "a hearing that can't be opened records nothing" with scenarios {
     _ = output("books hearing A1 I-1 2026-05-10 dismiss")
     before = output("books history A1")
     expect run_command("books hearing A1 i-1 2026-06-10 impose 1")
-      == failure(1, "prisoner A1: incident I-1 has already been heard")
+      == failure(1, "prisoner A1: incident I-1 has already been heard{differs}")
     expect run_command("books hearing A1 I-2 2027-03-02 impose 1")
       == failure(1, "2027-03-02 is in the future")
     expect run_command("books hearing A1 I-2 2016-03-02 impose 1")
@@ -185,7 +191,7 @@ test "a petition that's refused restores nothing" with scenarios {
     expect run_command("books restore A1 I-1 2026-08-01 --petition P-2 --days 2")
       == failure(1, "prisoner A1: incident I-1 has 1 day left to restore")
     expect run_command("books restore A1 I-1 2026-08-01 --petition p-1 --days 1")
-      == failure(1, "prisoner A1: petition P-1 has already been granted")
+      == failure(1, "prisoner A1: petition P-1 has already been granted{differs}")
     expect run_command("books restore A1 I-1 2026-05-10 --petition P-2 --days 1")
       == failure(1, "prisoner A1: the petition must be dated after the hearing on 2026-05-10")
     expect run_command("books restore A1 I-1 2027-03-02 --petition P-2 --days 1")
@@ -215,12 +221,12 @@ test "a history counts every entry, even if the clock is behind the latest" with
 test "mistakes about the ledger or the prisoner are reported" with scenarios {
   with_ledger(() => {
     expect run_command("books init --vesting-months 1")
-      == failure(1, "that folder already has a ledger")
+      == failure(1, "that folder already has a ledger{differs}")
     expect run_command("typo history A1")
       == failure(3, "that folder has no ledger. Create one with init")
     expect run_command("books history C3") == failure(1, "prisoner C3 isn't enrolled")
     expect run_command("books enroll a1 --start 2021-01-01 --end 2022-01-01")
-      == failure(1, "prisoner A1 is already enrolled")
+      == failure(1, "prisoner A1 is already enrolled{differs}")
     expect run_command("books enroll C3 --start 2022-01-01 --end 2021-01-01")
       == failure(2, "--end is before --start (see --help)")
   })
@@ -643,7 +649,7 @@ test "the warning stops once a change has been recorded" with scenarios {
     cut_down("books/credit.end", each(none, some(0), some(9)))
     expect run_command("books history A1").stderr == warning
     expect run_command("books post 2020-08", "A1 0").stderr
-      == warning + "conduct: prisoner A1: 2020-08 is already posted\n"
+      == warning + already_posted("A1", "2020-08", "A1").stderr
     expect run_command("books post 2020-10", "A1 0")
       == CommandResult { stdout: "Posted 2020-10: 0 days for 1 prisoner.\n", stderr: warning }
     if each(false, true) { power_loss() }
@@ -707,15 +713,13 @@ test "a month past the release refuses the whole roster, after every other refus
       == earns_too_much("A1", "2020-09", "1 day")
     expect output("books history B2") == before
 
-    expect run_command("books post 2020-08", "A1 60")
-      == failure(1, "prisoner A1: 2020-08 is already posted")
+    expect run_command("books post 2020-08", "A1 60") == already_posted("A1", "2020-08", "A1")
     expect run_command("books post 2020-09", "A1 400")
       == failure(1, "prisoner A1: the credit earned would be longer than the sentence")
     expect run_command("books post 2020-09", "A1 2\nC3 1")
       == failure(1, "prisoner C3 isn't enrolled")
     _ = output("books post 2020-09", "B2 5")
-    expect run_command("books post 2020-09", "A1 2\nB2 5")
-      == failure(1, "prisoner B2: 2020-09 is already posted")
+    expect run_command("books post 2020-09", "A1 2\nB2 5") == already_posted("B2", "2020-09", "A1")
   })
 }
 

@@ -47,10 +47,8 @@ pub fn run() -> u8 {
       BadRoster(mistake) => report(:bad_input, messages.bad_roster(mistake))
       Unreadable(e) => report(:bad_input, e.message)
       store.Failure(e) => {
-        report(
-          if e is :ledger_exists | :folder_not_private { :refused } else { :storage_error },
-          messages.store_failure(e),
-        )
+        is_refusal = e is :ledger_exists | :ledger_differs | :folder_not_private
+        report(if is_refusal { :refused } else { :storage_error }, messages.store_failure(e))
       }
       io.Error(e) => report(:storage_error, "{e}")
       error.Error(e) => report(:storage_error, e.operator_message())
@@ -208,7 +206,20 @@ fn hear(folder: Path, prisoner: Id, incident: Id, date: Date, decision: Decision
 
   check_has_come(date)
   recorded = store.record(folder, ledger => {
-    hearing = hearings.open(ledger, prisoner, incident, date)
+    hearing = hearings.open(ledger, prisoner, incident, date) catch reason {
+      as_ordered: Outcome = if decision is :impose(days) {
+        :imposed(days, days)
+      } else {
+        :dismissed
+      }
+
+      fail ledger.explain(reason, :hearing(prisoner, Ruling {
+        incident,
+        date,
+        outcome: as_ordered,
+      }))
+    }
+
     match decision {
       :impose(days) => hearing.impose(days)
       :dismiss => hearing.dismiss()

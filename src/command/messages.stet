@@ -5,11 +5,17 @@ import storage/store
 import ./reports
 import ./rosters { BadRoster }
 
+const command_differs = "This command differs from the record, and wasn't carried out"
+
 internal fn refusal(reason: Refusal) -> Text {
   match reason {
     :already_enrolled(prisoner) => "prisoner {prisoner} is already enrolled"
     :not_enrolled(prisoner) => "prisoner {prisoner} isn't enrolled"
     :against_rules(prisoner, problem) => "prisoner {prisoner}: {broken_rule(problem)}"
+    :command_differs(already) => "{refusal(already)}. {command_differs}"
+    :roster_differs(already, prisoner) => {
+      "{refusal(already)}. This roster differs from the record for {prisoner}, and none of it was posted"
+    }
   }
 }
 
@@ -69,6 +75,7 @@ internal fn store_failure(failure: store.Failure) -> Text {
   match failure {
     :no_ledger => "that folder has no ledger. Create one with init"
     :ledger_exists => "that folder already has a ledger"
+    :ledger_differs => "that folder already has a ledger. {command_differs}"
     :folder_not_private =>
       "other users can write to that folder. Name a new one, or make it private"
     :file_lost => "one of the ledger's files is missing. Restore the folder from a backup"

@@ -66,7 +66,7 @@ fn event_table(account: Account) -> Text {
 // The event as it was first recorded, and then its corrections, each with the days that it adds.
 fn lines_about(event: Event, account: Account) -> List<(Int, Text)> {
   revisions = account.revisions.filter(revision => revision.replaced.is_of(event))
-  original = if revisions.first() is some(first) { first.replaced.put_in(event) } else { event }
+  original = account.as_first_recorded(event)
   var lines: List<(Int, Text)> = [
     (original.change(), description(original, account.vesting_months)),
   ]

@@ -6,8 +6,9 @@ import ./corrections { Correction, Figure, Revision }
 import ./events { Accrual, Days, Event, Restoration, Ruling, Sentence, VestingMonths }
 import ./ids { Id }
 import ./terms {
-  balance_of, balance_through, corrected, days_earned, days_forfeited, days_restored, falls_outside,
-  forfeited_by, is_subject, repeats, restored_against, vested_credit, vested_part,
+  asks_same, balance_of, balance_through, corrected, days_earned, days_forfeited, days_restored,
+  falls_outside, forfeited_by, is_subject, repeats, restored_against, sentence_in, uncorrected,
+  vested_credit, vested_part,
 }
 
 // The history holds the figures that now stand. Those that they replaced are in `revisions`.
@@ -50,6 +51,12 @@ pub type Account {
     every earlier in 0..later {
       @revisions[earlier].correction.id != @revisions[later].correction.id
     }
+  }
+
+  // Each correction is of the sentence, or of something in the history.
+  claim every revision in @revisions {
+    revision.replaced is :sentence(_)
+      or any event in @history { is_subject(event, revision.replaced) }
   }
 
   // `has_posted` relies on this.
@@ -180,6 +187,42 @@ pub fn Account.release_date(self) -> Date {
   @sentence.end.plus_days(-@balance()) else panic("a balance is never longer than its sentence")
 }
 
+// An event of the history, with the figure that it had before any correction.
+pub fn Account.as_first_recorded(self, event: Event) -> Event {
+  claim result == uncorrected(event, @revisions)
+
+  first = @revisions.first_where(revision => revision.replaced.is_of(event)) else return event
+  first.replaced.put_in(event)
+}
+
+internal fn Account.first_sentence(self) -> Sentence {
+  claim result
+    == (@revisions.filter_map(revision => sentence_in(revision.replaced)).first() else @sentence)
+
+  for at, revision in @revisions {
+    invariant @revisions[..at].filter_map(seen => sentence_in(seen.replaced)).is_empty()
+
+    if revision.replaced is :sentence(sentence) { return sentence }
+  }
+
+  @sentence
+}
+
+internal spec fn Account.originals(self) -> [Event] {
+  @history.map(event => uncorrected(event, @revisions))
+}
+
+// Whether this event was recorded with just these values, whatever has been corrected since.
+internal fn Account.has_recorded(self, asked: Event) -> Bool {
+  claim result == any event in @originals() { asks_same(event, asked) }
+
+  @history.any(event => @as_first_recorded(event).is_same_request(asked))
+}
+
+internal fn Account.has_recorded_correction(self, asked: Correction) -> Bool {
+  @revisions.any(made => made.correction.id == asked.id and made.correction.figure == asked.figure)
+}
+
 // The most that `month` can earn without putting the release date, as of its end, before it began.
 // The new days would take the place of the `posted` ones that it has now.
 internal fn Account.earnable_in(self, month: YearMonth, posted: Days = 0) -> Int {
@@ -229,7 +272,12 @@ pub fn Account.problem_with(self, event: Event) -> Problem? {
 
 fn Account.problem_with_accrual(self, accrual: Accrual) -> Problem? {
   month = accrual.month
-  if not @sentence.covers_month(month) { return :month_outside_sentence(month) }
+
+  // A repeat is still called one after a corrected sentence has left its month outside.
+  if not @sentence.covers_month(month) and not @has_recorded(:accrual(accrual)) {
+    return :month_outside_sentence(month)
+  }
+
   if @has_posted(month) { return :month_already_posted(month) }
   if @earned + accrual.days > @sentence.days() { return :credit_exceeds_sentence }
   none
@@ -275,6 +323,7 @@ internal fn Account.add(edit self, event: Event) {
   claim @history == old @history + [event]
   claim @sentence == old @sentence and @vesting_months == old @vesting_months
   claim @revisions == old @revisions
+  claim @originals() == (old self).originals() + [event]
 
   // A forfeiture takes no more than is vested on the hearing date.
   claim if event is :ruling(ruling) {
@@ -450,6 +499,7 @@ internal fn Account.correct(edit self, correction: Correction) {
   claim @history == (old @history).map(event => corrected(event, correction.figure))
   claim @sentence == if correction.figure is :sentence(right) { right } else { old @sentence }
   claim @vesting_months == old @vesting_months
+  claim @originals() == (old self).originals()
 
   // No entry is moved to another date.
   claim every at, was in old @history { @history[at].date() == was.date() }

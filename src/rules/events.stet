@@ -40,6 +40,10 @@ pub data Ruling { incident: Id, date: Date, outcome: Outcome }
 // Only a correction can leave more days forfeited than were ordered.
 pub type Outcome = imposed(ordered: PositiveDays, forfeited: Days) | dismissed
 
+fn Ruling.ordered(self) -> PositiveDays? {
+  if @outcome is :imposed(ordered, _) { ordered } else { none }
+}
+
 pub fn Ruling.forfeited(self) -> Days {
   match @outcome {
     :imposed(_, forfeited) => forfeited
@@ -100,6 +104,16 @@ pub fn Event.loss_change(self, incident: Id) -> Int {
     } else {
       0
     }
+  }
+}
+
+// Whether an officer gave the same values for both. They don't give the days that a hearing takes.
+pub fn Event.is_same_request(self, other: Event) -> Bool {
+  match (self, other) {
+    (:ruling(a), :ruling(b)) => {
+      a.incident == b.incident and a.date == b.date and a.ordered() == b.ordered()
+    }
+    else => self == other
   }
 }
 

@@ -3,10 +3,10 @@ pub module
 
 import time { YearMonth }
 import ./accounts { Account, Problem }
-import ./corrections { Correction, Figure }
+import ./corrections { Correction }
 import ./events { Accrual, Days, Event, Grant, Ruling, Sentence, VestingMonths }
 import ./ids { Id }
-import ./terms { asks_same, balance_of, balance_through, corrected }
+import ./terms { asks_same, balance_of, balance_through, corrected, sentence_in }
 
 // One change to the ledger, which is made whole or not at all.
 pub type Entry =
@@ -20,6 +20,19 @@ pub type Refusal =
   | already_enrolled(prisoner: Id)
   | not_enrolled(prisoner: Id)
   | against_rules(prisoner: Id, problem: Problem)
+
+  // `reason` says that the entry is there already, but the record doesn't have these values.
+  | command_differs(reason: Refusal)
+  | roster_differs(reason: Refusal, prisoner: Id)
+
+fn Refusal.is_already_there(self) -> Bool {
+  :against_rules(_, problem) = self else return self is :already_enrolled(_)
+  match problem {
+    :month_already_posted(_) | :incident_already_heard(_) => true
+    :petition_already_granted(_) | :correction_already_recorded(_) => true
+    else => false
+  }
+}
 
 // Whether an officer is told that this has been done already, with nothing added.
 pub spec fn says_already_done(refusal: Refusal) -> Bool {
@@ -45,7 +58,12 @@ pub type Ledger {
     history_of(prisoner, @accounts) == history_from(prisoner, @applied)
   }
 
-  // So are their corrections.
+  // The figures that were first recorded can still be told.
+  claim every prisoner: Id {
+    originals_of(prisoner, @accounts) == @applied.filter_map(entry => event_for(prisoner, entry))
+  }
+
+  // Their corrections are those of the entries too.
   claim every prisoner: Id {
     corrections_of(prisoner, @accounts)
       == @applied.filter_map(entry => correction_for(prisoner, entry))
@@ -113,16 +131,16 @@ spec fn history_of(prisoner: Id, accounts: Map<Id, Account>) -> [Event] {
   if accounts.get(prisoner) is some(account) { account.history } else { [] }
 }
 
+spec fn originals_of(prisoner: Id, accounts: Map<Id, Account>) -> [Event] {
+  if accounts.get(prisoner) is some(account) { account.originals() } else { [] }
+}
+
 spec fn sentence_for(prisoner: Id, entry: Entry) -> Sentence? {
   match entry {
     :enrollment(enrolled, sentence) if enrolled == prisoner => sentence
     :correction(subject, correction) if subject == prisoner => sentence_in(correction.figure)
     else => none
   }
-}
-
-spec fn sentence_in(figure: Figure) -> Sentence? {
-  if figure is :sentence(sentence) { sentence } else { none }
 }
 
 spec fn sentences_of(prisoner: Id, accounts: Map<Id, Account>) -> [Sentence] {
@@ -228,6 +246,48 @@ pub fn Ledger.refusal_of_new(self, entry: Entry) -> Refusal? {
   none
 }
 
+// What to tell the officer whose entry was refused for `reason`. That it's there already is all
+// that they're told only if they gave every value as it was first recorded.
+pub fn Ledger.explain(self, reason: Refusal, asked: Entry) -> Refusal {
+  claim says_already_done(result) == (says_already_done(reason) and @was_recorded(asked))
+
+  if not reason.is_already_there() { return reason }
+  prisoner = @first_difference(asked) else return reason
+  if asked is :posting(_, _) { :roster_differs(reason, prisoner) } else { :command_differs(reason) }
+}
+
+// The first prisoner for whom `asked` isn't a repeat.
+fn Ledger.first_difference(self, asked: Entry) -> Id? {
+  claim (result is none) == @was_recorded(asked)
+
+  match asked {
+    :enrollment(prisoner, sentence) => {
+      prove sentences_of(prisoner, @accounts).first() == @account(prisoner)?.first_sentence()
+      if @account(prisoner)?.first_sentence() != sentence { return prisoner }
+    }
+    :posting(month, earned) => for prisoner, days in earned {
+      if not @has_recorded(prisoner, :accrual(Accrual { month, days })) { return prisoner }
+    }
+    :hearing(prisoner, ruling) => {
+      if not @has_recorded(prisoner, :ruling(ruling)) { return prisoner }
+    }
+    :petition(prisoner, restoration) => {
+      if not @has_recorded(prisoner, :restoration(restoration)) { return prisoner }
+    }
+    :correction(prisoner, correction) => {
+      if @account(prisoner)?.has_recorded_correction(correction) != true { return prisoner }
+    }
+  }
+
+  none
+}
+
+fn Ledger.has_recorded(self, prisoner: Id, event: Event) -> Bool {
+  claim result == was_entered(prisoner, event, @applied)
+
+  @account(prisoner) is some(account) and account.has_recorded(event)
+}
+
 fn Ledger.event_refusal(self, prisoner: Id, event: Event) -> Refusal? {
   claim (result is none) == can_add(@accounts, prisoner, event)
 
@@ -245,7 +305,10 @@ pub fn Ledger.apply(edit self, entry: Entry) {
       invariant every each: Id {
         if earned.has(each) and not _rest.has(each) {
           history_of(each, @accounts)
-            == history_of(each, old @accounts) + [:accrual(Accrual { month, days: earned[each] })]
+              == history_of(each, old @accounts) + [:accrual(Accrual { month, days: earned[each] })]
+            and originals_of(each, @accounts)
+              == originals_of(each, old @accounts)
+                + [:accrual(Accrual { month, days: earned[each] })]
         } else {
           identical(@accounts.get(each), (old @accounts).get(each))
         }
@@ -269,6 +332,7 @@ pub fn Ledger.apply(edit self, entry: Entry) {
 fn add_event(edit accounts: Map<Id, Account>, prisoner: Id, event: Event) {
   proved require can_add(accounts, prisoner, event)
   claim history_of(prisoner, accounts) == history_of(prisoner, old accounts) + [event]
+  claim originals_of(prisoner, accounts) == originals_of(prisoner, old accounts) + [event]
   claim sentences_of(prisoner, accounts) == sentences_of(prisoner, old accounts)
   claim every other: Id {
     other == prisoner or identical(accounts.get(other), (old accounts).get(other))
@@ -282,6 +346,7 @@ fn correct(edit accounts: Map<Id, Account>, prisoner: Id, correction: Correction
   proved require can_correct(accounts, prisoner, correction)
   claim sentences_of(prisoner, accounts)
     == sentences_of(prisoner, old accounts) + [correction.figure].filter_map(sentence_in)
+  claim originals_of(prisoner, accounts) == originals_of(prisoner, old accounts)
   claim accounts.get(prisoner)?.vesting_months == (old accounts).get(prisoner)?.vesting_months
   claim every other: Id {
     other == prisoner or identical(accounts.get(other), (old accounts).get(other))

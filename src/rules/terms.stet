@@ -1,7 +1,7 @@
 // The spec's words, as the claims use them. None of this is built, and it calls none of the code
 // that it judges.
 import time { Date, YearMonth }
-import ./corrections { Figure }
+import ./corrections { Figure, Revision }
 import ./events { Accrual, Event, Restoration, Ruling, Sentence }
 import ./ids { Id }
 
@@ -135,6 +135,16 @@ internal spec fn corrected(event: Event, figure: Figure) -> Event {
     }
     else => event
   }
+}
+
+internal spec fn sentence_in(figure: Figure) -> Sentence? {
+  if figure is :sentence(sentence) { sentence } else { none }
+}
+
+// An event as it stood before its first correction.
+internal spec fn uncorrected(event: Event, revisions: [Revision]) -> Event {
+  first = revisions.first_where(revision => is_subject(event, revision.replaced)) else return event
+  corrected(event, first.replaced)
 }
 
 // The date of the last hearing after `from` and up to `to`, or `from` if there's none.

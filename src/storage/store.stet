@@ -27,6 +27,7 @@ const others_may_write = 0o022
 pub type Failure =
   | no_ledger
   | ledger_exists
+  | ledger_differs  // It exists, with another vesting period.
   | folder_not_private
   | file_lost
   | emptied
@@ -53,7 +54,11 @@ pub fn create(folder: Path, vesting_months: VestingMonths) {
   check_is_private(folder)
   _turn = io.lock("{folder}/")
   (log, ledger) = recover(folder)
-  if ledger is not none { fail Failure.ledger_exists }
+  if ledger is some(existing) {
+    if existing.vesting_months != vesting_months { fail Failure.ledger_differs }
+    fail Failure.ledger_exists
+  }
+
   append(log, :header(vesting_months))
   sync_end_note(folder)
 }
@@ -111,7 +116,7 @@ pub fn record<E>(folder: Path, decide: fn(Ledger) -> Entry fails E) -> Recorded 
   var ledger = recovered else fail Failure.no_ledger
 
   entry = decide(ledger)
-  if ledger.refusal_of_new(entry) is some(refusal) { fail refusal }
+  if ledger.refusal_of_new(entry) is some(refusal) { fail ledger.explain(refusal, entry) }
   append(log, :entry(entry))
   sync_end_note(folder)
   ledger.apply(entry)

@@ -33,7 +33,8 @@ test "a refused entry isn't logged" {
 
 test "a ledger is created once" {
   create("ledger", 3)
-  expect create("ledger", 6) fails Failure.ledger_exists
+  expect create("ledger", 3) fails Failure.ledger_exists
+  expect create("ledger", 6) fails Failure.ledger_differs
   expect read("ledger").vesting_months == 3
 }
 
