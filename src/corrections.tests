@@ -421,6 +421,55 @@ test "a sentence is refused for the earliest entry that it leaves out" with scen
   })
 }
 
+test "a dismissed hearing doesn't block a shorter sentence, and stays in the history"
+    with scenarios {
+  with_month(0, 100, () => {
+    expect output("hearing A1 I-1 2024-06-01 dismiss")
+      == "Recorded for A1: incident I-1 dismissed.\nBalance 100 days, release date 2024-09-23.\n"
+    expect output("correct A1 C-1 sentence 2020-01-01 2024-01-01")
+      == "Recorded for A1: correction C-1, sentenced from 2020-01-01 to 2024-01-01, "
+        + "not from 2020-01-01 to 2025-01-01.\nBalance 100 days, release date 2023-09-23.\n"
+    expect output("history A1").contains("2024-06-01     0      100  incident I-1 dismissed\n")
+
+    check_refused("C-2 hearing I-1 1", "incident I-1 was dismissed")
+    for (hearing, reason) in [
+      ("I-1 2024-06-01 dismiss", "incident I-1 has already been heard"),
+      ("I-1 2024-06-01 impose 1", "incident I-1 has already been heard{differs}"),
+      ("I-1 2024-06-02 dismiss", "2024-06-02 is outside the sentence"),
+      ("I-2 2024-06-01 dismiss", "2024-06-01 is outside the sentence"),
+    ] {
+      expect run_command("books hearing A1 {hearing}")
+        == CommandResult { exit_code: 1, stderr: "conduct: prisoner A1: {reason}\n" }
+    }
+  })
+}
+
+test "a hearing of 0 days can be left outside at either end, and can't be raised there"
+    with scenarios {
+  with_month(0, 100, () => {
+    _ = output("hearing A1 I-1 2020-01-10 impose 5")  // Nothing has vested.
+    _ = output("hearing A1 I-2 2024-06-01 impose 5")
+    first = "the hearing of incident I-1 on 2020-01-10 is outside the sentence"
+    second = "the hearing of incident I-2 on 2024-06-01 is outside the sentence"
+
+    // It still forfeits days, even if a petition has given them all back.
+    _ = output("restore A1 I-2 2024-07-01 --petition P-1 --days 5")
+    check_refused("C-1 sentence 2020-01-11 2024-05-31", second)
+    _ = output("correct A1 C-1 petition I-2 P-1 0")
+    _ = output("correct A1 C-2 hearing I-2 0")
+    _ = output("correct A1 C-3 sentence 2020-01-11 2024-05-31")
+
+    check_refused("C-4 hearing I-2 0", "the correction changes nothing")
+    for days in [1, 101] {
+      check_refused("C-4 hearing I-1 {days}", first)
+      check_refused("C-4 hearing I-2 {days}", second)
+    }
+
+    _ = output("correct A1 C-4 sentence 2020-01-11 2024-06-01")
+    _ = output("correct A1 C-5 hearing I-2 1")
+  })
+}
+
 test "a sentence can't be shorter than the credit earned" with scenarios {
   with_petition(() => {
     check_refused(
