@@ -169,12 +169,12 @@ fn Model.correct(edit self, id: CorrectionId, right: Right) -> Bool {
       now = "from {@start} to {@end}"
       if now == was or @months.values().sum() > time.days_between(@start, @end) { return false }
       if @months.any((month, days) => days > 0 and not @covers(month)) { return false }
-      if not @hearings.all(held => @start <= held.day.date() <= @end) { return false }
       @under_heading.push("{name}, sentenced {now}, not {was} (recorded 2027-03-01)")
     }
   }
 
   not @ever_overdraws()
+    and @hearings.all(held => held.taken == 0 or @start <= held.day.date() <= @end)
 }
 
 fn Model.exit_code_of(edit self, step: Step) -> Int {

@@ -30,7 +30,7 @@ pub type Account {
   // The credit earned is no longer than the sentence.
   claim @earned <= time.epoch_day(@sentence.end) - time.epoch_day(@sentence.start)
 
-  // No hearing is outside the sentence, and no credit is earned for a month outside it.
+  // No hearing forfeits days on a date outside the sentence, and no month outside it earns any.
   claim every event in @history { not falls_outside(event, @sentence) }
 
   // Unvested credit is never touched: on no date have forfeitures overdrawn the vested credit.
@@ -325,6 +325,9 @@ internal fn Account.add(edit self, event: Event) {
   claim @revisions == old @revisions
   claim @originals() == (old self).originals() + [event]
 
+  // A new hearing is within the sentence, even if it takes nothing.
+  claim if event is :ruling(ruling) { @sentence.start <= ruling.date <= @sentence.end }
+
   // A forfeiture takes no more than is vested on the hearing date.
   claim if event is :ruling(ruling) {
     days_forfeited(event) <= vested_credit(old @history, ruling.date, @vesting_months)
@@ -367,6 +370,7 @@ spec fn Account.allows_instead(self, wrong: Event, right: Event) -> Bool {
       restored_against(@history, was.incident)
         <= forfeited_by(@history, was.incident) - days_forfeited(wrong) + days_forfeited(right)
     }
+    (:ruling(was), :ruling(_)) if not @sentence.covers(was.date) => false
     else => right != wrong and @is_never_overdrawn_with(wrong, right)
   }
 }
@@ -386,6 +390,12 @@ spec fn Account.stays_covered(self, figure: Figure) -> Bool {
 
 pub fn Account.problem_with_correction(self, correction: Correction) -> Problem? {
   claim (result is none) == @allows_correction(correction)
+
+  // Nobody is kept to a wrong sentence by entries that neither give nor take a day.
+  claim if correction.figure is :sentence(_) and result is some(problem) {
+    problem is :correction_already_recorded(_) | :nothing_changed | :credit_exceeds_sentence
+      or any event in @history { days_earned(event) > 0 or days_forfeited(event) > 0 }
+  }
 
   if @revisions.any(revision => revision.correction.id == correction.id) {
     return :correction_already_recorded(correction.id)

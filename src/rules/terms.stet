@@ -97,13 +97,15 @@ internal spec fn asks_same(first: Event, second: Event) -> Bool {
   }
 }
 
-// Whether this is a hearing, or a month of more than 0 days, that's outside the sentence.
+// Whether this is a month or a hearing, of more than 0 days, that's outside the sentence.
 internal spec fn falls_outside(event: Event, sentence: Sentence) -> Bool {
   match event {
     :accrual(Accrual { month, days }) => {
       days > 0 and (month < sentence.start.year_month() or month > sentence.end.year_month())
     }
-    :ruling(ruling) => ruling.date < sentence.start or ruling.date > sentence.end
+    :ruling(ruling) => {
+      days_forfeited(event) > 0 and (ruling.date < sentence.start or ruling.date > sentence.end)
+    }
     :restoration(_) => false
   }
 }
