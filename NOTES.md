@@ -31,6 +31,7 @@
     in the days forfeited: it stays imposed, on its own date.
 13. A command is refused as already done, with nothing added, only if all that it asks for was
     recorded as given.
+14. No hearing forfeits days on a date outside the sentence.
 
 ## Other rules
 - The vesting period is set when the ledger is created, and is the same for every prisoner.
@@ -50,14 +51,16 @@
   petition or hearing that's already recorded can be raised even if the clock has been set back to
   before it.
 - When a new sentence would leave out several entries, the one that's named is the first in the
-  history, where a month is dated by its last day. A dismissed hearing counts, and a petition doesn't.
+  history, where a month is dated by its last day. A hearing counts if it forfeits days, even ones that
+  were all restored, and a petition doesn't.
 - A month can be posted once it's over. A hearing or a petition can't be dated after today, in the
   machine's time zone, or the one that TZ names.
 - A history divides the balance into vested and unvested days as of today. If the clock is behind the
   prisoner's latest entry, it uses that entry's date.
-- Months and hearings must fall within the prisoner's sentence, and the credit earned can't add up to
+- New months and hearings must fall within the prisoner's sentence, and the credit earned can't add up to
   more than the sentence's length. A corrected sentence can leave a month of 0 days outside it, and
-  that month can't be raised while it's there. A repeat of its posting is still refused as already done.
+  that month can't be raised while it's there. A repeat of its posting, or of a hearing that's left
+  outside, is still refused as already done.
 - Months may be posted in any order, and a prisoner who was left out of one can be posted later. A
   month that earned 0 days still counts as posted.
 - One bad line refuses a whole roster. A month that's past a release date is reported only if nothing

@@ -95,11 +95,15 @@ figure has been replaced. A correction is refused, in this order, if:
    or highest figure allowed.
 4. It raises a month or a petition to days that `post` or `restore` would refuse, if it weren't yet
    recorded.
-5. The new sentence leaves out a hearing or a month of more than 0 days, or is shorter than the credit
-   earned.
+5. The new sentence leaves out a month of more than 0 days or a hearing that forfeits days, or is shorter
+   than the credit earned.
+
+A hearing that was dismissed, or now forfeits 0 days, can be left outside the sentence at either end,
+and stays in the history. While it's outside, raising it by any amount is refused for that, ahead of
+reason 3.
 
 Once a ledger has a correction, a version from before that kind of correction can't open it, and exits
-with 3.
+with 3. That includes a sentence that leaves out a hearing.
 
 ## Crashes and backups
 Each change is one record in a write-ahead log, and a hearing's record includes its outcome. After a
@@ -145,8 +149,9 @@ corrections:
   plus its restorations.
 - Every correction is kept, with the figure that it replaced. None changes an entry's date, or a hearing
   that it doesn't name, and a corrected hearing stays imposed.
-- The rules refuse an enrolled prisoner's correction for just the five reasons under "Corrections".
+- The rules refuse an enrolled prisoner's correction for just the reasons under "Corrections".
   When they work out how low or high a figure can go, for reason 3, that limit is exact.
+- No hearing forfeits days on a date outside the sentence, and a new hearing is always inside it.
 - A balance divides into vested and unvested days, and neither is ever negative.
 - The release date is the end of the last sentence that was recorded, less that balance, and it always
   falls within that sentence.

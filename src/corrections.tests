@@ -403,7 +403,8 @@ test "a sentence is refused for the earliest entry that it leaves out" with scen
     _ = output("hearing A1 I-2 2023-09-01 impose 5")
     _ = output("restore A1 I-2 2024-08-01 --petition P-1 --days 1")
     _ = output("post 2023-05", "A1 3")
-    _ = output("hearing A1 I-1 2023-05-10 dismiss")
+    _ = output("hearing A1 I-1 2023-05-10 impose 1")
+    _ = output("hearing A1 I-0 2023-05-09 dismiss")
     check_refused("C-1 sentence 2020-02-01 2020-02-01", "2020-01 is outside the sentence")
     check_refused(
       "C-1 sentence 2020-01-01 2023-04-30",
@@ -415,7 +416,7 @@ test "a sentence is refused for the earliest entry that it leaves out" with scen
     )
 
     // This leaves out a petition and a month of 0 days, and 2023-05 is past the release date.
-    expect output("correct A1 C-1 sentence 2020-01-31 2023-09-01").contains("date 2022-07-29")
+    expect output("correct A1 C-1 sentence 2020-01-31 2023-09-01").contains("date 2022-07-30")
     check_refused("C-2 month 2024-06 1", "2024-06 is outside the sentence")
     _ = output("correct A1 C-2 month 2023-05 0")
   })

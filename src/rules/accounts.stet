@@ -289,11 +289,11 @@ fn Account.has_posted(self, month: YearMonth) -> Bool {
 }
 
 internal fn Account.problem_with_hearing(self, incident: Id, date: Date) -> Problem? {
-  if not @sentence.covers(date) { return :hearing_outside_sentence(date) }
-  if @history.any(event => event.is_ruling_on(incident)) {
-    return :incident_already_heard(incident)
-  }
+  heard_on = @history.first_where(event => event.is_ruling_on(incident))?.date()
 
+  // It's still been heard after a corrected sentence has left its date outside.
+  if not @sentence.covers(date) and heard_on != date { return :hearing_outside_sentence(date) }
+  if heard_on is not none { return :incident_already_heard(incident) }
   none
 }
 
@@ -481,6 +481,7 @@ fn Account.problem_with_forfeiture(self, incident: Id, days: Days) -> Problem? {
     return if days < lowest { :hearing_too_low(incident, lowest) } else { none }
   }
 
+  if not @sentence.covers(ruling.date) { return :hearing_left_out(incident, ruling.date) }
   highest = forfeited + @forfeitable_on(ruling.date)
   if days > highest { return :hearing_too_high(incident, highest) }
   none
@@ -493,8 +494,8 @@ fn Account.problem_with_sentence(self, sentence: Sentence) -> Problem? {
       :accrual(Accrual { month, days }) if days > 0 and not sentence.covers_month(month) => {
         return :month_outside_sentence(month)
       }
-      :ruling(Ruling { incident, date, .. }) if not sentence.covers(date) => {
-        return :hearing_left_out(incident, date)
+      :ruling(ruling) if ruling.forfeited() > 0 and not sentence.covers(ruling.date) => {
+        return :hearing_left_out(ruling.incident, ruling.date)
       }
       else => {}
     }
