@@ -1,4 +1,5 @@
 // These tests run the real main on a simulated machine, where today is 2027-03-01.
+import file_details
 import tasks
 import server/scenarios {
   CommandResult, check_all_or_nothing, check_concurrent, power_loss, read_file_bytes, remove_file,
@@ -683,6 +684,53 @@ test "commands that run at once on a closed ledger get no warning" with scenario
       )
       expect ran.stderr == "" or ran.stderr.starts_with("conduct: prisoner A1: incident")
     })
+  })
+}
+
+const unchecked = "conduct: warning: the disk wouldn't update credit.end, "
+  + "so a copy can't be checked for lost entries until another change is recorded\n"
+
+const lower_to_9 = "books correct A1 C-1 hearing I-1 9"
+
+// A1 has earned 100 days, and I-1 forfeited 90 of them in place of 9.
+fn with_wrong_hearing(scene: fn()) {
+  scenarios.run(main, autostart: false, () => {
+    expect run_command("books init --vesting-months 0").exit_code == 0
+    _ = output("books enroll A1 --start 2020-01-01 --end 2025-01-01")
+    _ = output("books post 2020-01", "A1 100")
+    _ = output("books hearing A1 I-1 2020-03-10 impose 90")
+    scene()
+  })
+}
+
+fn set_mode(path: Path, mode: Int) {
+  scenarios.main_host().run_function(() => file_details.chmod(path, mode))
+}
+
+test "a cut copy warns if the last change couldn't write credit.end" with scenarios {
+  with_wrong_hearing(() => {
+    set_mode("books/credit.end", 0o400)
+    expect output(lower_to_9).ends_with("release date 2024-10-02.\n")
+
+    cut_down("books/credit.0", 173)
+    ran = run_command("books history A1")
+    expect ran.stdout.contains("Release date  2024-12-22") and ran.stderr == warning
+  })
+}
+
+test "a change warns if it can neither write credit.end nor remove it" with scenarios {
+  with_wrong_hearing(() => {
+    set_mode("books/credit.end", 0o400)
+    set_mode("books", 0o500)
+    ran = run_command(lower_to_9)
+    expect ran.exit_code == 0 and ran.stdout.ends_with("release date 2024-10-02.\n")
+    expect ran.stderr == unchecked
+
+    // The next change covers both entries.
+    set_mode("books/credit.end", 0o600)
+    _ = output("books post 2020-02", "A1 0")
+    cut_down("books/credit.0", 173)
+    expect run_command("books history A1").exit_code == 3
   })
 }
 
