@@ -734,6 +734,82 @@ test "a change warns if it can neither write credit.end nor remove it" with scen
   })
 }
 
+// A change is a call that writes or syncs, and one that fails may leave half of its bytes. `most`
+// is more of them than a command makes.
+table Fault   | most: Int {
+  one_call    | 130
+  all_calls   | 130
+  one_change  | 32
+  two_changes | 32
+  all_changes | 32
+  all_syncs   | 16
+}
+
+// The disk lets `spared` calls, changes or syncs through, and then has this fault.
+fn run_with_fault(command: Str, fault: Fault, spared: Int) -> CommandResult {
+  scenarios.main_host().edit_disk(disk => match fault {
+    :one_call => disk.failing_calls = [spared]
+    :all_calls => disk.failing_calls = [spared] + List.filled(1000, 0)
+    :one_change => disk.failing_changes = [spared]
+    :two_changes => disk.failing_changes = [spared, 0]
+    :all_changes => disk.failing_changes = [spared] + List.filled(1000, 0)
+    :all_syncs => disk.syncs_before_failure = spared
+  })
+
+  ran = run_command(command)
+  scenarios.main_host().edit_disk(disk => {
+    left =
+      disk.failing_calls.first() else disk.failing_changes.first() else disk.syncs_before_failure
+    if spared == fault.most { expect (left else 0) > 0 }
+    (disk.failing_calls, disk.failing_changes, disk.syncs_before_failure) = ([], [], none)
+  })
+
+  ran
+}
+
+test "whatever the disk fails, no cut copy silently lacks what an officer was told is recorded"
+    with scenarios {
+  set_time_limit(120s)
+  (fault, had_crashed) = (each(Fault.all), each(false, true))
+  spared = each(0..=fault.most)
+  with_wrong_hearing(() => {
+    if had_crashed { cut_down("books/credit.0", 153) }  // It lacks the mark that closes it.
+
+    var ran = run_with_fault(lower_to_9, fault, spared)
+    if ran.exit_code != 0 { ran = run_command(lower_to_9) }
+    expect ran.exit_code == 0 or ran.stderr.ends_with("correction C-1 is already recorded\n")
+    if each(false, true) { power_loss() }
+    expect run_command("books history A1").stdout.contains("Release date  2024-10-02")
+
+    // Only a disk that keeps failing leaves a copy that can't be checked.
+    if ran.stderr.ends_with(unchecked) and fault is not :one_call | :one_change { return }
+
+    whole = files()
+    backups = cuts_of(whole.log_0).map(log_0 => Files { ..whole, log_0 })
+      + cuts_of(whole.log_1).map(log_1 => Files { ..whole, log_1 })
+    for backup in backups {
+      backup.restore()
+      shown = run_command("books history A1")
+      expect shown.exit_code == 3
+        or shown.stderr.contains(warning)
+        or shown.stdout.contains("Release date  2024-10-02")
+    }
+  })
+}
+
+test "a credit.end with any byte changed brings the warning" with scenarios {
+  with_wrong_hearing(() => {
+    whole = files().note else panic("the note is missing")
+    for at, byte in whole {
+      if byte == '\n' { continue }
+      var note = copy whole
+      note[at] = if byte == '1' { '2' } else { '1' }
+      write_file("books/credit.end", note)
+      expect run_command("books history A1").stderr == warning
+    }
+  })
+}
+
 fn earns_too_much(prisoner: Str, month: Str, most: Str) -> CommandResult {
   reason = "{month} can earn at most {most}, or the release date would be before it began"
   failure(1, "prisoner {prisoner}: {reason}")
