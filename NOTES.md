@@ -77,6 +77,8 @@
 - Commands that run at the same time take turns.
 - After a crash or a failed write, the next change needs room on the disk for a copy of the log.
   Until there is some, it exits with 3, even if it would have been refused as already done.
+- A change isn't cleanly closed unless it has read credit.end before and after, and synced it. So one
+  failed read or sync of that file brings the warning until the next change.
 - A history repairs the log only when its own sync fails. So if a command is killed before it confirms
   its entry, and a sync of that entry fails with no repair after it, a later history can show the
   entry and a power cut lose it. Running the killed command again, until it's recorded or refused as

@@ -116,12 +116,13 @@ refusal goes on to say so, and for a roster it names the first prisoner whose li
 
 To back up a ledger, copy its whole folder to a new place while no command is running, and check that
 the copy finished. The file credit.end notes the log's length, and a log that's shorter is refused. If
-credit.end itself is missing, empty or cut short, each command works as usual, and prints this on
-standard error:
+credit.end itself is missing, empty, cut short or garbled, each command works as usual, and prints this
+on standard error:
 
     conduct: warning: this ledger wasn't closed cleanly. If it's a copy, it may lack the latest entries
 
-A crash can cause that too. The warning stops after the next change that's recorded, which writes
+A crash can cause that too, and so can a failing disk: a change that can't be sure that it has updated
+credit.end empties or removes it. The warning stops after the next change that's recorded and writes
 credit.end again, and may stop after one that the disk fails. A history or a refused command doesn't
 stop it. Entries that a copy lacks don't come back, so check the copy before you record anything in it.
 
@@ -129,9 +130,13 @@ A copy that lacks credit.0 or credit.1 is refused by every command, with exit co
 is. But one that stopped before its first record, and has no credit.end, looks like an `init` that was
 cut short. It counts as no ledger, and `init` can be run on it.
 
-A credit.end that's whole but out of date brings no warning, so two kinds of cut copy aren't noticed.
-One can lack an entry whose command was killed before it confirmed it. And one that's cut while it's
-made over an older backup, and keeps that one's credit.end, can lack anything newer than that backup.
+A credit.end that's whole but out of date brings no warning, so three kinds of cut copy aren't noticed.
+One can lack an entry whose command was killed before it confirmed it. One that's cut while it's made
+over an older backup, and keeps that one's credit.end, can lack anything newer than that backup. And if
+the disk won't let a change update, empty or remove credit.end, a copy can lack that change, until a
+later one updates the file. The change is still recorded and exits with 0, but it prints this:
+
+    conduct: warning: the disk wouldn't update credit.end, so a copy can't be checked for lost entries until another change is recorded
 
 Every command replays the whole log. With 3,000 prisoners and 30 years of months, that's 7 MB on
 disk, and takes about 0.4 s and 130 MB of memory.
@@ -190,8 +195,8 @@ refused. So is one that's shorter than the length noted in credit.end, if that f
 - Recovery from a kill, a power cut or a failing disk at each file operation, and commands that run
   at once. NOTES.md has one run of faults that an unconfirmed entry doesn't survive, though a history
   showed it.
-- That a copy that was cut short is whole, refused or warned of, and that a closed ledger gets no
-  warning. "Crashes and backups" has two kinds of copy that aren't noticed.
+- That a copy that was cut short is whole, refused or warned of, even after a disk fault, and that a
+  closed ledger gets no warning. "Crashes and backups" has three kinds of copy that aren't noticed.
 - That the file format stays the same. Each kind of record is compared with fixed bytes, and
   src/golden/books is a ledger that the first version wrote.
 - That a ledger is private. The tests look at its modes, and don't run as a second user.

@@ -25,8 +25,10 @@ fn already_posted(prisoner: Str, month: Str, differs_for: Str) -> CommandResult 
 const differs = ". This command differs from the record, and wasn't carried out"
 
 // The ledger is in books/. A1 has 4 days that vest on 2026-05-01, and 5 that vest on 2026-06-01.
-fn with_ledger(scene: fn()) {
-  scenarios.run(main, autostart: false, () => {
+fn with_ledger(scene: fn()) { with_ledger_for(main, scene) }
+
+fn with_ledger_for(program: concurrent fn() -> u8, scene: fn()) {
+  scenarios.run(program, autostart: false, () => {
     expect run_command("books init --vesting-months 3").stdout
       == "Created a ledger whose credit vests after 3 months.\n"
     for prisoner in ["A1", "B2"] {
@@ -266,8 +268,10 @@ const histories: List<Text> = ["books history A1", "books history B2", "books hi
 // The log's note of its own length holds no entries. It's written last, so a crash can lose it.
 const end_note: List<Text> = ["books/credit.end"]
 
-fn with_forfeiture(scene: fn()) {
-  with_ledger(() => {
+fn with_forfeiture(scene: fn()) { with_forfeiture_for(main, scene) }
+
+fn with_forfeiture_for(program: concurrent fn() -> u8, scene: fn()) {
+  with_ledger_for(program, () => {
     _ = output("books hearing A1 I-1 2026-05-10 impose 3")
     scene()
   })
@@ -289,8 +293,9 @@ test "a change that's run again is refused, and changes nothing" with scenarios 
 test "whatever fails, a change is recorded whole or not at all" with scenarios {
   set_time_limit(120s)
   change = each(Change.enroll, Change.post, Change.impose, Change.dismiss, Change.restore)
-  with_forfeiture(
-    () => check_all_or_nothing(change.command, reads: histories, ignored_files: end_note)
+  with_forfeiture_for(
+    main_without_warning,
+    () => check_all_or_nothing(change.command, reads: histories, ignored_files: end_note),
   )
 }
 
@@ -301,7 +306,7 @@ test "whatever fails, a correction is recorded whole or not at all" with scenari
     Change.shorten.command,
     "books correct A1 C-1 petition I-1 P-1 1",
   )
-  with_forfeiture(() => {
+  with_forfeiture_for(main_without_warning, () => {
     _ = output(Change.restore.command)
     check_all_or_nothing(command, reads: histories, ignored_files: end_note)
   })
@@ -310,7 +315,21 @@ test "whatever fails, a correction is recorded whole or not at all" with scenari
 test "whatever fails, a hearing's correction is recorded whole or not at all" with scenarios {
   set_time_limit(120s)
   command = each(Change.lower_hearing, Change.raise_hearing).command
-  with_forfeiture(() => check_all_or_nothing(command, reads: histories, ignored_files: end_note))
+  with_forfeiture_for(main_without_warning, () => {
+    check_all_or_nothing(command, reads: histories, ignored_files: end_note)
+  })
+}
+
+test "on a sound disk, a change that's interrupted leaves no warning" with scenarios {
+  set_time_limit(120s)
+  with_forfeiture(() => {
+    check_all_or_nothing(
+      Change.impose.command,
+      reads: histories,
+      except: [:error],
+      ignored_files: end_note,
+    )
+  })
 }
 
 test "a hearing's correction isn't applied again after a later one and a crash" with scenarios {
@@ -336,7 +355,8 @@ WarningFilter is Log {
   }
 }
 
-// A crash may leave the warning, which `check_all_or_nothing` would take for part of the ledger.
+// A crash in `init`, or a failing disk, may leave the warning, which `check_all_or_nothing` would
+// take for part of the ledger.
 fn main_without_warning() -> u8 {
   with Log = WarningFilter {} { main() }
 }

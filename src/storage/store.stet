@@ -2,6 +2,7 @@
 // never compacted, and each command rebuilds the ledger from it.
 pub module
 
+import crc
 import error
 import file_details
 import io
@@ -59,8 +60,9 @@ pub fn create(folder: Path, vesting_months: VestingMonths) {
     fail Failure.ledger_exists
   }
 
+  earlier_note = read_end_note(folder)
   append(log, :header(vesting_months))
-  sync_end_note(folder)
+  settle_end_note(folder, earlier_note)
 }
 
 pub fn read(folder: Path) -> Ledger {
@@ -117,8 +119,9 @@ pub fn record<E>(folder: Path, decide: fn(Ledger) -> Entry fails E) -> Recorded 
 
   entry = decide(ledger)
   if ledger.refusal_of_new(entry) is some(refusal) { fail ledger.explain(refusal, entry) }
+  earlier_note = read_end_note(folder)
   append(log, :entry(entry))
-  sync_end_note(folder)
+  settle_end_note(folder, earlier_note)
   ledger.apply(entry)
   Recorded { entry, ledger }
 }
@@ -172,12 +175,27 @@ fn check_not_emptied(folder: Path) {
 // Without a whole note, the log can't tell that it has lost its last entries. Call this during the
 // command's turn, or a note that another command is still writing will look like a crash.
 fn warn_unless_closed(folder: Path) {
-  // A note that can't be read vouches for nothing. A whole one is a line between two newlines.
-  note = io.read("{folder}/{log_name}.end") catch _ { [] }
-  if note.size > 1 and note.ends_with("\n") { return }
+  // A note that can't be read vouches for nothing.
+  if read_end_note(folder) is some(note) and is_whole(note) { return }
   Log.line(
     "conduct: warning: this ledger wasn't closed cleanly. If it's a copy, it may lack the latest entries"
   )
+}
+
+// A note is a line between two newlines, which begins with a checksum of the rest. The log ignores
+// any other, such as one that a failed write left half old and half new.
+fn is_whole(note: [u8]) -> Bool {
+  (line, some(_)) = (note.strip_prefix("\n") else return false).cut('\n') else return false
+  (checksum, some(rest)) = line.cut(' ') else return false
+  note.ends_with("\n") and checksum.parse_digits(10) == Int(crc.crc32c(0, rest))
+}
+
+// It's empty if it's missing, and none if it can't be read.
+fn read_end_note(folder: Path) -> List<u8>? {
+  io.read("{folder}/{log_name}.end") catch e {
+    if e.reason is not :missing { return none }
+    []
+  }
 }
 
 fn has_end_note(folder: Path) -> Bool { io.exists("{folder}/{log_name}.end") }
@@ -229,11 +247,36 @@ fn append(take log: wal.Writer, record: Record) {
   }
 }
 
-// The log doesn't sync its note, so a power cut could leave a closed ledger's missing or out of
-// date. The record is safe by now, so a failure here isn't the command's.
-fn sync_end_note(folder: Path) {
+// The log doesn't sync its note, or say if it failed to write it. The earlier note would vouch for
+// a copy that lacks the new record, so it has to go. The record is safe by now, so a failure here
+// isn't the command's.
+fn settle_end_note(folder: Path, earlier: List<u8>?) {
+  if earlier is some(was) and read_end_note(folder) is some(now) and now != was {
+    if sync_end_note(folder) { return }
+  }
+
+  discard_end_note(folder) catch io.Error(_) {
+    Log.line(
+      "conduct: warning: the disk wouldn't update credit.end, so a copy can't be checked for lost entries until another change is recorded"
+    )
+  }
+}
+
+// Returns false if a power cut could bring back the earlier note. One that's only lost brings the
+// warning.
+fn sync_end_note(folder: Path) -> Bool {
+  io.sync("{folder}/{log_name}.end") catch io.Error(_) { return false }
+  io.sync(folder) catch io.Error(_) {}
+  true
+}
+
+// An empty note is better than none, since it still shows that the ledger was begun.
+fn discard_end_note(folder: Path) {
+  note: Path = "{folder}/{log_name}.end"
   {
-    io.sync("{folder}/{log_name}.end")
-    io.sync(folder)
-  } catch io.Error(_) {}
+    io.open_to_write(note, create: false).resize(0)
+    io.sync(note)
+  } catch io.Error(_) {
+    io.remove(note)
+  }
 }
