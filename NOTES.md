@@ -74,7 +74,11 @@
   that asks for more than is left to restore is refused, not reduced.
 - Restored days are vested from the petition's date, so a hearing on that date or later can take them.
 - Ids are ASCII letters, digits and `- _ . /`, and their case is ignored.
-- Commands that run at the same time take turns.
+- Commands that run at the same time take turns, and histories share theirs. A change that's next in line
+  waits only for the commands that are under way, and a killed command holds nobody up. Several changes
+  that are waiting go in any order, with one round of histories at most between two of them.
+- The line is a lock on credit.1. On a Mac or a network disk, that can clash with the log's own lock, so
+  a change that overlaps another command may exit with 3, and have to be run again.
 - After a crash or a failed write, the next change needs room on the disk for a copy of the log.
   Until there is some, it exits with 3, even if it would have been refused as already done.
 - A change isn't cleanly closed unless it has read credit.end before and after, and synced it. So one

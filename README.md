@@ -139,7 +139,8 @@ later one updates the file. The change is still recorded and exits with 0, but i
     conduct: warning: the disk wouldn't update credit.end, so a copy can't be checked for lost entries until another change is recorded
 
 Every command replays the whole log. With 3,000 prisoners and 30 years of months, that's 7 MB on
-disk, and takes about 0.4 s and 130 MB of memory.
+disk, and takes about 0.4 s and 130 MB of memory. Histories run side by side, and a change waits for
+those that are under way, however many more are started. slow/turns.sh tries that at this size.
 
 ## What's checked
 **Proved of the rules,** for every history, with entries made in any order of dates, and after any
@@ -195,6 +196,7 @@ refused. So is one that's shorter than the length noted in credit.end, if that f
 - Recovery from a kill, a power cut or a failing disk at each file operation, and commands that run
   at once. NOTES.md has one run of faults that an unconfirmed entry doesn't survive, though a history
   showed it.
+- That a change gets its turn among histories.
 - That a copy that was cut short is whole, refused or warned of, even after a disk fault, and that a
   closed ledger gets no warning. "Crashes and backups" has three kinds of copy that aren't noticed.
 - That the file format stays the same. Each kind of record is compared with fixed bytes, and

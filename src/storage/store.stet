@@ -21,6 +21,9 @@ claim never uses append except [create, record]
 // Only `recover` opens the log for writing, so its claim covers every refusal and repair.
 claim never uses wal.open_existing except [recover]
 
+// Every command waits in the same way, so none can go ahead of a change that's waiting.
+claim never uses io.lock except [take_turn]
+
 const log_name = "credit"
 const new_ledger_bytes = 35  // the log's first line, and the header
 const others_may_write = 0o022
@@ -53,7 +56,7 @@ pub fn create(folder: Path, vesting_months: VestingMonths) {
   // If the folder is closed to this user, the next check says why.
   check_no_file_is_lost(folder) catch io.Error { reason: :denied, .. } {}
   check_is_private(folder)
-  _turn = io.lock("{folder}/")
+  _turn = take_turn(folder)
   (log, ledger) = recover(folder)
   if ledger is some(existing) {
     if existing.vesting_months != vesting_months { fail Failure.ledger_differs }
@@ -70,14 +73,14 @@ pub fn read(folder: Path) -> Ledger {
   sync_and_read(folder) catch io.Error(_) {
     // Once a sync has failed, a later one reports success and saves nothing. Only the copy of the
     // log that recovery makes can keep those entries.
-    _turn = io.lock("{folder}/")
+    _turn = take_turn(folder)
     (_, ledger) = recover(folder)
     ledger else fail Failure.no_ledger
   }
 }
 
 fn sync_and_read(folder: Path) -> Ledger {
-  _turn = io.lock("{folder}/", shared: true)
+  _turn = take_turn(folder, shared: true)
 
   // A command that was killed may have left an entry unsynced, and what's shown has to last.
   io.sync("{folder}/{log_name}.0")
@@ -113,7 +116,7 @@ pub fn record<E>(folder: Path, decide: fn(Ledger) -> Entry fails E) -> Recorded 
   }
 
   check_log_exists(folder)
-  _turn = io.lock("{folder}/")
+  _turn = take_turn(folder)
   (log, recovered) = recover(folder)
   var ledger = recovered else fail Failure.no_ledger
 
@@ -129,6 +132,26 @@ pub fn record<E>(folder: Path, decide: fn(Ledger) -> Entry fails E) -> Recorded 
 // Whether the next recovery will accept this record after those that this command recovered.
 spec fn is_replayable(record: Record) -> Bool {
   recover.calls.size == 1 and any recover returned opened { records.may_follow(opened.1, record) }
+}
+
+// A turn is a lock on the folder, and histories that overlap would keep a change from ever getting
+// it. So a command first takes a lock on one of the log's files, and holds that while it waits.
+// That file is in every ledger, and a history needs no room and no right to write to lock it.
+fn take_turn(folder: Path, shared: Bool = false) -> io.Lock {
+  _place = take_place(folder, shared)
+  io.lock("{folder}/", shared: shared)
+}
+
+// It only sets the order, so a command can do without it, as `init` does in a new folder.
+fn take_place(folder: Path, shared: Bool) -> io.File? {
+  path: Path = "{folder}/{log_name}.1"
+  {
+    file = if shared { io.open(path) } else { io.open_to_write(path, create: false) }
+    file.lock(shared: shared)
+    some(file)
+  } catch io.Error(_) {
+    none
+  }
 }
 
 // The log's files are private, but whoever can write to their folder can remove or replace them. A
