@@ -235,6 +235,21 @@ test "mistakes about the ledger or the prisoner are reported" with scenarios {
   })
 }
 
+test "an option that's given twice is named, and nothing is recorded" with scenarios {
+  (command, option) = each(
+    ("new init --vesting-months 3 --vesting-months 12", "--vesting-months"),
+    ("books enroll C3 --start 2021-01-01 --end 2022-01-01 --start=2021-01-02", "--start"),
+    ("books enroll C3 --end 2022-01-01 --start 2021-01-01 --end 2022-01-01", "--end"),
+    ("books restore A1 I-1 2026-06-01 --petition P-1 --days 1 --days 2", "--days"),
+    ("books restore --petition P-1 A1 I-1 2026-06-01 --petition P-2 --days 1", "--petition"),
+  )
+  with_forfeiture(() => {
+    before = files()
+    expect run_command(command) == failure(2, "{option} was given twice (see --help)")
+    expect files() == before and read_file_bytes("new/credit.0") is none
+  })
+}
+
 test "an entry stands even if its confirmation can't be printed" with scenarios {
   with_ledger(() => {
     process = start_command("books enroll C3 --start 2021-01-01 --end 2022-01-01")
