@@ -47,7 +47,7 @@ month or petition that's entered late, leaves it past the release date.
 |-|-|
 | 0 | Done, and any change is on disk |
 | 1 | It was refused, and nothing was recorded |
-| 2 | The command line, the roster or the time zone is wrong |
+| 2 | The command line, the roster or the time zone is wrong, as when an option is given twice |
 | 3 | The ledger is missing or damaged, or the disk failed |
 | 4 | Done, but the output couldn't be written |
 

@@ -39,7 +39,7 @@ pub fn run() -> u8 {
   claim before io.write_stdout(_) { perform returned _ }
   claim if result == 0 { perform returned _ }
 
-  given = cli.read<Options>("conduct") catch e { return cli.report(e) }
+  given = cli.read<Options>("conduct", reject_repeats: true) catch e { return cli.report(e) }
   output = perform(given) catch failure {
     return match failure {
       Refusal(reason) => report(:refused, messages.refusal(reason))
