@@ -116,6 +116,15 @@ test "a hearing is imposed, as far as credit has vested, or dismissed" with scen
   })
 }
 
+test "the days ordered are written with commas, like the other figures" with scenarios {
+  with_ledger(() => {
+    _ = output("books post 2020-02", "A1 1200")
+    outcome = "1,200 days forfeited of 5,000 ordered"
+    expect output("books hearing A1 I-1 2021-01-10 impose 5000").contains(outcome)
+    expect output("books history A1").contains(outcome)
+  })
+}
+
 test "a hearing's remark stays true when an earlier month is posted after it" with scenarios {
   scenarios.run(main, autostart: false, () => {
     _ = run_command("books init --vesting-months 0")
