@@ -92,7 +92,7 @@ fn description(event: Event, vesting_months: VestingMonths) -> Text {
 fn ruling_description(ruling: Ruling) -> Text {
   outcome = match ruling.outcome {
     :imposed(ordered, forfeited) if forfeited < ordered => {
-      "imposed, {days(forfeited)} forfeited of {ordered} ordered (all that could be taken when it was recorded)"
+      "imposed, {days(forfeited)} forfeited of {ordered.with_commas()} ordered (all that could be taken when it was recorded)"
     }
     :imposed(_, forfeited) => "imposed, {days(forfeited)} forfeited"
     :dismissed => "dismissed"
