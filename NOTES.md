@@ -1,10 +1,7 @@
 # Notes
 
 ## Open questions for the owner
-1. Is it right to refuse a hearing's correction that would break rule 1 or 2? The ticket lets the days
-   go up or down, and doesn't list those among its refusals. The rules were kept. So a hearing can't be
-   raised until vested credit is overdrawn, or lowered below what its petitions restored. The refusal
-   names the limit, and the officer has to correct the month, petition or other hearing first.
+None.
 
 ## Rules that must always hold
 1. A forfeiture never takes more than the credit that is vested on the hearing date, and unvested
@@ -47,6 +44,8 @@
   accepted, and so can a last line that was cut from `A1 15` to `A1 1`. A correction puts that right.
 - A correction's id is per prisoner, and apart from incident and petition numbers. A correction that's
   refused doesn't use up its id.
+- A hearing's correction that would break rule 1 or 2 is refused, and the officer has to correct the
+  month, petition or other hearing first.
 - A correction is recorded with today's date, which is only shown. No rule reads it, and a month,
   petition or hearing that's already recorded can be raised even if the clock has been set back to
   before it.
@@ -76,7 +75,7 @@
 - Ids are ASCII letters, digits and `- _ . /`, and their case is ignored.
 - Commands that run at the same time take turns, and histories share theirs. A change that's next in line
   waits only for the commands that are under way, and a killed command holds nobody up. Several changes
-  that are waiting go in any order, with one round of histories at most between two of them.
+  that are waiting go in any order, and histories may go between them.
 - The line is a lock on credit.1. On a Mac or a network disk, that can clash with the log's own lock, so
   a change that overlaps another command may exit with 3, and have to be run again.
 - After a crash or a failed write, the next change needs room on the disk for a copy of the log.
