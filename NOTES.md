@@ -56,8 +56,8 @@ None.
   machine's time zone, or the one that TZ names.
 - A history divides the balance into vested and unvested days as of today. If the clock is behind the
   prisoner's latest entry, it uses that entry's date.
-- New months and hearings must fall within the prisoner's sentence, and the credit earned can't add up to
-  more than the sentence's length. A corrected sentence can leave a month of 0 days outside it, and
+- New months and hearings must fall within the prisoner's sentence, and the credit earned can't add up
+  to more than the sentence's length. A corrected sentence can leave a month of 0 days outside it, and
   that month can't be raised while it's there. A repeat of its posting, or of a hearing that's left
   outside, is still refused as already done.
 - Months may be posted in any order, and a prisoner who was left out of one can be posted later. A

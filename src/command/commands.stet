@@ -207,17 +207,8 @@ fn hear(folder: Path, prisoner: Id, incident: Id, date: Date, decision: Decision
   check_has_come(date)
   recorded = store.record(folder, ledger => {
     hearing = hearings.open(ledger, prisoner, incident, date) catch reason {
-      as_ordered: Outcome = if decision is :impose(days) {
-        :imposed(days, days)
-      } else {
-        :dismissed
-      }
-
-      fail ledger.explain(reason, :hearing(prisoner, Ruling {
-        incident,
-        date,
-        outcome: as_ordered,
-      }))
+      asked = Ruling { incident, date, outcome: as_ordered(decision) }
+      fail ledger.explain(reason, :hearing(prisoner, asked))
     }
 
     match decision {
@@ -227,6 +218,10 @@ fn hear(folder: Path, prisoner: Id, incident: Id, date: Date, decision: Decision
   })
 
   reports.confirmation(recorded.entry, recorded.ledger)
+}
+
+fn as_ordered(decision: Decision) -> Outcome {
+  if decision is :impose(days) { :imposed(days, days) } else { :dismissed }
 }
 
 spec fn days_ordered(decision: Decision) -> PositiveDays? {

@@ -208,7 +208,7 @@ fn warn_unless_closed(folder: Path) {
 // A note is a line between two newlines, which begins with a checksum of the rest. The log ignores
 // any other, such as one that a failed write left half old and half new.
 fn is_whole(note: [u8]) -> Bool {
-  (line, some(_)) = (note.strip_prefix("\n") else return false).cut('\n') else return false
+  line = note.strip_prefix("\n")?.cut('\n').0 else return false
   (checksum, some(rest)) = line.cut(' ') else return false
   note.ends_with("\n") and checksum.parse_digits(10) == Int(crc.crc32c(0, rest))
 }
