@@ -1,5 +1,5 @@
 #!/bin/sh
-# Corrects a ledger of 3,000 prisoners and 30 years while four loops print histories. It takes over a
+# Corrects a ledger of 3,000 prisoners and 30 years while four loops print histories. It takes about a
 # minute, so the gate doesn't run it. Run it in an empty folder, with the built program in PROGRAM.
 set -eu
 
