@@ -5,30 +5,29 @@ None.
 
 ## Rules that must always hold
 1. A forfeiture never takes more than the credit that is vested on the hearing date, and unvested
-   credit is never touched.
-2. The total restored against an incident never exceeds what that incident forfeited.
-3. Every hearing that was opened ends in exactly one recorded outcome, imposed or dismissed.
-4. After recovery, each prisoner's balance equals the accruals, minus the forfeitures, plus the
+   credit is never touched, even after a correction.
+2. The total restored against an incident never exceeds what that incident forfeited, even after a
+   correction.
+3. Every hearing that was opened ends in exactly one recorded outcome, imposed or dismissed. Only its
+   own correction changes it, and only in the days forfeited: it stays imposed, on its own date.
+4. No hearing forfeits days on a date outside the sentence.
+5. After recovery, each prisoner's balance equals the accruals, minus the forfeitures, plus the
    restorations in the stored history, each at the last figure that was recorded for it.
-5. What an officer was told is recorded survives a crash, and nothing is ever half-recorded.
-6. Running a command again never credits a month, punishes an incident, grants a petition or applies
-   a correction twice, even after a later correction.
-7. The first command on a copy that was cut short gives the whole ledger's answer, a refusal or the
-   warning, apart from the limits that README.md states under "Crashes and backups". A cleanly closed
-   ledger never gets the warning.
-8. When a month's days are posted or raised, they don't put the release date, as of that month's end,
+6. Nothing is erased. A history shows every figure that was ever recorded, and its Days column adds
+   up to the balance.
+7. When a month's days are posted or raised, they don't put the release date, as of that month's end,
    before the month began.
-9. Every whole ledger that an earlier version could open still opens, with the same balances and
-   release dates.
-10. A history works on a full disk, and for a user who may only read the ledger, unless its own sync
+8. What an officer was told is recorded survives a crash, and nothing is ever half-recorded.
+9. Running a command again never credits a month, punishes an incident, grants a petition or applies
+   a correction twice, even after a later correction. It's refused as already done, with nothing added,
+   only if all that it asks for was recorded as given.
+10. The first command on a copy that was cut short gives the whole ledger's answer, a refusal or the
+    warning, apart from the limits that README.md states under "Crashes and backups". A cleanly closed
+    ledger never gets the warning.
+11. Every whole ledger that an earlier version could open still opens, with the same balances and
+    release dates.
+12. A history works on a full disk, and for a user who may only read the ledger, unless its own sync
     fails.
-11. Nothing is erased. A history shows every figure that was ever recorded, and its Days column adds
-    up to the balance.
-12. Rules 1 and 2 still hold after any correction. Only a hearing's own correction changes it, and only
-    in the days forfeited: it stays imposed, on its own date.
-13. A command is refused as already done, with nothing added, only if all that it asks for was
-    recorded as given.
-14. No hearing forfeits days on a date outside the sentence.
 
 ## Other rules
 - The vesting period is set when the ledger is created, and is the same for every prisoner.
@@ -37,47 +36,43 @@ None.
 - A hearing that orders more days than are vested is recorded as imposed, with the days ordered and
   the days taken. It takes what is vested, which may be nothing, and the rest isn't collected unless
   the hearing is corrected.
-- Entries may be made out of order, and no entry changes another hearing's days. So a hearing can't take
-  days that a later one has already taken. Nor does it get those of a month that's posted after it, or
-  those that another hearing's correction gives back, unless it's then raised by a correction of its own.
 - A month has no fixed cap, and a roster needs no final newline, so 400 days typed for 4 can be
   accepted, and so can a last line that was cut from `A1 15` to `A1 1`. A correction puts that right.
-- A correction's id is per prisoner, and apart from incident and petition numbers. A correction that's
-  refused doesn't use up its id.
-- A hearing's correction that would break rule 1 or 2 is refused, and the officer has to correct the
-  month, petition or other hearing first.
+- Hearings and petitions after the release date are accepted.
+- Ids are ASCII letters, digits and `- _ . /`, and their case is ignored.
+- An incident number is per prisoner, so several prisoners can be heard over one incident. A
+  dismissed incident can't be heard again.
+- A month can be posted once it's over. A hearing or a petition can't be dated after today, in the
+  machine's time zone, or the one that TZ names.
+- New months and hearings must fall within the prisoner's sentence, and the credit earned can't add up
+  to more than the sentence's length.
+- Months may be posted in any order, and a prisoner who was left out of one can be posted later. A
+  month that earned 0 days still counts as posted.
+- One bad line refuses a whole roster. A month that's past a release date is reported only if nothing
+  else in the roster is refused.
+- Entries may be made out of order. A hearing can't take days that a later one has already taken. Nor
+  does it get those of a month that's posted after it, or those that another hearing's correction gives
+  back, unless it's then raised by a correction of its own.
+- A petition is dated at least a day after its hearing, and is granted once for each incident. One
+  that asks for more than is left to restore is refused, not reduced.
+- Restored days are vested from the petition's date, so a hearing on that date or later can take them.
+- A history divides the balance into vested and unvested days as of today. If the clock is behind the
+  prisoner's latest entry, it uses that entry's date.
+- A correction's id is apart from incident and petition numbers, and a correction that's refused
+  doesn't use it up.
 - A correction is recorded with today's date, which is only shown. No rule reads it, and a month,
   petition or hearing that's already recorded can be raised even if the clock has been set back to
   before it.
 - When a new sentence would leave out several entries, the one that's named is the first in the
   history, where a month is dated by its last day. A hearing counts if it forfeits days, even ones that
   were all restored, and a petition doesn't.
-- A month can be posted once it's over. A hearing or a petition can't be dated after today, in the
-  machine's time zone, or the one that TZ names.
-- A history divides the balance into vested and unvested days as of today. If the clock is behind the
-  prisoner's latest entry, it uses that entry's date.
-- New months and hearings must fall within the prisoner's sentence, and the credit earned can't add up
-  to more than the sentence's length. A corrected sentence can leave a month of 0 days outside it, and
-  that month can't be raised while it's there. A repeat of its posting, or of a hearing that's left
-  outside, is still refused as already done.
-- Months may be posted in any order, and a prisoner who was left out of one can be posted later. A
-  month that earned 0 days still counts as posted.
-- One bad line refuses a whole roster. A month that's past a release date is reported only if nothing
-  else in the roster is refused.
-- A roster is a repeat if each of its lines is, even if they were posted apart. One whose first refused
-  line has another fault, such as a prisoner who isn't enrolled, is refused for that alone.
-- Hearings and petitions after the release date are accepted.
-- An incident number is per prisoner, so several prisoners can be heard over one incident. A
-  dismissed incident can't be heard again.
-- A petition is dated at least a day after its hearing, and is granted once for each incident. One
-  that asks for more than is left to restore is refused, not reduced.
-- Restored days are vested from the petition's date, so a hearing on that date or later can take them.
-- Ids are ASCII letters, digits and `- _ . /`, and their case is ignored.
-- Commands that run at the same time take turns, and histories share theirs. A change that's next in line
-  waits only for the commands that are under way, and a killed command holds nobody up. Several changes
+- A roster is a repeat if each of its lines is, even if they were posted apart. It's compared with the
+  record only if its first refused line is refused as already posted.
+- Once a corrected sentence has left a month or a hearing outside it, posting that month again with
+  the days first posted is refused as already posted, and hearing that incident again on the same date
+  as already heard. With other days, or another date outside the sentence, it's refused as outside.
+- Commands that run at the same time take turns, and a killed command holds nobody up. Several changes
   that are waiting go in any order, and histories may go between them.
-- The line is a lock on credit.1. On a Mac or a network disk, that can clash with the log's own lock, so
-  a change that overlaps another command may exit with 3, and have to be run again.
 - After a crash or a failed write, the next change needs room on the disk for a copy of the log.
   Until there is some, it exits with 3, even if it would have been refused as already done.
 - A change isn't cleanly closed unless it has read credit.end before and after, and synced it. So one

@@ -98,9 +98,10 @@ figure has been replaced. A correction is refused, in this order, if:
 5. The new sentence leaves out a month of more than 0 days or a hearing that forfeits days, or is shorter
    than the credit earned.
 
-A hearing that was dismissed, or now forfeits 0 days, can be left outside the sentence at either end,
-and stays in the history. While it's outside, raising it by any amount is refused for that, ahead of
-reason 3.
+A month of 0 days, or a hearing that was dismissed or now forfeits 0 days, can be left outside the
+sentence at either end, and stays in the history. While it's outside, raising it by any amount is refused
+for that, ahead of reason 3. If reason 3 refuses a hearing's correction, correct the month, petition or
+other hearing that's in its way first.
 
 Once a ledger has a correction, a version from before that kind of correction can't open it, and exits
 with 3. That includes a sentence that leaves out a hearing.
@@ -141,6 +142,10 @@ later one updates the file. The change is still recorded and exits with 0, but i
 Every command replays the whole log. With 3,000 prisoners and 30 years of months, that's 7 MB on
 disk, and takes about 0.4 s and 130 MB of memory. Histories run side by side, and a change waits for
 those that are under way, however many more are started. slow/turns.sh tries that at this size.
+
+Commands wait in line by locking credit.1. On a Mac or a network disk, that can clash with the log's own
+lock, so a change that overlaps another command may exit with 3, and have to be run again. This comes
+from the log library's documentation, and wasn't tried on either.
 
 ## What's checked
 **Proved of the rules,** for every history, with entries made in any order of dates, and after any
