@@ -139,6 +139,37 @@ test "a hearing's remark stays true when an earlier month is posted after it" wi
   })
 }
 
+test "a hearing takes nothing the day before credit vests, and later limits follow from that"
+    with scenarios {
+  scenarios.run(main, autostart: false, () => {
+    expect run_command("books init --vesting-months 3") == CommandResult {
+      stdout: "Created a ledger whose credit vests after 3 months.\n",
+      stderr: "journal: credit wasn't in books, so a new empty one was created there\n",
+    }
+
+    expect output("books enroll a1 --start 2020-01-15 --end 2030-01-15")
+      == "Enrolled A1, 2020-01-15 to 2030-01-15.\n"
+    write_file("roster.txt", "\r\na1\t40\r\n")
+    expect output("books post 2020-01 roster.txt") == "Posted 2020-01: 40 days for 1 prisoner.\n"
+    expect output("books hearing A1 i-1 2020-04-30 impose 10")
+      == "Recorded for A1: incident I-1 imposed, 0 days forfeited of 10 ordered "
+        + "(all that could be taken when it was recorded).\n"
+        + "Balance 40 days, release date 2029-12-06.\n"
+    expect output("books hearing A1 I-2 2020-05-01 impose 30")
+      == "Recorded for A1: incident I-2 imposed, 30 days forfeited.\n"
+        + "Balance 10 days, release date 2030-01-05.\n"
+
+    expect run_command("books restore A1 I-2 2020-06-01 --petition P-1 --days 31")
+      == failure(1, "prisoner A1: incident I-2 has 30 days left to restore")
+    expect run_command("books correct A1 C-1 hearing I-2 41") == failure(
+      1,
+      "prisoner A1: incident I-2 can't go above 40 days, or vested credit would be overdrawn",
+    )
+    expect run_command("boks history A1")
+      == failure(3, "that folder has no ledger. Create one with init")
+  })
+}
+
 test "a hearing that can't be opened records nothing" with scenarios {
   with_ledger(() => {
     _ = output("books hearing A1 I-1 2026-05-10 dismiss")
