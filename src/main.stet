@@ -6,4 +6,4 @@ import rules/hearings
 // Only `hear` opens a hearing, so its claims cover them all.
 claim never uses hearings.open except [commands.hear]
 
-fn main() -> u8 { commands.run() }
+pub fn main() -> u8 { commands.run() }

@@ -5,46 +5,16 @@ import server/scenarios {
   CommandResult, check_all_or_nothing, check_concurrent, power_loss, read_file_bytes, remove_file,
   run_command, start_command, write_file,
 }
-
-// Runs a command that has to succeed with no complaint, and returns what it printed.
-fn output(command: Str, input: Str = "") -> Text {
-  ran = run_command(command, input)
-  expect ran.exit_code == 0 and ran.stderr == ""
-  ran.stdout
+import ./support/answers {
+  after_release, already_posted, command_differs, failure, output, warning,
 }
-
-fn failure(exit_code: Int, message: Str) -> CommandResult {
-  CommandResult { exit_code, stderr: "conduct: {message}\n" }
-}
-
-fn already_posted(prisoner: Str, month: Str, differs_for: Str) -> CommandResult {
-  added = "This roster differs from the record for {differs_for}, and none of it was posted"
-  failure(1, "prisoner {prisoner}: {month} is already posted. {added}")
-}
-
-const differs = ". This command differs from the record, and wasn't carried out"
-
-// The ledger is in books/. A1 has 4 days that vest on 2026-05-01, and 5 that vest on 2026-06-01.
-fn with_ledger(scene: fn()) { with_ledger_for(main, scene) }
-
-fn with_ledger_for(program: concurrent fn() -> u8, scene: fn()) {
-  scenarios.run(program, autostart: false, () => {
-    expect run_command("books init --vesting-months 3").stdout
-      == "Created a ledger whose credit vests after 3 months.\n"
-    for prisoner in ["A1", "B2"] {
-      expect output("books enroll {prisoner} --start 2020-01-15 --end 2030-01-15")
-        == "Enrolled {prisoner}, 2020-01-15 to 2030-01-15.\n"
-    }
-
-    expect output("books post 2026-02", "A1 5\n") == "Posted 2026-02: 5 days for 1 prisoner.\n"
-    write_file("january", "a1 4\nb2 3\n")
-    expect output("books post 2026-01 january") == "Posted 2026-01: 7 days for 2 prisoners.\n"
-    scene()
-  })
+import ./support/scenes {
+  with_eight_months, with_forfeiture, with_forfeiture_for, with_hearing, with_no_ledger,
+  with_two_prisoners,
 }
 
 test "a history is printed by date, with its effect on the release date" with scenarios {
-  with_ledger(() => {
+  with_two_prisoners(() => {
     _ = output("books post 2027-02 -", "A1 1\n")
     expect output("books history A1") == """
       Prisoner A1, sentenced from 2020-01-15 to 2030-01-15
@@ -65,7 +35,7 @@ test "a history is printed by date, with its effect on the release date" with sc
 }
 
 test "a posting that's refused credits nobody" with scenarios {
-  with_ledger(() => {
+  with_two_prisoners(() => {
     before = output("books history B2")
     expect run_command("books post 2026-02", "B2 1\nA1 1") == already_posted("A1", "2026-02", "B2")
     expect run_command("books post 2026-02", "B2 1\nC3 1")
@@ -87,7 +57,7 @@ test "a posting that's refused credits nobody" with scenarios {
 }
 
 test "a hearing is imposed, as far as credit has vested, or dismissed" with scenarios {
-  with_ledger(() => {
+  with_two_prisoners(() => {
     expect output("books hearing A1 I-1 2026-05-10 impose 1")
       == "Recorded for A1: incident I-1 imposed, 1 day forfeited.\n"
         + "Balance 8 days, release date 2030-01-07.\n"
@@ -117,7 +87,7 @@ test "a hearing is imposed, as far as credit has vested, or dismissed" with scen
 }
 
 test "the days ordered are written with commas, like the other figures" with scenarios {
-  with_ledger(() => {
+  with_two_prisoners(() => {
     _ = output("books post 2020-02", "A1 1200")
     outcome = "1,200 days forfeited of 5,000 ordered"
     expect output("books hearing A1 I-1 2021-01-10 impose 5000").contains(outcome)
@@ -126,7 +96,7 @@ test "the days ordered are written with commas, like the other figures" with sce
 }
 
 test "a hearing's remark stays true when an earlier month is posted after it" with scenarios {
-  scenarios.run(main, autostart: false, () => {
+  with_no_ledger(() => {
     _ = run_command("books init --vesting-months 0")
     _ = output("books enroll A1 --start 2025-01-01 --end 2030-01-01")
     outcome = "0 days forfeited of 10 ordered (all that could be taken when it was recorded)"
@@ -141,7 +111,7 @@ test "a hearing's remark stays true when an earlier month is posted after it" wi
 
 test "a hearing takes nothing the day before credit vests, and later limits follow from that"
     with scenarios {
-  scenarios.run(main, autostart: false, () => {
+  with_no_ledger(() => {
     expect run_command("books init --vesting-months 3") == CommandResult {
       stdout: "Created a ledger whose credit vests after 3 months.\n",
       stderr: "journal: credit wasn't in books, so a new empty one was created there\n",
@@ -171,11 +141,11 @@ test "a hearing takes nothing the day before credit vests, and later limits foll
 }
 
 test "a hearing that can't be opened records nothing" with scenarios {
-  with_ledger(() => {
+  with_two_prisoners(() => {
     _ = output("books hearing A1 I-1 2026-05-10 dismiss")
     before = output("books history A1")
     expect run_command("books hearing A1 i-1 2026-06-10 impose 1")
-      == failure(1, "prisoner A1: incident I-1 has already been heard{differs}")
+      == failure(1, "prisoner A1: incident I-1 has already been heard{command_differs}")
     expect run_command("books hearing A1 I-2 2027-03-02 impose 1")
       == failure(1, "2027-03-02 is in the future")
     expect run_command("books hearing A1 I-2 2016-03-02 impose 1")
@@ -191,7 +161,7 @@ test "a hearing that can't be opened records nothing" with scenarios {
 }
 
 test "each prisoner in an incident has their own hearing" with scenarios {
-  with_ledger(() => {
+  with_two_prisoners(() => {
     _ = output("books hearing A1 I-1 2026-05-10 dismiss")
     expect output("books hearing B2 I-1 2026-05-10 impose 2")
       == "Recorded for B2: incident I-1 imposed, 2 days forfeited.\n"
@@ -200,7 +170,7 @@ test "each prisoner in an incident has their own hearing" with scenarios {
 }
 
 test "a petition restores part of a forfeiture" with scenarios {
-  with_ledger(() => {
+  with_two_prisoners(() => {
     _ = output("books hearing A1 I-1 2026-05-10 impose 4")
     _ = output("books hearing A1 I-2 2026-05-20 dismiss")
     expect output("books restore A1 I-1 2026-05-20 --petition P-1 --days 3")
@@ -227,14 +197,14 @@ test "a petition restores part of a forfeiture" with scenarios {
 }
 
 test "a petition that's refused restores nothing" with scenarios {
-  with_ledger(() => {
+  with_two_prisoners(() => {
     _ = output("books hearing A1 I-1 2026-05-10 impose 30")
     _ = output("books restore A1 I-1 2026-07-01 --petition P-1 --days 3")
     before = output("books history A1")
     expect run_command("books restore A1 I-1 2026-08-01 --petition P-2 --days 2")
       == failure(1, "prisoner A1: incident I-1 has 1 day left to restore")
     expect run_command("books restore A1 I-1 2026-08-01 --petition p-1 --days 1")
-      == failure(1, "prisoner A1: petition P-1 has already been granted{differs}")
+      == failure(1, "prisoner A1: petition P-1 has already been granted{command_differs}")
     expect run_command("books restore A1 I-1 2026-05-10 --petition P-2 --days 1")
       == failure(1, "prisoner A1: the petition must be dated after the hearing on 2026-05-10")
     expect run_command("books restore A1 I-1 2027-03-02 --petition P-2 --days 1")
@@ -246,14 +216,14 @@ test "a petition that's refused restores nothing" with scenarios {
 }
 
 test "today is the prison's own date" with scenarios {
-  with_ledger(() => {
+  with_two_prisoners(() => {
     expect run_command("TZ=XXX23 books post 2027-02", "A1 1")
       == failure(1, "2027-02 isn't over yet")
   })
 }
 
 test "a history counts every entry, even if the clock is behind the latest" with scenarios {
-  with_ledger(() => {
+  with_two_prisoners(() => {
     _ = output("books post 2026-11", "A1 2\n")  // It vests on the day of the hearing.
     _ = output("books hearing A1 I-1 2027-03-01 impose 10")
     expect output("TZ=XXX23 books history A1")
@@ -262,14 +232,14 @@ test "a history counts every entry, even if the clock is behind the latest" with
 }
 
 test "mistakes about the ledger or the prisoner are reported" with scenarios {
-  with_ledger(() => {
+  with_two_prisoners(() => {
     expect run_command("books init --vesting-months 1")
-      == failure(1, "that folder already has a ledger{differs}")
+      == failure(1, "that folder already has a ledger{command_differs}")
     expect run_command("typo history A1")
       == failure(3, "that folder has no ledger. Create one with init")
     expect run_command("books history C3") == failure(1, "prisoner C3 isn't enrolled")
     expect run_command("books enroll a1 --start 2021-01-01 --end 2022-01-01")
-      == failure(1, "prisoner A1 is already enrolled{differs}")
+      == failure(1, "prisoner A1 is already enrolled{command_differs}")
     expect run_command("books enroll C3 --start 2022-01-01 --end 2021-01-01")
       == failure(2, "--end is before --start (see --help)")
   })
@@ -291,7 +261,7 @@ test "an option that's given twice is named, and nothing is recorded" with scena
 }
 
 test "an entry stands even if its confirmation can't be printed" with scenarios {
-  with_ledger(() => {
+  with_two_prisoners(() => {
     process = start_command("books enroll C3 --start 2021-01-01 --end 2022-01-01")
     process.close_output()
     expect process.wait_for_exit(1m) == 4
@@ -322,15 +292,6 @@ const histories: List<Text> = ["books history A1", "books history B2", "books hi
 
 // The log's note of its own length holds no entries. It's written last, so a crash can lose it.
 const end_note: List<Text> = ["books/credit.end"]
-
-fn with_forfeiture(scene: fn()) { with_forfeiture_for(main, scene) }
-
-fn with_forfeiture_for(program: concurrent fn() -> u8, scene: fn()) {
-  with_ledger_for(program, () => {
-    _ = output("books hearing A1 I-1 2026-05-10 impose 3")
-    scene()
-  })
-}
 
 test "a change that's run again is refused, and changes nothing" with scenarios {
   change = each(Change.all)
@@ -453,7 +414,7 @@ test "a history that's printed during a change is from before it or after it" wi
 }
 
 test "many officers at once can't take more than is vested" with scenarios {
-  with_ledger(() => {
+  with_two_prisoners(() => {
     _ = tasks.map_index(8, n => output("books hearing A1 I-{n} 2026-05-10 impose 3"))
     history = output("books history A1")
     expect history.count(" imposed, ") == 8
@@ -478,7 +439,7 @@ test "a log that's damaged or has lost its end is refused, and left as it is" wi
 }
 
 test "a ledger that has lost its files isn't mistaken for a new one" with scenarios {
-  with_ledger(() => {
+  with_two_prisoners(() => {
     remove_file("books/credit.0")
     if each(true, false) { remove_file("books/credit.1") }
     for command in ["books history A1", Change.post.command, "books init --vesting-months 3"] {
@@ -489,7 +450,7 @@ test "a ledger that has lost its files isn't mistaken for a new one" with scenar
 }
 
 test "a ledger whose files were emptied isn't mistaken for a new one" with scenarios {
-  with_ledger(() => {
+  with_two_prisoners(() => {
     for name in ["credit.0", "credit.1"] { write_file("books/{name}", "") }
     for command in ["books history A1", Change.post.command, "books init --vesting-months 3"] {
       expect run_command(command)
@@ -508,7 +469,7 @@ fn cut_down(path: Str, left: Int?) {
 
 test "whatever its log's files lose, a ledger is either whole or reported as damaged"
     with scenarios {
-  with_ledger(() => {
+  with_two_prisoners(() => {
     whole = run_command("books history A1")
     for name in ["credit.0", "credit.1"] { cut_down("books/{name}", each(remains)) }
 
@@ -521,19 +482,6 @@ test "whatever its log's files lose, a ledger is either whole or reported as dam
         expect ran.exit_code == 3 and ran.stdout == "" and not ran.stderr.contains("no ledger")
       }
     }
-  })
-}
-
-const warning = "conduct: warning: this ledger wasn't closed cleanly. "
-  + "If it's a copy, it may lack the latest entries\n"
-
-// The ledger is in books/. A1 is sentenced for 2020, and has earned 15 days a month until August.
-fn with_eight_months(scene: fn()) {
-  scenarios.run(main, autostart: false, () => {
-    expect run_command("books init --vesting-months 0").exit_code == 0
-    _ = output("books enroll A1 --start 2020-01-01 --end 2020-12-31")
-    for month in 1..=8 { _ = output("books post 2020-0{month}", "A1 15\n") }
-    scene()
   })
 }
 
@@ -747,7 +695,7 @@ test "a history warns once, even if the disk is full or it has to repair the log
 }
 
 test "commands that run at once on a closed ledger get no warning" with scenarios {
-  with_ledger(() => {
+  with_two_prisoners(() => {
     _ = tasks.map_index(60, n => {
       _ = tasks.sleep(7ms * n)
       ran = run_command(
@@ -765,25 +713,15 @@ test "commands that run at once on a closed ledger get no warning" with scenario
 const unchecked = "conduct: warning: the disk wouldn't update credit.end, "
   + "so a copy can't be checked for lost entries until another change is recorded\n"
 
+// It puts right the 90 days that `with_hearing` forfeits.
 const lower_to_9 = "books correct A1 C-1 hearing I-1 9"
-
-// A1 has earned 100 days, and I-1 forfeited 90 of them in place of 9.
-fn with_wrong_hearing(scene: fn()) {
-  scenarios.run(main, autostart: false, () => {
-    expect run_command("books init --vesting-months 0").exit_code == 0
-    _ = output("books enroll A1 --start 2020-01-01 --end 2025-01-01")
-    _ = output("books post 2020-01", "A1 100")
-    _ = output("books hearing A1 I-1 2020-03-10 impose 90")
-    scene()
-  })
-}
 
 fn set_mode(path: Path, mode: Int) {
   scenarios.main_host().run_function(() => file_details.chmod(path, mode))
 }
 
 test "a cut copy warns if the last change couldn't write credit.end" with scenarios {
-  with_wrong_hearing(() => {
+  with_hearing(() => {
     set_mode("books/credit.end", 0o400)
     expect output(lower_to_9).ends_with("release date 2024-10-02.\n")
 
@@ -794,7 +732,7 @@ test "a cut copy warns if the last change couldn't write credit.end" with scenar
 }
 
 test "a change warns if it can neither write credit.end nor remove it" with scenarios {
-  with_wrong_hearing(() => {
+  with_hearing(() => {
     set_mode("books/credit.end", 0o400)
     set_mode("books", 0o500)
     ran = run_command(lower_to_9)
@@ -847,7 +785,7 @@ test "whatever the disk fails, no cut copy silently lacks what an officer was to
   set_time_limit(120s)
   (fault, had_crashed) = (each(Fault.all), each(false, true))
   spared = each(0..=fault.most)
-  with_wrong_hearing(() => {
+  with_hearing(() => {
     if had_crashed { cut_down("books/credit.0", 153) }  // It lacks the mark that closes it.
 
     var ran = run_with_fault(lower_to_9, fault, spared)
@@ -873,7 +811,7 @@ test "whatever the disk fails, no cut copy silently lacks what an officer was to
 }
 
 test "a credit.end with any byte changed brings the warning" with scenarios {
-  with_wrong_hearing(() => {
+  with_hearing(() => {
     whole = files().note else panic("the note is missing")
     for at, byte in whole {
       if byte == '\n' { continue }
@@ -886,8 +824,7 @@ test "a credit.end with any byte changed brings the warning" with scenarios {
 }
 
 fn earns_too_much(prisoner: Str, month: Str, most: Str) -> CommandResult {
-  reason = "{month} can earn at most {most}, or the release date would be before it began"
-  failure(1, "prisoner {prisoner}: {reason}")
+  failure(1, "prisoner {prisoner}: {after_release(month, most)}")
 }
 
 test "no credit is earned for a month that it would put after the release date" with scenarios {
@@ -939,7 +876,7 @@ test "what a month can earn depends on the entries dated up to its last day" wit
 }
 
 test "a short sentence earns up to its release, with a hearing entered early" with scenarios {
-  scenarios.run(main, autostart: false, () => {
+  with_no_ledger(() => {
     expect run_command("books init --vesting-months 0").stdout
       == "Created a ledger whose credit vests after 0 months.\n"
     expect output("books enroll A1 --start 2020-01-01 --end 2020-03-10")
@@ -965,7 +902,7 @@ test "a short sentence earns up to its release, with a hearing entered early" wi
 const first_version = embed "golden/books/"
 
 fn with_first_version(scene: fn()) {
-  scenarios.run(main, autostart: false, () => {
+  with_no_ledger(() => {
     for (name, contents) in first_version { write_file("books/{name}", contents) }
     scene()
   })

@@ -1,17 +1,13 @@
 // Commands that wait for each other, on a disk that's slow enough for them to overlap.
 import tasks
-import command/commands
 import server/scenarios { run_command, start_command }
+import ./support/scenes { with_hearing }
 
 // A history makes two syncs during its turn.
 const sync_time = 200ms
 
-fn with_slow_ledger(scene: fn()) {
-  scenarios.run(commands.run, autostart: false, () => {
-    expect run_command("books init --vesting-months 0").exit_code == 0
-    expect run_command("books enroll A1 --start 2020-01-01 --end 2025-01-01").exit_code == 0
-    expect run_command("books post 2020-01", "A1 100").exit_code == 0
-    expect run_command("books hearing A1 I-1 2020-03-10 impose 90").exit_code == 0
+fn with_slow_disk(scene: fn()) {
+  with_hearing(() => {
     scenarios.set_disk_fault(:slow(sync_time))
     scene()
   })
@@ -38,7 +34,7 @@ fn among_histories(loops: Int, work: concurrent fn()) {
 }
 
 test "a correction doesn't wait for histories that began after it" with scenarios {
-  with_slow_ledger(() => among_histories(4, () => {
+  with_slow_disk(() => among_histories(4, () => {
     expect time_of(() => {
       expect run_command("books correct A1 C-1 hearing I-1 9").exit_code == 0
     }) < 3s
@@ -64,14 +60,14 @@ fn run_change(change: Str) {
 
 test "every change waits only for the histories that are under way" with scenarios {
   (change, loops) = (each(changes), each(1, 2, 3, 9))
-  with_slow_ledger(() => {
+  with_slow_disk(() => {
     if each(false, true) { scenarios.remove_file("books/credit.end") }
     among_histories(loops, () => { expect time_of(() => run_change(change)) < one_turn })
   })
 }
 
 test "several changes at once all get their turns among histories" with scenarios {
-  with_slow_ledger(() => among_histories(each(2, 4, 9), () => {
+  with_slow_disk(() => among_histories(each(2, 4, 9), () => {
     expect time_of(() => {
       _ = tasks.map_index(changes.size, n => run_change(changes[n]))
     }) < one_turn * changes.size
@@ -79,7 +75,7 @@ test "several changes at once all get their turns among histories" with scenario
 }
 
 test "histories run side by side" with scenarios {
-  with_slow_ledger(() => {
+  with_slow_disk(() => {
     expect time_of(() => {
       _ = tasks.map_index(9, _ => { expect run_command("books history A1").exit_code == 0 })
     }) < sync_time * 3
@@ -90,7 +86,7 @@ test "histories run side by side" with scenarios {
 test "a command that's killed holds nobody up" with scenarios {
   commands_by_turn = ["history A1", "hearing A1 I-2 2020-03-10 dismiss", "history A1"]
   delay = 100ms * each(1..=16)
-  with_slow_ledger(() => {
+  with_slow_disk(() => {
     processes = commands_by_turn.map(command => {
       _ = tasks.sleep(30ms)
       start_command("books {command}")

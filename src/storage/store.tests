@@ -1,8 +1,6 @@
 import error
 import system { FakeDisk }
-import time { Date }
 import unix { FakeProcess }
-import rules/events { Sentence }
 import rules/ids { Id }
 import rules/ledgers { Refusal }
 import rules/samples { id, month, ten_years }
@@ -10,12 +8,9 @@ import rules/samples { id, month, ten_years }
 with Fs, Disk, FileInfo, FileControl = FakeDisk.new()
 with Process = FakeProcess.new()
 
-fn prisoner() -> Id { Id.read("A1") else panic("not an id") }
+fn prisoner() -> Id { id("A1") }
 
-fn enrollment(_ledger: Ledger) -> Entry {
-  start = Date { year: 2020, month: 1, day: 15 }
-  :enrollment(prisoner(), Sentence { start, end: Date { ..start, year: 2030 } })
-}
+fn enrollment(_ledger: Ledger) -> Entry { :enrollment(prisoner(), ten_years()) }
 
 test "what was recorded is there after a power failure" {
   create("ledger", 3)
