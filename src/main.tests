@@ -1,16 +1,14 @@
 // These tests run the real main on a simulated machine, where today is 2027-03-01.
 import file_details
-import tasks
 import server/scenarios {
-  CommandResult, check_all_or_nothing, check_concurrent, power_loss, read_file_bytes, remove_file,
-  run_command, start_command, write_file,
+  CommandResult, power_loss, read_file_bytes, remove_file, run_command, start_command, write_file,
 }
 import ./support/answers {
   after_release, already_posted, command_differs, failure, output, warning,
 }
+import ./support/changes { Change }
 import ./support/scenes {
-  with_eight_months, with_forfeiture, with_forfeiture_for, with_hearing, with_no_ledger,
-  with_two_prisoners,
+  with_eight_months, with_forfeiture, with_hearing, with_no_ledger, with_two_prisoners,
 }
 
 test "a history is printed by date, with its effect on the release date" with scenarios {
@@ -266,159 +264,6 @@ test "an entry stands even if its confirmation can't be printed" with scenarios 
     process.close_output()
     expect process.wait_for_exit(1m) == 4
     expect output("books history C3").contains("Release date  2022-01-01")
-  })
-}
-
-// Every command that changes a ledger. The hearings, the raised one and the lowered month compete
-// for the same vested days, the petitions and the lowered hearing for the same loss, and some
-// corrections for the same id.
-table Change    | command: Str {
-  enroll        | "books enroll C3 --start 2021-01-01 --end 2022-01-01"
-  post          | "books post 2026-03 january"
-  impose        | "books hearing A1 I-2 2026-06-10 impose 4"
-  impose_other  | "books hearing A1 I-3 2026-06-10 impose 5"
-  impose_all    | "books hearing A1 I-4 2026-05-20 impose 9"
-  dismiss       | "books hearing A1 I-2 2026-06-10 dismiss"
-  restore       | "books restore A1 I-1 2026-06-01 --petition P-1 --days 2"
-  restore_other | "books restore A1 I-1 2026-06-01 --petition P-2 --days 2"
-  lower_month   | "books correct A1 C-1 month 2026-02 0"
-  raise_month   | "books correct A1 C-1 month 2026-02 7"
-  shorten       | "books correct A1 C-2 sentence 2020-01-15 2026-06-01"
-  lower_hearing | "books correct A1 C-1 hearing I-1 1"
-  raise_hearing | "books correct A1 C-3 hearing I-1 4"
-}
-
-const histories: List<Text> = ["books history A1", "books history B2", "books history C3"]
-
-// The log's note of its own length holds no entries. It's written last, so a crash can lose it.
-const end_note: List<Text> = ["books/credit.end"]
-
-test "a change that's run again is refused, and changes nothing" with scenarios {
-  change = each(Change.all)
-  with_forfeiture(() => {
-    _ = output(change.command)
-    before = histories.map(history => run_command(history))
-    if each(false, true) { power_loss() }
-
-    again = run_command(change.command)
-    expect again.exit_code == 1 and again.stdout == "" and again.stderr.contains("already")
-    expect histories.map(history => run_command(history)) == before
-  })
-}
-
-test "whatever fails, a change is recorded whole or not at all" with scenarios {
-  set_time_limit(120s)
-  change = each(Change.enroll, Change.post, Change.impose, Change.dismiss, Change.restore)
-  with_forfeiture_for(
-    main_without_warning,
-    () => check_all_or_nothing(change.command, reads: histories, ignored_files: end_note),
-  )
-}
-
-test "whatever fails, a correction is recorded whole or not at all" with scenarios {
-  set_time_limit(120s)
-  command = each(
-    Change.lower_month.command,
-    Change.shorten.command,
-    "books correct A1 C-1 petition I-1 P-1 1",
-  )
-  with_forfeiture_for(main_without_warning, () => {
-    _ = output(Change.restore.command)
-    check_all_or_nothing(command, reads: histories, ignored_files: end_note)
-  })
-}
-
-test "whatever fails, a hearing's correction is recorded whole or not at all" with scenarios {
-  set_time_limit(120s)
-  command = each(Change.lower_hearing, Change.raise_hearing).command
-  with_forfeiture_for(main_without_warning, () => {
-    check_all_or_nothing(command, reads: histories, ignored_files: end_note)
-  })
-}
-
-test "on a sound disk, a change that's interrupted leaves no warning" with scenarios {
-  set_time_limit(120s)
-  with_forfeiture(() => {
-    check_all_or_nothing(
-      Change.impose.command,
-      reads: histories,
-      except: [:error],
-      ignored_files: end_note,
-    )
-  })
-}
-
-test "a hearing's correction isn't applied again after a later one and a crash" with scenarios {
-  with_forfeiture(() => {
-    _ = output(Change.lower_hearing.command)
-    _ = output(Change.raise_hearing.command)
-    before = output("books history A1")
-    power_loss()
-
-    expect run_command(Change.lower_hearing.command)
-      == failure(1, "prisoner A1: correction C-1 is already recorded")
-    expect output("books history A1") == before
-  })
-}
-
-type WarningFilter {}
-
-WarningFilter is Log {
-  forward record, is_enabled
-
-  fn line(self, line: LogLine) {
-    if "{line}\n" != warning { Log.line(line) }
-  }
-}
-
-// A crash in `init`, or a failing disk, may leave the warning, which `check_all_or_nothing` would
-// take for part of the ledger.
-fn main_without_warning() -> u8 {
-  with Log = WarningFilter {} { main() }
-}
-
-test "whatever fails, a ledger is created whole or not at all" with scenarios {
-  scenarios.run(main_without_warning, autostart: false, () => {
-    check_all_or_nothing(
-      "books init --vesting-months 3",
-      reads: ["books history A1"],
-      ignored_files: end_note,
-    )
-  })
-}
-
-test "two changes at once act as if one ran after the other" (first: Change, second: Change)
-    with scenarios {
-  set_time_limit(120s)
-  with_forfeiture(() => check_concurrent(first.command, second.command, reads: histories))
-}
-
-test "a correction and a change that it competes with act as if one ran after the other"
-    with scenarios {
-  set_time_limit(120s)
-  (first, second) = each(
-    (Change.lower_month, Change.impose),
-    (Change.lower_month, Change.raise_month),
-    (Change.shorten, Change.dismiss),
-    (Change.lower_hearing, Change.restore),
-    (Change.lower_hearing, Change.raise_hearing),
-    (Change.raise_hearing, Change.impose_all),
-  )
-  with_forfeiture(() => check_concurrent(first.command, second.command, reads: histories))
-}
-
-test "a history that's printed during a change is from before it or after it" with scenarios {
-  (first, second) =
-    each((Change.impose.command, "books history A1"), ("books history A1", Change.impose.command))
-  with_forfeiture(() => check_concurrent(first, second, reads: histories))
-}
-
-test "many officers at once can't take more than is vested" with scenarios {
-  with_two_prisoners(() => {
-    _ = tasks.map_index(8, n => output("books hearing A1 I-{n} 2026-05-10 impose 3"))
-    history = output("books history A1")
-    expect history.count(" imposed, ") == 8
-    expect history.contains("Forfeited     4 days")
   })
 }
 
@@ -691,22 +536,6 @@ test "a history warns once, even if the disk is full or it has to repair the log
     })
 
     expect run_command("books history A1") == CommandResult { stdout: whole, stderr: warning }
-  })
-}
-
-test "commands that run at once on a closed ledger get no warning" with scenarios {
-  with_two_prisoners(() => {
-    _ = tasks.map_index(60, n => {
-      _ = tasks.sleep(7ms * n)
-      ran = run_command(
-        if n % 3 == 0 {
-          "books history A1"
-        } else {
-          "books hearing A1 I-{n / 2} 2026-05-10 dismiss"
-        }
-      )
-      expect ran.stderr == "" or ran.stderr.starts_with("conduct: prisoner A1: incident")
-    })
   })
 }
 
