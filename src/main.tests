@@ -1,10 +1,8 @@
-// These tests run the real main on a simulated machine, where today is 2027-03-01.
+// The ordinary commands, on a simulated machine where today is 2027-03-01.
 import server/scenarios { CommandResult, read_file_bytes, run_command, start_command, write_file }
-import ./support/answers {
-  after_release, already_posted, command_differs, failure, output, warning,
-}
+import ./support/answers { already_posted, command_differs, failure, output }
 import ./support/folders { files }
-import ./support/scenes { with_eight_months, with_forfeiture, with_no_ledger, with_two_prisoners }
+import ./support/scenes { with_forfeiture, with_no_ledger, with_two_prisoners }
 
 test "a history is printed by date, with its effect on the release date" with scenarios {
   with_two_prisoners(() => {
@@ -259,150 +257,5 @@ test "an entry stands even if its confirmation can't be printed" with scenarios 
     process.close_output()
     expect process.wait_for_exit(1m) == 4
     expect output("books history C3").contains("Release date  2022-01-01")
-  })
-}
-
-fn earns_too_much(prisoner: Str, month: Str, most: Str) -> CommandResult {
-  failure(1, "prisoner {prisoner}: {after_release(month, most)}")
-}
-
-test "no credit is earned for a month that it would put after the release date" with scenarios {
-  with_eight_months(() => {
-    expect run_command("books post 2020-09", each("A1 2", "A1 15"))
-      == earns_too_much("A1", "2020-09", "1 day")
-    _ = output("books post 2020-09", "A1 1")
-    for month in ["2020-10", "2020-11", "2020-12"] {
-      expect run_command("books post {month}", "A1 1") == earns_too_much("A1", month, "0 days")
-      _ = output("books post {month}", "A1 0")
-    }
-
-    expect output("books history A1").contains("Release date  2020-09-01")
-  })
-}
-
-test "a month past the release refuses the whole roster, after every other refusal" with scenarios {
-  with_eight_months(() => {
-    _ = output("books enroll B2 --start 2020-01-01 --end 2030-01-01")
-    before = output("books history B2")
-    expect run_command("books post 2020-09", "B2 5\nA1 2")
-      == earns_too_much("A1", "2020-09", "1 day")
-    expect output("books history B2") == before
-
-    expect run_command("books post 2020-08", "A1 60") == already_posted("A1", "2020-08", "A1")
-    expect run_command("books post 2020-09", "A1 400")
-      == failure(1, "prisoner A1: the credit earned would be longer than the sentence")
-    expect run_command("books post 2020-09", "A1 2\nC3 1")
-      == failure(1, "prisoner C3 isn't enrolled")
-    _ = output("books post 2020-09", "B2 5")
-    expect run_command("books post 2020-09", "A1 2\nB2 5") == already_posted("B2", "2020-09", "A1")
-  })
-}
-
-test "what a month can earn depends on the entries dated up to its last day" with scenarios {
-  with_eight_months(() => {
-    // The release date is 2020-09-02, and these are accepted all the same.
-    _ = output("books hearing A1 I-1 2020-09-29 impose 10")
-    _ = output("books restore A1 I-1 2020-09-30 --petition P-1 --days 3")
-    _ = output("books restore A1 I-1 2020-10-01 --petition P-2 --days 1")
-    _ = output("books hearing A1 I-2 2020-10-01 impose 50")
-    _ = output("books post 2020-10", "A1 27")
-    expect run_command("books post 2020-09", "A1 9") == earns_too_much("A1", "2020-09", "8 days")
-
-    // Posted late, September leaves October's days past the release date, and they stay.
-    _ = output("books post 2020-09", "A1 8")
-    expect output("books history A1").contains("Release date  2020-09-23")
-  })
-}
-
-test "a short sentence earns up to its release, with a hearing entered early" with scenarios {
-  with_no_ledger(() => {
-    expect run_command("books init --vesting-months 0").stdout
-      == "Created a ledger whose credit vests after 0 months.\n"
-    expect output("books enroll A1 --start 2020-01-01 --end 2020-03-10")
-      == "Enrolled A1, 2020-01-01 to 2020-03-10.\n"
-    expect output("books hearing A1 I-1 2020-02-03 impose 10")
-      == "Recorded for A1: incident I-1 imposed, 0 days forfeited of 10 ordered "
-        + "(all that could be taken when it was recorded).\n"
-        + "Balance 0 days, release date 2020-03-10.\n"
-    expect output("books post 2020-01", "A1 15\n") == "Posted 2020-01: 15 days for 1 prisoner.\n"
-    expect run_command("books post 2020-02", "A1 24\n")
-      == earns_too_much("A1", "2020-02", "23 days")
-    expect output("books post 2020-02", "A1 23\n") == "Posted 2020-02: 23 days for 1 prisoner.\n"
-    expect run_command("books post 2020-02", "A1 23\n")
-      == failure(1, "prisoner A1: 2020-02 is already posted")
-    write_file("books/credit.end", "")
-    expect run_command("books post 2020-03", "A1 0\n")
-      == CommandResult { stdout: "Posted 2020-03: 0 days for 1 prisoner.\n", stderr: warning }
-  })
-}
-
-// The first version of the program wrote this folder, which has every kind of entry. Ledgers like
-// it are in use, so never write it again to make a test pass.
-const first_version = embed "golden/books/"
-
-fn with_first_version(scene: fn()) {
-  with_no_ledger(() => {
-    for (name, contents) in first_version { write_file("books/{name}", contents) }
-    scene()
-  })
-}
-
-test "a ledger that the first version wrote reads the same today" with scenarios {
-  with_first_version(() => {
-    expect output("books history A1") == """
-      Prisoner A1, sentenced from 2020-01-15 to 2030-01-15
-
-      Date        Days  Balance  Entry
-      2026-01-31    +4        4  earned in 2026-01, vested from 2026-05-01
-      2026-02-28    +5        9  earned in 2026-02, vested from 2026-06-01
-      2026-05-10    -4        5  incident I-1 imposed, 4 days forfeited of 30 ordered (all that could be taken when it was recorded)
-      2026-07-01    +3        8  petition P-1 restored 3 days of incident I-1
-
-      Earned        9 days
-      Forfeited     4 days
-      Restored      3 days
-      Balance       8 days (8 vested and 0 unvested on 2027-03-01)
-      Release date  2030-01-07 (8 days early)
-
-      """
-    expect output("books history B-2/X") == """
-      Prisoner B-2/X, sentenced from 2024-02-29 to 2064-02-29
-
-      Date        Days  Balance  Entry
-      2026-01-31  +300      300  earned in 2026-01, vested from 2026-05-01
-      2026-02-28     0      300  earned in 2026-02, vested from 2026-06-01
-      2026-05-11     0      300  incident I-1 dismissed
-
-      Earned        300 days
-      Forfeited     0 days
-      Restored      0 days
-      Balance       300 days (300 vested and 0 unvested on 2027-03-01)
-      Release date  2063-05-05 (300 days early)
-
-      """
-  })
-}
-
-test "a ledger that the first version wrote can be added to" with scenarios {
-  with_first_version(() => {
-    _ = output("books restore A1 I-1 2026-08-01 --petition P-2 --days 1")
-    expect output("books history A1").ends_with("Release date  2030-01-06 (9 days early)\n")
-  })
-}
-
-test "a ledger that the first version wrote can be corrected" with scenarios {
-  with_first_version(() => {
-    _ = output("books correct A1 C-1 month 2026-02 15")
-    _ = output("books correct A1 C-2 petition I-1 P-1 4")
-    _ = output("books correct A1 C-3 sentence 2020-01-15 2029-01-31")
-    expect output("books history A1").ends_with("Release date  2029-01-12 (19 days early)\n")
-  })
-}
-
-test "a hearing that the first version wrote can be corrected" with scenarios {
-  with_first_version(() => {
-    expect output("books correct A1 C-1 hearing I-1 3")
-      == "Recorded for A1: correction C-1, incident I-1 forfeited 3 days, not 4.\n"
-        + "Balance 9 days, release date 2030-01-06.\n"
   })
 }
