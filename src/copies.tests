@@ -4,7 +4,9 @@ import server/scenarios {
 }
 import ./support/answers { already_posted, failure, output, warning }
 import ./support/changes { Change }
-import ./support/folders { Files, cut_down, cuts_of, files, put }
+import ./support/folders {
+  Files, cut_closing_mark, cut_down, cut_log_in_entry, cuts_of, files, put,
+}
 import ./support/scenes { with_eight_months, with_forfeiture, with_hearing, with_two_prisoners }
 
 const file_lost = "one of the ledger's files is missing. Restore the folder from a backup"
@@ -69,7 +71,7 @@ test "whatever its log's files lose, a ledger is either whole or reported as dam
 test "a backup that was cut short comes with a warning" with scenarios {
   with_eight_months(() => {
     expect output("books history A1").contains("Release date  2020-09-02")
-    cut_down("books/credit.0", 300)
+    cut_log_in_entry("2020-07")
     cut_down("books/credit.end", 0)
     ran = run_command("books history A1")
     expect ran.exit_code == 0 and ran.stdout.contains("Release date  2020-10-02")
@@ -81,8 +83,7 @@ test "a backup that was cut short comes with a warning" with scenarios {
 fn post_september_and_crash() {
   note = files().note
   _ = output("books post 2020-09", "A1 1")
-  log = files().log_0 else panic("the log is missing")
-  cut_down("books/credit.0", log.find_last(' ').map(at => log[..at].find_last('\n') else 0))
+  cut_closing_mark()
   put("books/credit.end", note)
 }
 
@@ -204,7 +205,7 @@ test "a copy that has entries and lacks a log file is reported as such, and left
 test "an init that left only the start of credit.0 can be run again" with scenarios {
   with_eight_months(() => {
     for name in ["credit.1", "credit.end"] { remove_file("books/{name}") }
-    cut_down("books/credit.0", each(0, 1, 15, 20))
+    cut_down("books/credit.0", each(0, 1, 15, 20))  // The header runs from byte 15 to byte 35.
     expect run_command("books history A1")
       == failure(3, "that folder has no ledger. Create one with init")
     expect run_command("books init --vesting-months 3").exit_code == 0

@@ -2,7 +2,7 @@
 import file_details
 import server/scenarios { CommandResult, power_loss, run_command }
 import ./support/answers { output, warning }
-import ./support/folders { Files, cut_down, cuts_of, files }
+import ./support/folders { Files, cut_closing_mark, cut_log_in_entry, cuts_of, files }
 import ./support/scenes { with_hearing }
 
 const unchecked = "conduct: warning: the disk wouldn't update credit.end, "
@@ -20,7 +20,7 @@ test "a cut copy warns if the last change couldn't write credit.end" with scenar
     set_mode("books/credit.end", 0o400)
     expect output(lower_to_9).ends_with("release date 2024-10-02.\n")
 
-    cut_down("books/credit.0", 173)
+    cut_log_in_entry("C-1")
     ran = run_command("books history A1")
     expect ran.stdout.contains("Release date  2024-12-22") and ran.stderr == warning
   })
@@ -37,7 +37,7 @@ test "a change warns if it can neither write credit.end nor remove it" with scen
     // The next change covers both entries.
     set_mode("books/credit.end", 0o600)
     _ = output("books post 2020-02", "A1 0")
-    cut_down("books/credit.0", 173)
+    cut_log_in_entry("C-1")
     expect run_command("books history A1").exit_code == 3
   })
 }
@@ -81,7 +81,7 @@ test "whatever the disk fails, no cut copy silently lacks what an officer was to
   (fault, had_crashed) = (each(Fault.all), each(false, true))
   spared = each(0..=fault.most)
   with_hearing(() => {
-    if had_crashed { cut_down("books/credit.0", 153) }  // It lacks the mark that closes it.
+    if had_crashed { cut_closing_mark() }
 
     var ran = run_with_fault(lower_to_9, fault, spared)
     if ran.exit_code != 0 { ran = run_command(lower_to_9) }
