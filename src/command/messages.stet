@@ -1,6 +1,6 @@
 // Why a command didn't do what it was asked, in the officers' words.
-import rules/accounts { Problem }
 import rules/ledgers { Refusal }
+import rules/problems { Problem }
 import storage/store
 import ./reports
 import ./rosters { BadRoster }

@@ -2,10 +2,11 @@
 pub module
 
 import time { YearMonth }
-import ./accounts { Account, Problem }
+import ./accounts { Account }
 import ./corrections { Correction }
 import ./events { Accrual, Days, Event, Grant, Ruling, Sentence, VestingMonths }
 import ./ids { Id }
+import ./problems { Problem }
 import ./terms { asks_same, balance_of, balance_through, corrected, sentence_in }
 
 // One change to the ledger, which is made whole or not at all.

@@ -1,0 +1,82 @@
+// The rules for adding a month, a hearing or a petition to an account's history.
+part of accounts
+
+pub fn Account.problem_with(self, event: Event) -> Problem? {
+  claim (result is none) == @allows(event)
+
+  match event {
+    :accrual(accrual) => @problem_with_accrual(accrual)
+    :ruling(ruling) => @problem_with_ruling(ruling)
+    :restoration(restoration) => @problem_with_restoration(restoration)
+  }
+}
+
+fn Account.problem_with_accrual(self, accrual: Accrual) -> Problem? {
+  month = accrual.month
+
+  // A repeat is still called one after a corrected sentence has left its month outside.
+  if not @sentence.covers_month(month) and not @has_recorded(:accrual(accrual)) {
+    return :month_outside_sentence(month)
+  }
+
+  if @has_posted(month) { return :month_already_posted(month) }
+  if @earned + accrual.days > @sentence.days() { return :credit_exceeds_sentence }
+  none
+}
+
+// Months nearly always come in order. Without the shortcut, this search is most of a replay's time.
+fn Account.has_posted(self, month: YearMonth) -> Bool {
+  month <= @latest_month and @history.any(event => event.is_accrual_for(month))
+}
+
+internal fn Account.problem_with_hearing(self, incident: Id, date: Date) -> Problem? {
+  heard_on = @history.first_where(event => event.is_ruling_on(incident))?.date()
+
+  // It's still been heard after a corrected sentence has left its date outside.
+  if not @sentence.covers(date) and heard_on != date { return :hearing_outside_sentence(date) }
+  if heard_on is not none { return :incident_already_heard(incident) }
+  none
+}
+
+fn Account.problem_with_ruling(self, ruling: Ruling) -> Problem? {
+  if @problem_with_hearing(ruling.incident, ruling.date) is some(problem) { return problem }
+  :imposed(ordered, forfeited) = ruling.outcome else return none
+  if forfeited > min(ordered, @forfeitable_on(ruling.date)) { return :forfeiture_too_large }
+  none
+}
+
+fn Account.problem_with_restoration(self, restoration: Restoration) -> Problem? {
+  Restoration { incident, petition, date, days } = restoration
+  hearing = @history.first_where(event => event.is_ruling_on(incident))
+    else return :incident_not_heard(incident)
+  if date <= hearing.date() { return :petition_not_after_hearing(hearing.date()) }
+  if @history.any(event => event.grants(incident, petition)) {
+    return :petition_already_granted(petition)
+  }
+
+  restorable = @restorable(incident)
+  if days > restorable { return :restoration_too_large(incident, restorable) }
+  none
+}
+
+internal fn Account.add(edit self, event: Event) {
+  proved require @allows(event)
+  claim @history == old @history + [event]
+  claim @sentence == old @sentence and @vesting_months == old @vesting_months
+  claim @revisions == old @revisions
+  claim @originals() == (old self).originals() + [event]
+
+  // A new hearing is within the sentence, even if it takes nothing.
+  claim if event is :ruling(ruling) { @sentence.start <= ruling.date <= @sentence.end }
+
+  // A forfeiture takes no more than is vested on the hearing date.
+  claim if event is :ruling(ruling) {
+    days_forfeited(event) <= vested_credit(old @history, ruling.date, @vesting_months)
+  }
+
+  @earned += event.earned()
+  @forfeited += event.forfeited()
+  @restored += event.restored()
+  if event is :accrual(accrual) and accrual.month > @latest_month { @latest_month = accrual.month }
+  @history.push(event)
+}
