@@ -28,7 +28,7 @@ fn broken_rule(problem: Problem) -> Text {
       most = reports.days(earnable)
       "{month} can earn at most {most}, or the release date would be before it began"
     }
-    :hearing_outside_sentence(date) => "{date} is outside the sentence"
+    :new_hearing_outside_sentence(date) => "{date} is outside the sentence"
     :incident_already_heard(incident) => "incident {incident} has already been heard"
     :forfeiture_too_large => "a forfeiture can't exceed the days ordered or the vested credit"
     :incident_not_heard(incident) => "incident {incident} has had no hearing"
@@ -53,7 +53,7 @@ fn broken_rule(problem: Problem) -> Text {
       most = reports.days(highest)
       "incident {incident} can't go above {most}, or vested credit would be overdrawn"
     }
-    :hearing_left_out(incident, date) => {
+    :forfeiture_outside_sentence(incident, date) => {
       "the hearing of incident {incident} on {date} is outside the sentence"
     }
   }

@@ -3,7 +3,7 @@ import ./samples { accrual, date, dismissal, forfeiture, id, month, restoration,
 fn account_with(history: [Event], vesting_months: VestingMonths = 3) -> Account {
   var account = Account(ten_years(), vesting_months)
   for event in history {
-    expect account.problem_with(event) is none
+    expect account.problem_adding(event) is none
     account.add(event)
   }
 
@@ -34,31 +34,31 @@ test "the whole balance comes off the release date" {
 
 test "a month is credited once, even if it earned nothing" {
   account = account_with([accrual("2020-02", each(0, 4))])
-  expect account.problem_with(accrual("2020-02", 4)) == :month_already_posted(month("2020-02"))
+  expect account.problem_adding(accrual("2020-02", 4)) == :month_already_posted(month("2020-02"))
 }
 
 test "only the months of the sentence earn credit" {
   account = account_with([accrual("2020-01", 2), accrual("2030-01", 2)])
   outside = each("2019-12", "2030-02")
-  expect account.problem_with(accrual(outside, 4)) == :month_outside_sentence(month(outside))
+  expect account.problem_adding(accrual(outside, 4)) == :month_outside_sentence(month(outside))
 }
 
 test "credit can't move the release to before the sentence began" {
   account = account_with([accrual("2020-01", 3653)])
   expect account.release_date() == date("2020-01-15")
-  expect account.problem_with(accrual("2020-02", 1)) == :credit_exceeds_sentence
+  expect account.problem_adding(accrual("2020-02", 1)) == :credit_exceeds_sentence
 }
 
 test "a forfeiture may take all of the vested credit, and none of the rest" {
   account = account_with([accrual("2020-10", 4), accrual("2020-11", 5)])
-  expect account.problem_with(forfeiture("I-1", "2021-01-31", 1)) == :forfeiture_too_large
-  expect account.problem_with(forfeiture("I-1", "2021-02-01", 4)) is none
-  expect account.problem_with(forfeiture("I-1", "2021-02-01", 5)) == :forfeiture_too_large
+  expect account.problem_adding(forfeiture("I-1", "2021-01-31", 1)) == :forfeiture_too_large
+  expect account.problem_adding(forfeiture("I-1", "2021-02-01", 4)) is none
+  expect account.problem_adding(forfeiture("I-1", "2021-02-01", 5)) == :forfeiture_too_large
 }
 
 test "a forfeiture takes no more than was ordered" {
   account = account_with([accrual("2020-10", 200)])
-  expect account.problem_with(forfeiture("I-1", "2022-01-01", 101)) == :forfeiture_too_large
+  expect account.problem_adding(forfeiture("I-1", "2022-01-01", 101)) == :forfeiture_too_large
 }
 
 test "no day is forfeited twice, whichever hearing is entered first" {
@@ -75,7 +75,7 @@ test "a hearing that's entered late can't take what vested after it" {
 
 test "an incident is heard once" {
   account = account_with([each(dismissal("I-1", "2021-01-01"), forfeiture("I-1", "2021-01-01", 0))])
-  expect account.problem_with(
+  expect account.problem_adding(
     each(dismissal("I-1", "2021-02-01"), forfeiture("i-1", "2021-02-01", 0))
   ) == :incident_already_heard(id("I-1"))
 }
@@ -83,7 +83,8 @@ test "an incident is heard once" {
 test "a hearing is held during the sentence" {
   account = account_with([dismissal("I-1", "2020-01-15"), dismissal("I-2", "2030-01-15")])
   outside = each("2020-01-14", "2030-01-16")
-  expect account.problem_with(dismissal("I-3", outside)) == :hearing_outside_sentence(date(outside))
+  expect account.problem_adding(dismissal("I-3", outside))
+    == :new_hearing_outside_sentence(date(outside))
 }
 
 // I-1 forfeited 5 days, of which 2 were restored. I-2 forfeited 4, and I-3 was dismissed.
@@ -100,27 +101,27 @@ fn punished_account() -> Account {
 test "petitions restore no more than their own incident forfeited" {
   account = punished_account()
   expect account.balance() == 2
-  expect account.problem_with(restoration("I-1", "P-2", "2021-07-10", 3)) is none
-  expect account.problem_with(restoration("I-1", "P-2", each("2021-05-10", "2021-07-10"), 4))
+  expect account.problem_adding(restoration("I-1", "P-2", "2021-07-10", 3)) is none
+  expect account.problem_adding(restoration("I-1", "P-2", each("2021-05-10", "2021-07-10"), 4))
     == :restoration_too_large(id("I-1"), 3)
-  expect account.problem_with(restoration("I-3", "P-2", "2021-07-10", 1))
+  expect account.problem_adding(restoration("I-3", "P-2", "2021-07-10", 1))
     == :restoration_too_large(id("I-3"), 0)
 }
 
 test "a petition follows its hearing" {
   account = punished_account()
-  expect account.problem_with(restoration("I-4", "P-2", "2021-07-10", 1))
+  expect account.problem_adding(restoration("I-4", "P-2", "2021-07-10", 1))
     == :incident_not_heard(id("I-4"))
-  expect account.problem_with(restoration("I-2", "P-2", each("2021-02-09", "2021-02-10"), 1))
+  expect account.problem_adding(restoration("I-2", "P-2", each("2021-02-09", "2021-02-10"), 1))
     == :petition_not_after_hearing(date("2021-02-10"))
-  expect account.problem_with(restoration("I-2", "P-2", "2021-02-11", 1)) is none
+  expect account.problem_adding(restoration("I-2", "P-2", "2021-02-11", 1)) is none
 }
 
 test "a petition is granted once for each incident" {
   account = punished_account()
-  expect account.problem_with(restoration("I-1", "P-1", "2021-07-10", 1))
+  expect account.problem_adding(restoration("I-1", "P-1", "2021-07-10", 1))
     == :petition_already_granted(id("P-1"))
-  expect account.problem_with(restoration("I-2", "P-1", "2021-07-10", 1)) is none
+  expect account.problem_adding(restoration("I-2", "P-1", "2021-07-10", 1)) is none
 }
 
 test "restored credit is vested from the day of the petition" {

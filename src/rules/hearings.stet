@@ -22,7 +22,7 @@ pub fn open(ledger: Ledger, prisoner: Id, incident: Id, date: Date) -> Hearing f
   }
 
   account = ledger.account(prisoner) else fail Refusal.not_enrolled(prisoner)
-  if account.problem_with_hearing(incident, date) is some(problem) {
+  if account.problem_opening_hearing(incident, date) is some(problem) {
     fail Refusal.against_rules(prisoner, problem)
   }
 

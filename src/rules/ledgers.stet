@@ -210,7 +210,7 @@ pub fn Ledger.refusal(self, entry: Entry) -> Refusal? {
     :petition(prisoner, restoration) => return @event_refusal(prisoner, :restoration(restoration))
     :correction(prisoner, correction) => {
       account = @accounts.get(prisoner) else return :not_enrolled(prisoner)
-      return :against_rules(prisoner, try account.problem_with_correction(correction))
+      return :against_rules(prisoner, try account.problem_correcting(correction))
     }
   }
 
@@ -293,7 +293,7 @@ fn Ledger.event_refusal(self, prisoner: Id, event: Event) -> Refusal? {
   claim (result is none) == can_add(@accounts, prisoner, event)
 
   account = @accounts.get(prisoner) else return :not_enrolled(prisoner)
-  :against_rules(prisoner, try account.problem_with(event))
+  :against_rules(prisoner, try account.problem_adding(event))
 }
 
 pub fn Ledger.apply(edit self, entry: Entry) {

@@ -1,17 +1,17 @@
 // The rules for adding a month, a hearing or a petition to an account's history.
 part of accounts
 
-pub fn Account.problem_with(self, event: Event) -> Problem? {
+pub fn Account.problem_adding(self, event: Event) -> Problem? {
   claim (result is none) == @allows(event)
 
   match event {
-    :accrual(accrual) => @problem_with_accrual(accrual)
-    :ruling(ruling) => @problem_with_ruling(ruling)
-    :restoration(restoration) => @problem_with_restoration(restoration)
+    :accrual(accrual) => @problem_adding_month(accrual)
+    :ruling(ruling) => @problem_adding_hearing(ruling)
+    :restoration(restoration) => @problem_adding_petition(restoration)
   }
 }
 
-fn Account.problem_with_accrual(self, accrual: Accrual) -> Problem? {
+fn Account.problem_adding_month(self, accrual: Accrual) -> Problem? {
   month = accrual.month
 
   // A repeat is still called one after a corrected sentence has left its month outside.
@@ -29,23 +29,23 @@ fn Account.has_posted(self, month: YearMonth) -> Bool {
   month <= @latest_month and @history.any(event => event.is_accrual_for(month))
 }
 
-internal fn Account.problem_with_hearing(self, incident: Id, date: Date) -> Problem? {
+internal fn Account.problem_opening_hearing(self, incident: Id, date: Date) -> Problem? {
   heard_on = @history.first_where(event => event.is_ruling_on(incident))?.date()
 
   // It's still been heard after a corrected sentence has left its date outside.
-  if not @sentence.covers(date) and heard_on != date { return :hearing_outside_sentence(date) }
+  if not @sentence.covers(date) and heard_on != date { return :new_hearing_outside_sentence(date) }
   if heard_on is not none { return :incident_already_heard(incident) }
   none
 }
 
-fn Account.problem_with_ruling(self, ruling: Ruling) -> Problem? {
-  if @problem_with_hearing(ruling.incident, ruling.date) is some(problem) { return problem }
+fn Account.problem_adding_hearing(self, ruling: Ruling) -> Problem? {
+  if @problem_opening_hearing(ruling.incident, ruling.date) is some(problem) { return problem }
   :imposed(ordered, forfeited) = ruling.outcome else return none
   if forfeited > min(ordered, @forfeitable_on(ruling.date)) { return :forfeiture_too_large }
   none
 }
 
-fn Account.problem_with_restoration(self, restoration: Restoration) -> Problem? {
+fn Account.problem_adding_petition(self, restoration: Restoration) -> Problem? {
   Restoration { incident, petition, date, days } = restoration
   hearing = @history.first_where(event => event.is_ruling_on(incident))
     else return :incident_not_heard(incident)

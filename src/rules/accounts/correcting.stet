@@ -1,7 +1,7 @@
 // The rules for correcting a figure that an account already has.
 part of accounts
 
-pub fn Account.problem_with_correction(self, correction: Correction) -> Problem? {
+pub fn Account.problem_correcting(self, correction: Correction) -> Problem? {
   claim (result is none) == @allows_correction(correction)
 
   // Nobody is kept to a wrong sentence by entries that neither give nor take a day.
@@ -15,14 +15,14 @@ pub fn Account.problem_with_correction(self, correction: Correction) -> Problem?
   }
 
   match correction.figure {
-    :month(month, days) => @problem_with_month(month, days)
-    :petition(incident, petition, days) => @problem_with_petition(incident, petition, days)
-    :hearing(incident, days) => @problem_with_forfeiture(incident, days)
-    :sentence(sentence) => @problem_with_sentence(sentence)
+    :month(month, days) => @problem_correcting_month(month, days)
+    :petition(incident, petition, days) => @problem_correcting_petition(incident, petition, days)
+    :hearing(incident, days) => @problem_correcting_hearing(incident, days)
+    :sentence(sentence) => @problem_correcting_sentence(sentence)
   }
 }
 
-fn Account.problem_with_month(self, month: YearMonth, days: Days) -> Problem? {
+fn Account.problem_correcting_month(self, month: YearMonth, days: Days) -> Problem? {
   claim (result is none) == @allows_days(:month(month, days))
 
   // The figure that a refusal names is the lowest that overdraws nothing.
@@ -43,7 +43,7 @@ fn Account.problem_with_month(self, month: YearMonth, days: Days) -> Problem? {
   none
 }
 
-fn Account.problem_with_petition(self, incident: Id, petition: Id, days: Days) -> Problem? {
+fn Account.problem_correcting_petition(self, incident: Id, petition: Id, days: Days) -> Problem? {
   claim (result is none) == @allows_days(:petition(incident, petition, days))
   claim if result is some(:petition_too_low(_, lowest)) {
     every other: Days {
@@ -64,7 +64,7 @@ fn Account.problem_with_petition(self, incident: Id, petition: Id, days: Days) -
   none
 }
 
-fn Account.problem_with_forfeiture(self, incident: Id, days: Days) -> Problem? {
+fn Account.problem_correcting_hearing(self, incident: Id, days: Days) -> Problem? {
   claim (result is none) == @allows_days(:hearing(incident, days))
 
   // The limits that a refusal names are what petitions restored, and the most that overdraws
@@ -88,13 +88,16 @@ fn Account.problem_with_forfeiture(self, incident: Id, days: Days) -> Problem? {
     return if days < lowest { :hearing_too_low(incident, lowest) } else { none }
   }
 
-  if not @sentence.covers(ruling.date) { return :hearing_left_out(incident, ruling.date) }
+  if not @sentence.covers(ruling.date) {
+    return :forfeiture_outside_sentence(incident, ruling.date)
+  }
+
   highest = forfeited + @forfeitable_on(ruling.date)
   if days > highest { return :hearing_too_high(incident, highest) }
   none
 }
 
-fn Account.problem_with_sentence(self, sentence: Sentence) -> Problem? {
+fn Account.problem_correcting_sentence(self, sentence: Sentence) -> Problem? {
   if sentence == @sentence { return :nothing_changed }
   for event in @history.sorted_by(event => event.sort_key()) {
     match event {
@@ -102,7 +105,7 @@ fn Account.problem_with_sentence(self, sentence: Sentence) -> Problem? {
         return :month_outside_sentence(month)
       }
       :ruling(ruling) if ruling.forfeited() > 0 and not sentence.covers(ruling.date) => {
-        return :hearing_left_out(ruling.incident, ruling.date)
+        return :forfeiture_outside_sentence(ruling.incident, ruling.date)
       }
       else => {}
     }

@@ -45,22 +45,31 @@ spec fn Account.allows_days(self, figure: Figure) -> Bool {
   }
 }
 
-// Whether `right` may take the place of `wrong`, which differs from it only in its days.
+// Whether `right` may take the place of `wrong`, which differs from it only in its days. A figure
+// has one rule for being raised and one for being lowered, and a correction has to do one or the
+// other.
 spec fn Account.allows_instead(self, wrong: Event, right: Event) -> Bool {
-  match (wrong, right) {
-    (:accrual(was), :accrual(now)) if now.days > was.days => {
-      @sentence.covers_month(now.month) and @earned - was.days + now.days <= @sentence.days()
+  match wrong {
+    :accrual(was) => {
+      more = days_earned(right) - was.days
+      may_raise = @sentence.covers_month(was.month) and @earned + more <= @sentence.days()
+      may_lower = @is_never_overdrawn_with(wrong, right)
+      (more > 0 and may_raise) or (more < 0 and may_lower)
     }
-    (:restoration(was), :restoration(now)) if now.days > was.days => {
-      restored_against(@history, now.incident) - was.days + now.days
-        <= forfeited_by(@history, now.incident)
+    :ruling(was) => {
+      more = days_forfeited(right) - days_forfeited(wrong)
+      may_raise = @sentence.covers(was.date) and @is_never_overdrawn_with(wrong, right)
+      may_lower =
+        restored_against(@history, was.incident) <= forfeited_by(@history, was.incident) + more
+      (more > 0 and may_raise) or (more < 0 and may_lower)
     }
-    (:ruling(was), :ruling(_)) if days_forfeited(right) < days_forfeited(wrong) => {
-      restored_against(@history, was.incident)
-        <= forfeited_by(@history, was.incident) - days_forfeited(wrong) + days_forfeited(right)
+    :restoration(was) => {
+      more = days_restored(right) - was.days
+      may_raise =
+        restored_against(@history, was.incident) + more <= forfeited_by(@history, was.incident)
+      may_lower = @is_never_overdrawn_with(wrong, right)
+      (more > 0 and may_raise) or (more < 0 and may_lower)
     }
-    (:ruling(was), :ruling(_)) if not @sentence.covers(was.date) => false
-    else => right != wrong and @is_never_overdrawn_with(wrong, right)
   }
 }
 
@@ -71,12 +80,14 @@ spec fn Account.is_never_overdrawn_with(self, wrong: Event, right: Event) -> Boo
   }
 }
 
+// Whether vested credit would never be overdrawn if this figure stood.
 spec fn Account.stays_covered(self, figure: Figure) -> Bool {
   every event in @history {
     if is_subject(event, figure) { @is_never_overdrawn_with(event, corrected(event, figure)) }
   }
 }
 
+// The history with each event's figure as it was first recorded.
 internal spec fn Account.originals(self) -> [Event] {
   @history.map(event => uncorrected(event, @revisions))
 }
