@@ -12,7 +12,9 @@ import unix { Process }
 import rules/events { VestingMonths }
 import rules/ledgers { Entry, Ledger }
 import server/wal
+import ./paths { log_name }
 import ./records { Record }
+import ./turns { take_turn }
 
 // Nothing reaches the log but through `append`, nor that but through the two functions that check.
 claim never uses wal.write except [append]
@@ -24,7 +26,6 @@ claim never uses wal.open_existing except [recover]
 // Every command waits in the same way, so none can go ahead of a change that's waiting.
 claim never uses io.lock except [take_turn]
 
-const log_name = "credit"
 const new_ledger_bytes = 35  // the log's first line, and the header
 const others_may_write = 0o022
 
@@ -83,8 +84,7 @@ fn sync_and_read(folder: Path) -> Ledger {
   _turn = take_turn(folder, shared: true)
 
   // A command that was killed may have left an entry unsynced, and what's shown has to last.
-  io.sync("{folder}/{log_name}.0")
-  io.sync("{folder}/{log_name}.1")
+  for file in paths.log_files(folder) { io.sync(file) }
 
   var ledger: Ledger? = none
   wal.read(folder, log_name, stored => records.replay(edit ledger, stored))
@@ -134,26 +134,6 @@ spec fn is_replayable(record: Record) -> Bool {
   recover.calls.size == 1 and any recover returned opened { records.may_follow(opened.1, record) }
 }
 
-// A turn is a lock on the folder, and histories that overlap would keep a change from ever getting
-// it. So a command first takes a lock on one of the log's files, and holds that while it waits.
-// That file is in every ledger, and a history needs no room and no right to write to lock it.
-fn take_turn(folder: Path, shared: Bool = false) -> io.Lock {
-  _place = take_place(folder, shared)
-  io.lock("{folder}/", shared: shared)
-}
-
-// It only sets the order, so a command can do without it, as `init` does in a new folder.
-fn take_place(folder: Path, shared: Bool) -> io.File? {
-  path: Path = "{folder}/{log_name}.1"
-  {
-    file = if shared { io.open(path) } else { io.open_to_write(path, create: false) }
-    file.lock(shared: shared)
-    some(file)
-  } catch io.Error(_) {
-    none
-  }
-}
-
 // The log's files are private, but whoever can write to their folder can remove or replace them. A
 // folder that was already there may have other uses, so it's refused and not changed.
 fn check_is_private(folder: Path) {
@@ -173,8 +153,8 @@ fn check_log_exists(folder: Path) {
 // log holds a record or has noted its end, a missing file was lost. `has_log_files` is asked last,
 // so that an `init` that's under way can't look like a loss.
 fn check_no_file_is_lost(folder: Path) {
-  was_begun = has_end_note(folder) or [0, 1].any(number => {
-    io.stat("{folder}/{log_name}.{number}") is some(file) and file.size >= new_ledger_bytes
+  was_begun = has_end_note(folder) or paths.log_files(folder).any(path => {
+    io.stat(path) is some(file) and file.size >= new_ledger_bytes
   })
 
   if was_begun and not has_log_files(folder) { fail Failure.file_lost }
@@ -215,17 +195,15 @@ fn is_whole(note: [u8]) -> Bool {
 
 // It's empty if it's missing, and none if it can't be read.
 fn read_end_note(folder: Path) -> List<u8>? {
-  io.read("{folder}/{log_name}.end") catch e {
+  io.read(paths.end_note(folder)) catch e {
     if e.reason is not :missing { return none }
     []
   }
 }
 
-fn has_end_note(folder: Path) -> Bool { io.exists("{folder}/{log_name}.end") }
+fn has_end_note(folder: Path) -> Bool { io.exists(paths.end_note(folder)) }
 
-fn has_log_files(folder: Path) -> Bool {
-  io.exists("{folder}/{log_name}.0") and io.exists("{folder}/{log_name}.1")
-}
+fn has_log_files(folder: Path) -> Bool { paths.log_files(folder).all(path => io.exists(path)) }
 
 // Opens the log for writing, which drops any record that a crash left unfinished.
 fn recover(folder: Path) -> (wal.Writer, Ledger?) {
@@ -288,14 +266,14 @@ fn settle_end_note(folder: Path, earlier: List<u8>?) {
 // Returns false if a power cut could bring back the earlier note. One that's only lost brings the
 // warning.
 fn sync_end_note(folder: Path) -> Bool {
-  io.sync("{folder}/{log_name}.end") catch io.Error(_) { return false }
+  io.sync(paths.end_note(folder)) catch io.Error(_) { return false }
   io.sync(folder) catch io.Error(_) {}
   true
 }
 
 // An empty note is better than none, since it still shows that the ledger was begun.
 fn discard_end_note(folder: Path) {
-  note: Path = "{folder}/{log_name}.end"
+  note = paths.end_note(folder)
   {
     io.open_to_write(note, create: false).resize(0)
     io.sync(note)
