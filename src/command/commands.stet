@@ -69,7 +69,7 @@ fn report(exit: Exit, message: Str) -> u8 {
 // Returns what to print.
 fn perform(given: Options) -> Text {
   // What's logged is what the officer asked for, and it has already happened.
-  claim before store.append(_, written) {
+  claim before store.append(_, _, written) {
     match written {
       :header(months) => given.command is :init(init) and months == init.vesting_months
       :entry(entry) => is_asked_for(entry, given.command) and has_happened(entry)
@@ -185,7 +185,7 @@ fn read_roster(path: Path?) -> Text {
 
 fn hear(folder: Path, prisoner: Id, incident: Id, date: Date, decision: Decision) -> Text {
   // What's logged is the outcome of this hearing, which was opened on the ledger as recovered.
-  claim before store.append(_, written) {
+  claim before store.append(_, _, written) {
     any store.recover returned opened {
       written is :entry(entry)
         and opened.1 is some(ledger)

@@ -2,7 +2,6 @@
 // never compacted, and each command rebuilds the ledger from it.
 pub module
 
-import crc
 import error
 import file_details
 import io
@@ -12,6 +11,7 @@ import unix { Process }
 import rules/events { VestingMonths }
 import rules/ledgers { Entry, Ledger }
 import server/wal
+import ./end_notes
 import ./paths { log_name }
 import ./records { Record }
 import ./turns { take_turn }
@@ -44,7 +44,7 @@ pub type Failure =
 pub data Recorded { entry: Entry, ledger: Ledger }
 
 pub fn create(folder: Path, vesting_months: VestingMonths) {
-  claim before append(_, written) { is_replayable(written) }
+  claim before append(_, _, written) { is_replayable(written) }
   claim if succeeds { append(record: :header(vesting_months)) returned _ }
 
   // It's refused as already done only if the ledger has this vesting period.
@@ -64,9 +64,7 @@ pub fn create(folder: Path, vesting_months: VestingMonths) {
     fail Failure.ledger_exists
   }
 
-  earlier_note = read_end_note(folder)
-  append(log, :header(vesting_months))
-  settle_end_note(folder, earlier_note)
+  append(folder, log, :header(vesting_months))
 }
 
 pub fn read(folder: Path) -> Ledger {
@@ -88,7 +86,7 @@ fn sync_and_read(folder: Path) -> Ledger {
 
   var ledger: Ledger? = none
   wal.read(folder, log_name, stored => records.replay(edit ledger, stored))
-  if ledger is none { check_not_emptied(folder) } else { warn_unless_closed(folder) }
+  if ledger is none { check_not_emptied(folder) } else { end_notes.warn_unless_closed(folder) }
   ledger else fail Failure.no_ledger
 }
 
@@ -98,10 +96,10 @@ pub fn record<E>(folder: Path, decide: fn(Ledger) -> Entry fails E) -> Recorded 
   // The entry that's reported was logged, and a command logs no other.
   claim if succeeds { append(record: :entry(result.entry)) returned _ }
   claim wal.write.calls.size <= 1
-  claim before append(_, written) { is_replayable(written) }
+  claim before append(_, _, written) { is_replayable(written) }
 
   // Nobody is credited for a month that would then be after their release.
-  claim before append(_, written) {
+  claim before append(_, _, written) {
     any recover returned opened {
       written is :entry(entry) and opened.1 is some(ledger) and ledger.credits_only_custody(entry)
     }
@@ -122,9 +120,7 @@ pub fn record<E>(folder: Path, decide: fn(Ledger) -> Entry fails E) -> Recorded 
 
   entry = decide(ledger)
   if ledger.refusal_of_new(entry) is some(refusal) { fail ledger.explain(refusal, entry) }
-  earlier_note = read_end_note(folder)
-  append(log, :entry(entry))
-  settle_end_note(folder, earlier_note)
+  append(folder, log, :entry(entry))
   ledger.apply(entry)
   Recorded { entry, ledger }
 }
@@ -153,7 +149,7 @@ fn check_log_exists(folder: Path) {
 // log holds a record or has noted its end, a missing file was lost. `has_log_files` is asked last,
 // so that an `init` that's under way can't look like a loss.
 fn check_no_file_is_lost(folder: Path) {
-  was_begun = has_end_note(folder) or paths.log_files(folder).any(path => {
+  was_begun = end_notes.exists(folder) or paths.log_files(folder).any(path => {
     io.stat(path) is some(file) and file.size >= new_ledger_bytes
   })
 
@@ -163,7 +159,7 @@ fn check_no_file_is_lost(folder: Path) {
 // A log with no records is taken for a new one, whatever its note says, and opening it for writing
 // removes the note. So this only reads it, and leaves other damage for the opening to describe.
 fn check_not_emptied(folder: Path) {
-  if not has_end_note(folder) { return }
+  if not end_notes.exists(folder) { return }
   var is_empty = true
   wal.read(folder, log_name, _ => {
     is_empty = false
@@ -174,34 +170,6 @@ fn check_not_emptied(folder: Path) {
 
   if is_empty { fail Failure.emptied }
 }
-
-// Without a whole note, the log can't tell that it has lost its last entries. Call this during the
-// command's turn, or a note that another command is still writing will look like a crash.
-fn warn_unless_closed(folder: Path) {
-  // A note that can't be read vouches for nothing.
-  if read_end_note(folder) is some(note) and is_whole(note) { return }
-  Log.line(
-    "conduct: warning: this ledger wasn't closed cleanly. If it's a copy, it may lack the latest entries"
-  )
-}
-
-// A note is a line between two newlines, which begins with a checksum of the rest. The log ignores
-// any other, such as one that a failed write left half old and half new.
-fn is_whole(note: [u8]) -> Bool {
-  line = note.strip_prefix("\n")?.cut('\n').0 else return false
-  (checksum, some(rest)) = line.cut(' ') else return false
-  note.ends_with("\n") and checksum.parse_digits(10) == Int(crc.crc32c(0, rest))
-}
-
-// It's empty if it's missing, and none if it can't be read.
-fn read_end_note(folder: Path) -> List<u8>? {
-  io.read(paths.end_note(folder)) catch e {
-    if e.reason is not :missing { return none }
-    []
-  }
-}
-
-fn has_end_note(folder: Path) -> Bool { io.exists(paths.end_note(folder)) }
 
 fn has_log_files(folder: Path) -> Bool { paths.log_files(folder).all(path => io.exists(path)) }
 
@@ -216,7 +184,7 @@ fn recover(folder: Path) -> (wal.Writer, Ledger?) {
   var ledger: Ledger? = none
   var log = wal.open_existing(folder, log_name, stored => records.replay(edit ledger, stored))
   log.disable_checkpoints()
-  if ledger is not none { warn_unless_closed(folder) }
+  if ledger is not none { end_notes.warn_unless_closed(folder) }
 
   // After a crash, opening copies the log to be sure of it. It opens even if there's no room to.
   with wal.Wal = edit log {
@@ -226,9 +194,10 @@ fn recover(folder: Path) -> (wal.Writer, Ledger?) {
   (log, ledger)
 }
 
-// Syncs the record and closes the log. A BlockingLog would be simpler, but only a Writer notes its
-// length as it closes, which is how a log that has lost its last entries is noticed.
-fn append(take log: wal.Writer, record: Record) {
+// Syncs the record, closes the log, and sees that credit.end isn't left out of date. A BlockingLog
+// would be simpler, but only a Writer notes its length as it closes, which is how a log that has
+// lost its last entries is noticed.
+fn append(folder: Path, take log: wal.Writer, record: Record) {
   claim before wal.write(stored) {
     last records.encode(record) returned encoded and stored == encoded
   }
@@ -237,6 +206,7 @@ fn append(take log: wal.Writer, record: Record) {
     last wal.write returned number and wal.wait_synced(n: number) returned true
   }
 
+  earlier_note = end_notes.read(folder)
   with wal.Wal = take log {
     tasks.cancel_when(
       () => {
@@ -246,38 +216,6 @@ fn append(take log: wal.Writer, record: Record) {
       () => wal.run_writer(dump: _ => false, can_replay: _ => false),
     )
   }
-}
 
-// The log doesn't sync its note, or say if it failed to write it. The earlier note would vouch for
-// a copy that lacks the new record, so it has to go. The record is safe by now, so a failure here
-// isn't the command's.
-fn settle_end_note(folder: Path, earlier: List<u8>?) {
-  if earlier is some(was) and read_end_note(folder) is some(now) and now != was {
-    if sync_end_note(folder) { return }
-  }
-
-  discard_end_note(folder) catch io.Error(_) {
-    Log.line(
-      "conduct: warning: the disk wouldn't update credit.end, so a copy can't be checked for lost entries until another change is recorded"
-    )
-  }
-}
-
-// Returns false if a power cut could bring back the earlier note. One that's only lost brings the
-// warning.
-fn sync_end_note(folder: Path) -> Bool {
-  io.sync(paths.end_note(folder)) catch io.Error(_) { return false }
-  io.sync(folder) catch io.Error(_) {}
-  true
-}
-
-// An empty note is better than none, since it still shows that the ledger was begun.
-fn discard_end_note(folder: Path) {
-  note = paths.end_note(folder)
-  {
-    io.open_to_write(note, create: false).resize(0)
-    io.sync(note)
-  } catch io.Error(_) {
-    io.remove(note)
-  }
+  end_notes.settle(folder, earlier_note)
 }

@@ -219,7 +219,7 @@ test "a month that an older version logged after the release date stays" {
   late = Entry.posting(month("2029-12"), Map.of_pairs([(prisoner(), 100)]))
   expect record("ledger", _ => late) fails Refusal.against_rules(_, :month_after_release(_, 45))
   (log, _) = recover("ledger")
-  append(log, :entry(late))
+  append("ledger", log, :entry(late))
 
   expect read("ledger").account(prisoner())?.balance() == 100
   earlier = Entry.posting(month("2020-02"), Map.of_pairs([(prisoner(), 4)]))
@@ -230,7 +230,7 @@ test "a log whose checksums are right is still refused if a record doesn't belon
   create("ledger", 3)
   _ = record("ledger", enrollment)
   (log, _) = recover("ledger")
-  append(log, each(Record.entry(enrollment(Ledger(3))), Record.header(0)))
+  append("ledger", log, each(Record.entry(enrollment(Ledger(3))), Record.header(0)))
 
   expect read("ledger") fails error.Error { cause: :damaged, .. }
   expect record("ledger", enrollment) fails error.Error { cause: :damaged, .. }
