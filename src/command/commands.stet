@@ -12,6 +12,7 @@ import rules/events { Outcome, PositiveDays, Restoration, Ruling, Sentence }
 import rules/hearings
 import rules/ids { Id }
 import rules/ledgers { Entry, Refusal }
+import storage/failures { Failure }
 import storage/store
 import ./messages
 import ./options { Command, Correct, Decision, Options }
@@ -46,7 +47,7 @@ pub fn run() -> u8 {
       TooEarly(e) => report(:refused, e.message)
       BadRoster(mistake) => report(:bad_input, messages.bad_roster(mistake))
       Unreadable(e) => report(:bad_input, e.message)
-      store.Failure(e) => {
+      Failure(e) => {
         is_refusal = e is :ledger_exists | :ledger_differs | :folder_not_private
         report(if is_refusal { :refused } else { :storage_error }, messages.store_failure(e))
       }

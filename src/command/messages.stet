@@ -1,7 +1,7 @@
 // Why a command didn't do what it was asked, in the officers' words.
 import rules/ledgers { Refusal }
 import rules/problems { Problem }
-import storage/store
+import storage/failures { Failure }
 import ./reports
 import ./rosters { BadRoster }
 
@@ -71,7 +71,7 @@ internal fn bad_roster(mistake: BadRoster) -> Text {
   }
 }
 
-internal fn store_failure(failure: store.Failure) -> Text {
+internal fn store_failure(failure: Failure) -> Text {
   match failure {
     :no_ledger => "that folder has no ledger. Create one with init"
     :ledger_exists => "that folder already has a ledger"

@@ -2,16 +2,14 @@
 // never compacted, and each command rebuilds the ledger from it.
 pub module
 
-import error
-import file_details
 import io
-import system
 import tasks
-import unix { Process }
 import rules/events { VestingMonths }
 import rules/ledgers { Entry, Ledger }
 import server/wal
 import ./end_notes
+import ./failures { Failure }
+import ./folders
 import ./paths { log_name }
 import ./records { Record }
 import ./turns { take_turn }
@@ -25,20 +23,6 @@ claim never uses wal.open_existing except [recover]
 
 // Every command waits in the same way, so none can go ahead of a change that's waiting.
 claim never uses io.lock except [take_turn]
-
-const new_ledger_bytes = 35  // the log's first line, and the header
-const others_may_write = 0o022
-
-pub type Failure =
-  | no_ledger
-  | ledger_exists
-  | ledger_differs  // It exists, with another vesting period.
-  | folder_not_private
-  | file_lost
-  | emptied
-  | not_repaired
-  | not_saved(system.FsError)
-  | unconfirmed  // The record was written but not synced, so it may or may not last.
 
 // An entry that's safely on disk, and the ledger that includes it.
 pub data Recorded { entry: Entry, ledger: Ledger }
@@ -55,8 +39,8 @@ pub fn create(folder: Path, vesting_months: VestingMonths) {
   io.make_private_folders(folder)
 
   // If the folder is closed to this user, the next check says why.
-  check_no_file_is_lost(folder) catch io.Error { reason: :denied, .. } {}
-  check_is_private(folder)
+  folders.check_no_file_is_lost(folder) catch io.Error { reason: :denied, .. } {}
+  folders.check_is_private(folder)
   _turn = take_turn(folder)
   (log, ledger) = recover(folder)
   if ledger is some(existing) {
@@ -68,7 +52,7 @@ pub fn create(folder: Path, vesting_months: VestingMonths) {
 }
 
 pub fn read(folder: Path) -> Ledger {
-  check_log_exists(folder)
+  folders.check_log_exists(folder)
   sync_and_read(folder) catch io.Error(_) {
     // Once a sync has failed, a later one reports success and saves nothing. Only the copy of the
     // log that recovery makes can keep those entries.
@@ -86,7 +70,12 @@ fn sync_and_read(folder: Path) -> Ledger {
 
   var ledger: Ledger? = none
   wal.read(folder, log_name, stored => records.replay(edit ledger, stored))
-  if ledger is none { check_not_emptied(folder) } else { end_notes.warn_unless_closed(folder) }
+  if ledger is none {
+    folders.check_not_emptied(folder)
+  } else {
+    end_notes.warn_unless_closed(folder)
+  }
+
   ledger else fail Failure.no_ledger
 }
 
@@ -113,7 +102,7 @@ pub fn record<E>(folder: Path, decide: fn(Ledger) -> Entry fails E) -> Recorded 
     }
   }
 
-  check_log_exists(folder)
+  folders.check_log_exists(folder)
   _turn = take_turn(folder)
   (log, recovered) = recover(folder)
   var ledger = recovered else fail Failure.no_ledger
@@ -130,49 +119,6 @@ spec fn is_replayable(record: Record) -> Bool {
   recover.calls.size == 1 and any recover returned opened { records.may_follow(opened.1, record) }
 }
 
-// The log's files are private, but whoever can write to their folder can remove or replace them. A
-// folder that was already there may have other uses, so it's refused and not changed.
-fn check_is_private(folder: Path) {
-  details = file_details.metadata(folder, follow: true) else fail io.error(folder, :missing)
-  if details.user != Process.user() or (details.mode & others_may_write) != 0 {
-    fail Failure.folder_not_private
-  }
-}
-
-// Opening a log would create one, even in a folder that was named by mistake.
-fn check_log_exists(folder: Path) {
-  check_no_file_is_lost(folder)
-  if not has_log_files(folder) { fail Failure.no_ledger }
-}
-
-// A crash in `create` can leave just one of the log's files, which is no ledger yet. But once the
-// log holds a record or has noted its end, a missing file was lost. `has_log_files` is asked last,
-// so that an `init` that's under way can't look like a loss.
-fn check_no_file_is_lost(folder: Path) {
-  was_begun = end_notes.exists(folder) or paths.log_files(folder).any(path => {
-    io.stat(path) is some(file) and file.size >= new_ledger_bytes
-  })
-
-  if was_begun and not has_log_files(folder) { fail Failure.file_lost }
-}
-
-// A log with no records is taken for a new one, whatever its note says, and opening it for writing
-// removes the note. So this only reads it, and leaves other damage for the opening to describe.
-fn check_not_emptied(folder: Path) {
-  if not end_notes.exists(folder) { return }
-  var is_empty = true
-  wal.read(folder, log_name, _ => {
-    is_empty = false
-    true
-  }) catch error.Error { cause: :damaged, .. } {
-    return
-  }
-
-  if is_empty { fail Failure.emptied }
-}
-
-fn has_log_files(folder: Path) -> Bool { paths.log_files(folder).all(path => io.exists(path)) }
-
 // Opens the log for writing, which drops any record that a crash left unfinished.
 fn recover(folder: Path) -> (wal.Writer, Ledger?) {
   // Whatever an officer is told of this ledger, even that an entry is already there, will last.
@@ -180,7 +126,7 @@ fn recover(folder: Path) -> (wal.Writer, Ledger?) {
     last wal.last_seq returned number and wal.wait_synced(n: number) returned true
   }
 
-  check_not_emptied(folder)
+  folders.check_not_emptied(folder)
   var ledger: Ledger? = none
   var log = wal.open_existing(folder, log_name, stored => records.replay(edit ledger, stored))
   log.disable_checkpoints()

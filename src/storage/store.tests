@@ -1,6 +1,7 @@
 import error
+import file_details
 import system { FakeDisk }
-import unix { FakeProcess }
+import unix { FakeProcess, Process }
 import rules/ids { Id }
 import rules/ledgers { Refusal }
 import rules/samples { id, month, ten_years }
