@@ -8,7 +8,7 @@ import system
 import time { Date, YearMonth }
 import zone
 import rules/corrections { Correction, Figure }
-import rules/events { Outcome, PositiveDays, Restoration, Ruling, Sentence }
+import rules/events { Hearing, Outcome, PositiveDays, Restoration, Sentence }
 import rules/hearings
 import rules/ids { Id }
 import rules/ledgers { Entry, Refusal }
@@ -123,11 +123,11 @@ spec fn is_asked_for(entry: Entry, command: Command) -> Bool {
     (:posting(posted, earned), :post(month, _)) => {
       posted == month and any rosters.parse returned roster { identical(earned, roster) }
     }
-    (:hearing(accused, ruling), :hearing(prisoner, incident, date, decision)) => {
-      ordered = if ruling.outcome is :imposed(days, _) { some(days) } else { none }
+    (:hearing(accused, hearing), :hearing(prisoner, incident, date, decision)) => {
+      ordered = if hearing.outcome is :imposed(days, _) { some(days) } else { none }
       accused == prisoner
-        and ruling.incident == incident
-        and ruling.date == date
+        and hearing.incident == incident
+        and hearing.date == date
         and ordered == days_ordered(decision)
     }
     (:petition(petitioner, restoration), :restore(prisoner, incident, date, grant)) => {
@@ -156,7 +156,7 @@ spec fn has_happened(entry: Entry) -> Bool {
   match entry {
     :enrollment(_, _) => true
     :posting(month, _) => any today returned now { month.last_day() < now }
-    :hearing(_, ruling) => any today returned now { ruling.date <= now }
+    :hearing(_, hearing) => any today returned now { hearing.date <= now }
     :petition(_, restoration) => any today returned now { restoration.date <= now }
     :correction(_, correction) => any today returned now { correction.recorded == now }
   }
@@ -202,19 +202,19 @@ fn hear(folder: Path, prisoner: Id, incident: Id, date: Date, decision: Decision
   // It's refused as already done only if it was heard on this date, with this decision.
   claim if fails Refusal(reason) and ledgers.says_already_done(reason) {
     outcome: Outcome = if decision is :impose(days) { :imposed(days, 0) } else { :dismissed }
-    was_recorded(:hearing(prisoner, Ruling { incident, date, outcome }))
+    was_recorded(:hearing(prisoner, Hearing { incident, date, outcome }))
   }
 
   check_has_come(date)
   recorded = store.record(folder, ledger => {
-    hearing = hearings.open(ledger, prisoner, incident, date) catch reason {
-      asked = Ruling { incident, date, outcome: as_ordered(decision) }
+    open_hearing = hearings.open(ledger, prisoner, incident, date) catch reason {
+      asked = Hearing { incident, date, outcome: as_ordered(decision) }
       fail ledger.explain(reason, :hearing(prisoner, asked))
     }
 
     match decision {
-      :impose(days) => hearing.impose(days)
-      :dismiss => hearing.dismiss()
+      :impose(days) => open_hearing.impose(days)
+      :dismiss => open_hearing.dismiss()
     }
   })
 

@@ -3,7 +3,7 @@ import time { Date }
 import unicode
 import rules/accounts { Account, Standing }
 import rules/corrections { Figure, Revision }
-import rules/events { Event, Restoration, Ruling, Sentence, VestingMonths }
+import rules/events { Event, Hearing, Restoration, Sentence, VestingMonths }
 import rules/ids { Id }
 import rules/ledgers { Entry, Ledger }
 
@@ -17,7 +17,7 @@ internal fn confirmation(entry: Entry, ledger: Ledger) -> Text {
       prisoners = earned.size.with_noun("prisoner", "prisoners")
       "Posted {month}: {days(earned.values().sum())} for {prisoners}.\n"
     }
-    :hearing(prisoner, ruling) => with_effect(ruling_description(ruling), prisoner, ledger)
+    :hearing(prisoner, hearing) => with_effect(hearing_description(hearing), prisoner, ledger)
     :petition(prisoner, restoration) => {
       with_effect(restoration_description(restoration), prisoner, ledger)
     }
@@ -84,13 +84,13 @@ fn description(event: Event, vesting_months: VestingMonths) -> Text {
       some(date) => "earned in {accrual.month}, vested from {date}"
       none => "earned in {accrual.month}, vested after the year 9999"
     }
-    :ruling(ruling) => ruling_description(ruling)
+    :hearing(hearing) => hearing_description(hearing)
     :restoration(restoration) => restoration_description(restoration)
   }
 }
 
-fn ruling_description(ruling: Ruling) -> Text {
-  outcome = match ruling.outcome {
+fn hearing_description(hearing: Hearing) -> Text {
+  outcome = match hearing.outcome {
     :imposed(ordered, forfeited) if forfeited < ordered => {
       "imposed, {days(forfeited)} forfeited of {ordered.with_commas()} ordered (all that could be taken when it was recorded)"
     }
@@ -98,7 +98,7 @@ fn ruling_description(ruling: Ruling) -> Text {
     :dismissed => "dismissed"
   }
 
-  "incident {ruling.incident} {outcome}"
+  "incident {hearing.incident} {outcome}"
 }
 
 fn restoration_description(restoration: Restoration) -> Text {

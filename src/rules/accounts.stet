@@ -5,7 +5,7 @@ part accounts/adding, accounts/correcting, accounts/specs
 
 import time { Date, YearMonth }
 import ./corrections { Correction, Figure, Revision }
-import ./events { Accrual, Days, Event, Restoration, Ruling, Sentence, VestingMonths }
+import ./events { Accrual, Days, Event, Hearing, Restoration, Sentence, VestingMonths }
 import ./ids { Id }
 import ./problems { Problem }
 import ./terms {
@@ -128,12 +128,14 @@ pub fn Account.forfeitable_on(self, date: Date) -> Int {
     }
 
     invariant every seen in @history[..at] {
-      if seen is :ruling(ruling) and ruling.date > date {
-        days <= vested_credit(@history, ruling.date, @vesting_months)
+      if seen is :hearing(hearing) and hearing.date > date {
+        days <= vested_credit(@history, hearing.date, @vesting_months)
       }
     }
 
-    if event is :ruling(ruling) and ruling.date > date { days = min(days, @vested_on(ruling.date)) }
+    if event is :hearing(hearing) and hearing.date > date {
+      days = min(days, @vested_on(hearing.date))
+    }
   }
 
   prove every later: Date {

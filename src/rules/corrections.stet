@@ -2,7 +2,7 @@
 pub module
 
 import time { Date, YearMonth }
-import ./events { Accrual, Days, Event, Restoration, Ruling, Sentence }
+import ./events { Accrual, Days, Event, Hearing, Restoration, Sentence }
 import ./ids { Id }
 
 // Something that can be corrected, with its value.
@@ -23,7 +23,9 @@ pub fn Figure.is_of(self, event: Event) -> Bool {
     :month(month, _) => event.is_accrual_for(month)
     :petition(incident, petition, _) => event.grants(incident, petition)
     :hearing(incident, _) => {
-      event is :ruling(ruling) and ruling.incident == incident and ruling.outcome is not :dismissed
+      event is :hearing(hearing)
+        and hearing.incident == incident
+        and hearing.outcome is not :dismissed
     }
     :sentence(_) => false
   }
@@ -36,9 +38,9 @@ pub fn Figure.put_in(self, event: Event) -> Event {
     (:petition(_, _, days), :restoration(restoration)) if @is_of(event) => {
       :restoration(Restoration { ..restoration, days })
     }
-    (:hearing(_, days), :ruling(ruling))
-        if @is_of(event) and ruling.outcome is :imposed(ordered, _) => {
-      :ruling(Ruling { ..ruling, outcome: :imposed(ordered, days) })
+    (:hearing(_, days), :hearing(hearing))
+        if @is_of(event) and hearing.outcome is :imposed(ordered, _) => {
+      :hearing(Hearing { ..hearing, outcome: :imposed(ordered, days) })
     }
     else => event
   }

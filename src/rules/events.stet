@@ -35,16 +35,16 @@ pub fn Accrual.vesting_date(self, vesting_months: VestingMonths) -> Date? {
 }
 
 // A hearing is stored only together with its outcome, so it can't be half-recorded.
-pub data Ruling { incident: Id, date: Date, outcome: Outcome }
+pub data Hearing { incident: Id, date: Date, outcome: Outcome }
 
 // Only a correction can leave more days forfeited than were ordered.
 pub type Outcome = imposed(ordered: PositiveDays, forfeited: Days) | dismissed
 
-fn Ruling.ordered(self) -> PositiveDays? {
+fn Hearing.ordered(self) -> PositiveDays? {
   if @outcome is :imposed(ordered, _) { ordered } else { none }
 }
 
-pub fn Ruling.forfeited(self) -> Days {
+pub fn Hearing.forfeited(self) -> Days {
   match @outcome {
     :imposed(_, forfeited) => forfeited
     :dismissed => 0
@@ -56,26 +56,26 @@ pub data Restoration { incident: Id, petition: Id, date: Date, days: Days }
 // A restoration as it's first recorded. Only a correction can leave one at 0 days.
 pub type Grant = Restoration where it.days >= 1
 
-pub type Event = accrual(Accrual) | ruling(Ruling) | restoration(Restoration)
+pub type Event = accrual(Accrual) | hearing(Hearing) | restoration(Restoration)
 
 pub fn Event.date(self) -> Date {
   match self {
     :accrual(accrual) => accrual.month.last_day()
-    :ruling(ruling) => ruling.date
+    :hearing(hearing) => hearing.date
     :restoration(restoration) => restoration.date
   }
 }
 
 // Where it comes in a history. A hearing may take what was restored on the same day, so it's listed
 // after that.
-pub fn Event.sort_key(self) -> (Date, Bool) { (@date(), self is :ruling(_)) }
+pub fn Event.sort_key(self) -> (Date, Bool) { (@date(), self is :hearing(_)) }
 
 pub fn Event.earned(self) -> Days {
   if self is :accrual(accrual) { accrual.days } else { 0 }
 }
 
 pub fn Event.forfeited(self) -> Days {
-  if self is :ruling(ruling) { ruling.forfeited() } else { 0 }
+  if self is :hearing(hearing) { hearing.forfeited() } else { 0 }
 }
 
 pub fn Event.restored(self) -> Days {
@@ -89,7 +89,7 @@ pub fn Event.change(self) -> Int { @earned() - @forfeited() + @restored() }
 pub fn Event.vested_change(self, date: Date, vesting_months: VestingMonths) -> Int {
   match self {
     :accrual(accrual) => if accrual.is_vested(date, vesting_months) { accrual.days } else { 0 }
-    :ruling(ruling) => if ruling.date <= date { -ruling.forfeited() } else { 0 }
+    :hearing(hearing) => if hearing.date <= date { -hearing.forfeited() } else { 0 }
     :restoration(restoration) => if restoration.date <= date { restoration.days } else { 0 }
   }
 }
@@ -98,7 +98,7 @@ pub fn Event.vested_change(self, date: Date, vesting_months: VestingMonths) -> I
 pub fn Event.loss_change(self, incident: Id) -> Int {
   match self {
     :accrual(_) => 0
-    :ruling(ruling) => if ruling.incident == incident { ruling.forfeited() } else { 0 }
+    :hearing(hearing) => if hearing.incident == incident { hearing.forfeited() } else { 0 }
     :restoration(restoration) => if restoration.incident == incident {
       -restoration.days
     } else {
@@ -110,7 +110,7 @@ pub fn Event.loss_change(self, incident: Id) -> Int {
 // Whether an officer gave the same values for both. They don't give the days that a hearing takes.
 pub fn Event.is_same_request(self, other: Event) -> Bool {
   match (self, other) {
-    (:ruling(a), :ruling(b)) => {
+    (:hearing(a), :hearing(b)) => {
       a.incident == b.incident and a.date == b.date and a.ordered() == b.ordered()
     }
     else => self == other
@@ -121,8 +121,8 @@ pub fn Event.is_accrual_for(self, month: YearMonth) -> Bool {
   self is :accrual(accrual) and accrual.month == month
 }
 
-pub fn Event.is_ruling_on(self, incident: Id) -> Bool {
-  self is :ruling(ruling) and ruling.incident == incident
+pub fn Event.is_hearing_on(self, incident: Id) -> Bool {
+  self is :hearing(hearing) and hearing.incident == incident
 }
 
 pub fn Event.grants(self, incident: Id, petition: Id) -> Bool {

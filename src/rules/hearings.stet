@@ -2,15 +2,20 @@
 pub module
 
 import time { Date }
-import ./events { Days, PositiveDays, Ruling }
+import ./events { Days, Hearing, PositiveDays }
 import ./ids { Id }
 import ./ledgers { Entry, Ledger, Refusal }
 
 // A case that's open against a prisoner's credit. It can't be dropped or copied, so code that opens
 // one has to call `impose` or `dismiss`, once. Neither of those can fail.
-pub unique type Hearing { prisoner: Id, incident: Id, date: Date, forfeitable: Days } must finish
+pub unique type OpenHearing {
+  prisoner: Id,
+  incident: Id,
+  date: Date,
+  forfeitable: Days,
+} must finish
 
-pub fn open(ledger: Ledger, prisoner: Id, incident: Id, date: Date) -> Hearing fails Refusal {
+pub fn open(ledger: Ledger, prisoner: Id, incident: Id, date: Date) -> OpenHearing fails Refusal {
   // The hearing holds the most that can be taken without touching unvested credit.
   claim if succeeds {
     result.prisoner == prisoner
@@ -26,29 +31,29 @@ pub fn open(ledger: Ledger, prisoner: Id, incident: Id, date: Date) -> Hearing f
     fail Refusal.against_rules(prisoner, problem)
   }
 
-  Hearing { prisoner, incident, date, forfeitable: account.forfeitable_on(date) }
+  OpenHearing { prisoner, incident, date, forfeitable: account.forfeitable_on(date) }
 }
 
 // Takes the days that were ordered, or all that may be taken if that's fewer.
-pub fn Hearing.impose(take self, ordered: PositiveDays) -> Entry {
-  claim result is :hearing(prisoner, Ruling { incident, date, outcome: :imposed(asked, taken) })
+pub fn OpenHearing.impose(take self, ordered: PositiveDays) -> Entry {
+  claim result is :hearing(prisoner, Hearing { incident, date, outcome: :imposed(asked, taken) })
     and prisoner == old @prisoner
     and incident == old @incident
     and date == old @date
     and asked == ordered
     and taken == min(ordered, old @forfeitable)
 
-  Hearing { prisoner, incident, date, forfeitable } = take self
-  :hearing(prisoner, Ruling {
+  OpenHearing { prisoner, incident, date, forfeitable } = take self
+  :hearing(prisoner, Hearing {
     incident,
     date,
     outcome: :imposed(ordered, min(ordered, forfeitable)),
   })
 }
 
-pub fn Hearing.dismiss(take self) -> Entry {
-  Hearing { prisoner, incident, date, .. } = take self
-  :hearing(prisoner, Ruling { incident, date, outcome: :dismissed })
+pub fn OpenHearing.dismiss(take self) -> Entry {
+  OpenHearing { prisoner, incident, date, .. } = take self
+  :hearing(prisoner, Hearing { incident, date, outcome: :dismissed })
 }
 
 // Whether `entry` ends this hearing as the officer decided: dismissed if no days were ordered, and
@@ -61,12 +66,12 @@ pub spec fn is_outcome(
   date: Date,
   ordered: PositiveDays?,
 ) -> Bool {
-  :hearing(accused, ruling) = entry else return false
+  :hearing(accused, hearing) = entry else return false
   account = ledger.account(prisoner) else return false
   accused == prisoner
-    and ruling.incident == incident
-    and ruling.date == date
-    and match ruling.outcome {
+    and hearing.incident == incident
+    and hearing.date == date
+    and match hearing.outcome {
       :imposed(asked, taken) => {
         ordered == asked
           and taken <= asked

@@ -4,7 +4,7 @@ pub module
 import time { YearMonth }
 import ./accounts { Account }
 import ./corrections { Correction }
-import ./events { Accrual, Days, Event, Grant, Ruling, Sentence, VestingMonths }
+import ./events { Accrual, Days, Event, Grant, Hearing, Sentence, VestingMonths }
 import ./ids { Id }
 import ./problems { Problem }
 import ./terms { asks_same, balance_of, balance_through, corrected, sentence_in }
@@ -13,7 +13,7 @@ import ./terms { asks_same, balance_of, balance_through, corrected, sentence_in 
 pub type Entry =
   | enrollment(prisoner: Id, sentence: Sentence)
   | posting(month: YearMonth, earned: Map<Id, Days>)
-  | hearing(prisoner: Id, ruling: Ruling)
+  | hearing(prisoner: Id, hearing: Hearing)
   | petition(prisoner: Id, restoration: Grant)
   | correction(prisoner: Id, correction: Correction)
 
@@ -104,7 +104,7 @@ spec fn event_for(prisoner: Id, entry: Entry) -> Event? {
   match entry {
     :posting(month, earned) if earned.has(prisoner) =>
       :accrual(Accrual { month, days: earned[prisoner] })
-    :hearing(accused, ruling) if accused == prisoner => :ruling(ruling)
+    :hearing(accused, hearing) if accused == prisoner => :hearing(hearing)
     :petition(petitioner, restoration) if petitioner == prisoner => :restoration(restoration)
     else => none
   }
@@ -206,7 +206,7 @@ pub fn Ledger.refusal(self, entry: Entry) -> Refusal? {
         return refusal
       }
     }
-    :hearing(prisoner, ruling) => return @event_refusal(prisoner, :ruling(ruling))
+    :hearing(prisoner, hearing) => return @event_refusal(prisoner, :hearing(hearing))
     :petition(prisoner, restoration) => return @event_refusal(prisoner, :restoration(restoration))
     :correction(prisoner, correction) => {
       account = @accounts.get(prisoner) else return :not_enrolled(prisoner)
@@ -269,8 +269,8 @@ fn Ledger.first_difference(self, asked: Entry) -> Id? {
     :posting(month, earned) => for prisoner, days in earned {
       if not @has_recorded(prisoner, :accrual(Accrual { month, days })) { return prisoner }
     }
-    :hearing(prisoner, ruling) => {
-      if not @has_recorded(prisoner, :ruling(ruling)) { return prisoner }
+    :hearing(prisoner, hearing) => {
+      if not @has_recorded(prisoner, :hearing(hearing)) { return prisoner }
     }
     :petition(prisoner, restoration) => {
       if not @has_recorded(prisoner, :restoration(restoration)) { return prisoner }
@@ -321,7 +321,7 @@ pub fn Ledger.apply(edit self, entry: Entry) {
 
       add_event(edit @accounts, prisoner, :accrual(Accrual { month, days }))
     }
-    :hearing(prisoner, ruling) => add_event(edit @accounts, prisoner, :ruling(ruling))
+    :hearing(prisoner, hearing) => add_event(edit @accounts, prisoner, :hearing(hearing))
     :petition(prisoner, restoration) =>
       add_event(edit @accounts, prisoner, :restoration(restoration))
     :correction(prisoner, correction) => correct(edit @accounts, prisoner, correction)

@@ -1,6 +1,6 @@
 // Short ways for the tests to write ids, dates and events.
 import time { Date, YearMonth }
-import ./events { Days, Event, Accrual, PositiveDays, Restoration, Ruling, Sentence }
+import ./events { Accrual, Days, Event, Hearing, PositiveDays, Restoration, Sentence }
 import ./ids { Id }
 
 pub fn id(text: Str) -> Id { Id.read(text) else panic("not an id") }
@@ -18,11 +18,11 @@ pub fn accrual(in_month: Str, days: Days) -> Event {
 }
 
 pub fn forfeiture(incident: Str, on: Str, days: Days) -> Event {
-  :ruling(Ruling { incident: id(incident), date: date(on), outcome: :imposed(100, days) })
+  :hearing(Hearing { incident: id(incident), date: date(on), outcome: :imposed(100, days) })
 }
 
 pub fn dismissal(incident: Str, on: Str) -> Event {
-  :ruling(Ruling { incident: id(incident), date: date(on), outcome: :dismissed })
+  :hearing(Hearing { incident: id(incident), date: date(on), outcome: :dismissed })
 }
 
 pub fn restoration(incident: Str, petition: Str, on: Str, days: PositiveDays) -> Event {

@@ -2,7 +2,7 @@
 // that it judges.
 import time { Date, YearMonth }
 import ./corrections { Figure, Revision }
-import ./events { Accrual, Event, Restoration, Ruling, Sentence }
+import ./events { Accrual, Event, Hearing, Restoration, Sentence }
 import ./ids { Id }
 
 internal spec fn days_earned(event: Event) -> Int {
@@ -10,7 +10,7 @@ internal spec fn days_earned(event: Event) -> Int {
 }
 
 internal spec fn days_forfeited(event: Event) -> Int {
-  if event is :ruling(ruling) and ruling.outcome is :imposed(_, days) { days } else { 0 }
+  if event is :hearing(hearing) and hearing.outcome is :imposed(_, days) { days } else { 0 }
 }
 
 internal spec fn days_restored(event: Event) -> Int {
@@ -33,7 +33,7 @@ internal spec fn balance_through(history: [Event], month: YearMonth) -> Int {
 spec fn month_of(event: Event) -> YearMonth {
   match event {
     :accrual(accrual) => accrual.month
-    :ruling(ruling) => ruling.date.year_month()
+    :hearing(hearing) => hearing.date.year_month()
     :restoration(restoration) => restoration.date.year_month()
   }
 }
@@ -50,7 +50,7 @@ internal spec fn vested_part(event: Event, date: Date, vesting_months: Int) -> I
     } else {
       0
     }
-    :ruling(ruling) => if ruling.date <= date { -days_forfeited(event) } else { 0 }
+    :hearing(hearing) => if hearing.date <= date { -days_forfeited(event) } else { 0 }
     :restoration(restoration) => if restoration.date <= date { restoration.days } else { 0 }
   }
 }
@@ -63,7 +63,11 @@ internal spec fn vested_credit(history: [Event], date: Date, vesting_months: Int
 
 internal spec fn forfeited_by(history: [Event], incident: Id) -> Int {
   history.sum(event => {
-    if event is :ruling(ruling) and ruling.incident == incident { days_forfeited(event) } else { 0 }
+    if event is :hearing(hearing) and hearing.incident == incident {
+      days_forfeited(event)
+    } else {
+      0
+    }
   })
 }
 
@@ -81,7 +85,7 @@ internal spec fn restored_against(history: [Event], incident: Id) -> Int {
 internal spec fn repeats(first: Event, second: Event) -> Bool {
   match (first, second) {
     (:accrual(a), :accrual(b)) => a.month == b.month
-    (:ruling(a), :ruling(b)) => a.incident == b.incident
+    (:hearing(a), :hearing(b)) => a.incident == b.incident
     (:restoration(a), :restoration(b)) => a.incident == b.incident and a.petition == b.petition
     else => false
   }
@@ -89,7 +93,7 @@ internal spec fn repeats(first: Event, second: Event) -> Bool {
 
 // Whether an officer gave the same values for two events. A hearing's days are those ordered.
 internal spec fn asks_same(first: Event, second: Event) -> Bool {
-  (:ruling(a), :ruling(b)) = (first, second) else return first == second
+  (:hearing(a), :hearing(b)) = (first, second) else return first == second
   a.incident == b.incident and a.date == b.date and match (a.outcome, b.outcome) {
     (:imposed(ordered, _), :imposed(other, _)) => ordered == other
     (:dismissed, :dismissed) => true
@@ -103,8 +107,8 @@ internal spec fn falls_outside(event: Event, sentence: Sentence) -> Bool {
     :accrual(Accrual { month, days }) => {
       days > 0 and (month < sentence.start.year_month() or month > sentence.end.year_month())
     }
-    :ruling(ruling) => {
-      days_forfeited(event) > 0 and (ruling.date < sentence.start or ruling.date > sentence.end)
+    :hearing(hearing) => {
+      days_forfeited(event) > 0 and (hearing.date < sentence.start or hearing.date > sentence.end)
     }
     :restoration(_) => false
   }
@@ -117,8 +121,8 @@ internal spec fn is_subject(event: Event, figure: Figure) -> Bool {
     (:restoration(restoration), :petition(incident, petition, _)) => {
       restoration.incident == incident and restoration.petition == petition
     }
-    (:ruling(ruling), :hearing(incident, _)) => {
-      ruling.incident == incident and ruling.outcome is :imposed(_, _)
+    (:hearing(hearing), :hearing(incident, _)) => {
+      hearing.incident == incident and hearing.outcome is :imposed(_, _)
     }
     else => false
   }
@@ -132,8 +136,8 @@ internal spec fn corrected(event: Event, figure: Figure) -> Event {
     (:restoration(restoration), :petition(_, _, days)) => {
       :restoration(Restoration { ..restoration, days })
     }
-    (:ruling(Ruling { incident, date, outcome: :imposed(ordered, _) }), :hearing(_, days)) => {
-      :ruling(Ruling { incident, date, outcome: :imposed(ordered, days) })
+    (:hearing(Hearing { incident, date, outcome: :imposed(ordered, _) }), :hearing(_, days)) => {
+      :hearing(Hearing { incident, date, outcome: :imposed(ordered, days) })
     }
     else => event
   }
@@ -153,14 +157,14 @@ internal spec fn uncorrected(event: Event, revisions: [Revision]) -> Event {
 spec fn last_hearing(history: [Event], from: Date, to: Date) -> Date {
   claim from <= result and (result == from or result <= to)
   claim result == from
-    or any event in history { event is :ruling(ruling) and ruling.date == result }
+    or any event in history { event is :hearing(hearing) and hearing.date == result }
   claim every event in history {
-    not (event is :ruling(ruling) and result < ruling.date <= to)
+    not (event is :hearing(hearing) and result < hearing.date <= to)
   }
 
   last = history.last() else return from
   before = last_hearing(history[..history.size - 1], from, to)
-  if last is :ruling(ruling) and before < ruling.date <= to { ruling.date } else { before }
+  if last is :hearing(hearing) and before < hearing.date <= to { hearing.date } else { before }
 }
 
 // Vested credit falls only at hearings, so a floor that holds on `from` and at each later hearing
@@ -174,8 +178,8 @@ internal proof fn only_hearings_lower(
 ) {
   require from <= to, floor <= vested_credit(history, from, vesting_months)
   require every event in history {
-    if event is :ruling(ruling) and ruling.date > from {
-      floor <= vested_credit(history, ruling.date, vesting_months)
+    if event is :hearing(hearing) and hearing.date > from {
+      floor <= vested_credit(history, hearing.date, vesting_months)
     }
   }
 
@@ -188,7 +192,7 @@ internal proof fn only_hearings_lower(
 spec fn incident_of(event: Event) -> Id? {
   match event {
     :accrual(_) => none
-    :ruling(ruling) => ruling.incident
+    :hearing(hearing) => hearing.incident
     :restoration(restoration) => restoration.incident
   }
 }

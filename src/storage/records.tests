@@ -1,7 +1,7 @@
 import codec
 import time { Date }
 import rules/corrections { Correction, Figure }
-import rules/events { Accrual, Outcome, PositiveDays, Restoration, Ruling, Sentence }
+import rules/events { Accrual, Hearing, Outcome, PositiveDays, Restoration, Sentence }
 import rules/samples { date, id, month, ten_years }
 
 fn enrollment() -> List<u8> { encode(:entry(:enrollment(id("A1"), ten_years()))) }
@@ -30,7 +30,7 @@ test "a record reads back as it was written" (
     :header(vesting_months),
     :entry(:enrollment(name, sentence)),
     :entry(:posting(accrual.month, Map.of_pairs([(name, accrual.days)]))),
-    :entry(:hearing(name, Ruling { incident: name, date, outcome })),
+    :entry(:hearing(name, Hearing { incident: name, date, outcome })),
     :entry(:petition(name, Restoration { incident: name, petition: name, date, days })),
     correction(:month(accrual.month, accrual.days)),
     correction(:petition(name, name, accrual.days)),
@@ -57,8 +57,8 @@ test "a stored correction has to keep the rules too" {
 
 test "a stored correction of a hearing can't overdraw vested credit, or apply twice" {
   posting = encode(:entry(:posting(month("2020-01"), Map.of_pairs([(id("A1"), 100)]))))
-  ruling = Ruling { incident: id("I-1"), date: date("2021-01-10"), outcome: :imposed(9, 9) }
-  hearing = encode(:entry(:hearing(id("A1"), ruling)))
+  imposed = Hearing { incident: id("I-1"), date: date("2021-01-10"), outcome: :imposed(9, 9) }
+  hearing = encode(:entry(:hearing(id("A1"), imposed)))
   too_high = encode(correction(:hearing(id("I-1"), 101)))
   raising = encode(correction(:hearing(id("I-1"), 100)))
   expect accepted([encode(:header(3)), enrollment(), posting, hearing, too_high, raising, raising])
@@ -84,11 +84,11 @@ fn records_and_bytes() -> List<(Record, Text)> {
       "c1501dc28a4547323032362d3031644241310445422d322f58192c01",
     ),
     (
-      :entry(:hearing(prisoner, Ruling { incident, date: heard, outcome: :imposed(30, 4) })),
+      :entry(:hearing(prisoner, Hearing { incident, date: heard, outcome: :imposed(30, 4) })),
       "c1501dc2231e424131832b080881fec1196750c287c9181e0443492d31",
     ),
     (
-      :entry(:hearing(prisoner, Ruling { incident, date: heard, outcome: :dismissed })),
+      :entry(:hearing(prisoner, Hearing { incident, date: heard, outcome: :dismissed })),
       "c1501dc2231e424131832b080881fec1196750c0fc6543492d31",
     ),
     (

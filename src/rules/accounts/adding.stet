@@ -6,7 +6,7 @@ pub fn Account.problem_adding(self, event: Event) -> Problem? {
 
   match event {
     :accrual(accrual) => @problem_adding_month(accrual)
-    :ruling(ruling) => @problem_adding_hearing(ruling)
+    :hearing(hearing) => @problem_adding_hearing(hearing)
     :restoration(restoration) => @problem_adding_petition(restoration)
   }
 }
@@ -30,7 +30,7 @@ fn Account.has_posted(self, month: YearMonth) -> Bool {
 }
 
 internal fn Account.problem_opening_hearing(self, incident: Id, date: Date) -> Problem? {
-  heard_on = @history.first_where(event => event.is_ruling_on(incident))?.date()
+  heard_on = @history.first_where(event => event.is_hearing_on(incident))?.date()
 
   // It's still been heard after a corrected sentence has left its date outside.
   if not @sentence.covers(date) and heard_on != date { return :new_hearing_outside_sentence(date) }
@@ -38,16 +38,16 @@ internal fn Account.problem_opening_hearing(self, incident: Id, date: Date) -> P
   none
 }
 
-fn Account.problem_adding_hearing(self, ruling: Ruling) -> Problem? {
-  if @problem_opening_hearing(ruling.incident, ruling.date) is some(problem) { return problem }
-  :imposed(ordered, forfeited) = ruling.outcome else return none
-  if forfeited > min(ordered, @forfeitable_on(ruling.date)) { return :forfeiture_too_large }
+fn Account.problem_adding_hearing(self, hearing: Hearing) -> Problem? {
+  if @problem_opening_hearing(hearing.incident, hearing.date) is some(problem) { return problem }
+  :imposed(ordered, forfeited) = hearing.outcome else return none
+  if forfeited > min(ordered, @forfeitable_on(hearing.date)) { return :forfeiture_too_large }
   none
 }
 
 fn Account.problem_adding_petition(self, restoration: Restoration) -> Problem? {
   Restoration { incident, petition, date, days } = restoration
-  hearing = @history.first_where(event => event.is_ruling_on(incident))
+  hearing = @history.first_where(event => event.is_hearing_on(incident))
     else return :incident_not_heard(incident)
   if date <= hearing.date() { return :petition_not_after_hearing(hearing.date()) }
   if @history.any(event => event.grants(incident, petition)) {
@@ -67,11 +67,11 @@ internal fn Account.add(edit self, event: Event) {
   claim @originals() == (old self).originals() + [event]
 
   // A new hearing is within the sentence, even if it takes nothing.
-  claim if event is :ruling(ruling) { @sentence.start <= ruling.date <= @sentence.end }
+  claim if event is :hearing(hearing) { @sentence.start <= hearing.date <= @sentence.end }
 
   // A forfeiture takes no more than is vested on the hearing date.
-  claim if event is :ruling(ruling) {
-    days_forfeited(event) <= vested_credit(old @history, ruling.date, @vesting_months)
+  claim if event is :hearing(hearing) {
+    days_forfeited(event) <= vested_credit(old @history, hearing.date, @vesting_months)
   }
 
   @earned += event.earned()

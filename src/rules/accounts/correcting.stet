@@ -79,20 +79,20 @@ fn Account.problem_correcting_hearing(self, incident: Id, days: Days) -> Problem
     }
   }
 
-  some(:ruling(ruling)) = @history.first_where(event => event.is_ruling_on(incident))
+  some(:hearing(hearing)) = @history.first_where(event => event.is_hearing_on(incident))
     else return :incident_not_heard(incident)
-  :imposed(_, forfeited) = ruling.outcome else return :incident_dismissed(incident)
+  :imposed(_, forfeited) = hearing.outcome else return :incident_dismissed(incident)
   if days == forfeited { return :nothing_changed }
   if days < forfeited {
     lowest = forfeited - @restorable(incident)
     return if days < lowest { :hearing_too_low(incident, lowest) } else { none }
   }
 
-  if not @sentence.covers(ruling.date) {
-    return :forfeiture_outside_sentence(incident, ruling.date)
+  if not @sentence.covers(hearing.date) {
+    return :forfeiture_outside_sentence(incident, hearing.date)
   }
 
-  highest = forfeited + @forfeitable_on(ruling.date)
+  highest = forfeited + @forfeitable_on(hearing.date)
   if days > highest { return :hearing_too_high(incident, highest) }
   none
 }
@@ -104,8 +104,8 @@ fn Account.problem_correcting_sentence(self, sentence: Sentence) -> Problem? {
       :accrual(Accrual { month, days }) if days > 0 and not sentence.covers_month(month) => {
         return :month_outside_sentence(month)
       }
-      :ruling(ruling) if ruling.forfeited() > 0 and not sentence.covers(ruling.date) => {
-        return :forfeiture_outside_sentence(ruling.incident, ruling.date)
+      :hearing(hearing) if hearing.forfeited() > 0 and not sentence.covers(hearing.date) => {
+        return :forfeiture_outside_sentence(hearing.incident, hearing.date)
       }
       else => {}
     }
@@ -127,10 +127,10 @@ internal fn Account.correct(edit self, correction: Correction) {
 
   // A hearing changes only if it's the one named. Then it stays imposed, and forfeits the new days.
   claim every at, was in old @history {
-    if was is :ruling(before) {
+    if was is :hearing(before) {
       if correction.figure is :hearing(incident, days) and incident == before.incident {
         before.outcome is :imposed(ordered, _)
-          and @history[at] == :ruling(Ruling { ..before, outcome: :imposed(ordered, days) })
+          and @history[at] == :hearing(Hearing { ..before, outcome: :imposed(ordered, days) })
       } else {
         @history[at] == was
       }

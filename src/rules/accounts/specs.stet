@@ -8,13 +8,13 @@ internal spec fn Account.allows(self, event: Event) -> Bool {
     :accrual(accrual) => {
       @sentence.covers_month(accrual.month) and @earned + accrual.days <= @sentence.days()
     }
-    :ruling(ruling) => @sentence.covers(ruling.date) and match ruling.outcome {
-      :imposed(ordered, days) => days <= ordered and @stays_vested(days, ruling.date)
+    :hearing(hearing) => @sentence.covers(hearing.date) and match hearing.outcome {
+      :imposed(ordered, days) => days <= ordered and @stays_vested(days, hearing.date)
       :dismissed => true
     }
     :restoration(Restoration { incident, date, days, .. }) => {
       was_heard = any earlier in @history {
-        earlier is :ruling(ruling) and ruling.incident == incident and ruling.date < date
+        earlier is :hearing(hearing) and hearing.incident == incident and hearing.date < date
       }
 
       was_heard and restored_against(@history, incident) + days <= forfeited_by(@history, incident)
@@ -56,7 +56,7 @@ spec fn Account.allows_instead(self, wrong: Event, right: Event) -> Bool {
       may_lower = @is_never_overdrawn_with(wrong, right)
       (more > 0 and may_raise) or (more < 0 and may_lower)
     }
-    :ruling(was) => {
+    :hearing(was) => {
       more = days_forfeited(right) - days_forfeited(wrong)
       may_raise = @sentence.covers(was.date) and @is_never_overdrawn_with(wrong, right)
       may_lower =
