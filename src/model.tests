@@ -8,7 +8,7 @@ import server/scenarios { CommandResult, run_command }
 // Few choices, so that commands often meet. The year is 2025, and a day is the 1st or the 28th.
 type Prisoner = Int where 1 <= it <= 2
 type Incident = Int where 1 <= it <= 6
-type Petition = Int where 1 <= it <= 3
+type PetitionId = Int where 1 <= it <= 3
 type Month = Int where 1 <= it <= 12
 type Count = Int where 1 <= it <= 9
 type CorrectionId = Int where 1 <= it <= 40
@@ -20,20 +20,20 @@ type Step =
   | post(Month, Count)
   | impose(Incident, Day, Count)
   | dismiss(Incident, Day)
-  | restore(Incident, Petition, Day, Count)
+  | restore(Incident, PetitionId, Day, Count)
   | correct(CorrectionId, Right)
 
 // A sentence with no end runs to `far_end`.
 type Right =
   | month(Month, RightDays)
-  | petition(Incident, Petition, RightDays)
+  | petition(Incident, PetitionId, RightDays)
   | hearing(Incident, RightDays)
   | sentence(start: Day, end: Day?)
 
 const far_end = Date { year: 2030, month: 1, day: 1 }
 
 data Hearing { incident: Incident, day: Day, ordered: Int, taken: Int }
-data Grant { incident: Incident, petition: Petition, day: Day, days: Int }
+data Petition { incident: Incident, petition: PetitionId, day: Day, days: Int }
 
 // A figure that was recorded, as the days that its line adds and the words that begin it.
 data Line { days: Int, words: Text }
@@ -44,7 +44,7 @@ data Model {
   end: Date,
   months: Map<Int, Int> = Map(),
   hearings: List<Hearing> = [],
-  grants: List<Grant> = [],
+  petitions: List<Petition> = [],
   corrections: List<Int> = [],
   lines: Map<Text, List<Line>> = Map(),  // for each month, hearing and petition, oldest first
   under_heading: List<Text> = [],
@@ -60,7 +60,7 @@ fn Model.ever_overdraws(self) -> Bool {
     pool += @months.get(month - 1 - @vesting) else 0
     for is_late in [false, true] {
       day = Day { month, is_late }
-      pool += @grants.filter(grant => grant.day == day).sum(grant => grant.days)
+      pool += @petitions.filter(granted => granted.day == day).sum(granted => granted.days)
       pool -= @hearings.filter(hearing => hearing.day == day).sum(hearing => hearing.taken)
       if pool < 0 { return true }
     }
@@ -80,13 +80,13 @@ fn Model.hear(edit self, incident: Incident, day: Day, ordered: Int) -> Bool {
   true
 }
 
-fn Model.grant(edit self, grant: Grant) -> Bool {
-  hearing = @hearings.first_where(hearing => hearing.incident == grant.incident) else return false
-  earlier = @grants.filter(other => other.incident == grant.incident)
-  if grant.day.date() <= hearing.day.date() { return false }
-  if earlier.any(other => other.petition == grant.petition) { return false }
-  if earlier.sum(other => other.days) + grant.days > hearing.taken { return false }
-  @grants.push(grant)
+fn Model.grant(edit self, granted: Petition) -> Bool {
+  hearing = @hearings.first_where(hearing => hearing.incident == granted.incident) else return false
+  earlier = @petitions.filter(other => other.incident == granted.incident)
+  if granted.day.date() <= hearing.day.date() { return false }
+  if earlier.any(other => other.petition == granted.petition) { return false }
+  if earlier.sum(other => other.days) + granted.days > hearing.taken { return false }
+  @petitions.push(granted)
   true
 }
 
@@ -95,7 +95,9 @@ fn Model.release_if_posted(self, month: Month, days: Int) -> Date {
   var balance = days
   for earlier in 1..=month {
     balance += @months.get(earlier) else 0
-    balance += @grants.filter(grant => grant.day.month == earlier).sum(grant => grant.days)
+    balance += @petitions
+      .filter(granted => granted.day.month == earlier)
+      .sum(granted => granted.days)
     balance -= @hearings.filter(held => held.day.month == earlier).sum(held => held.taken)
   }
 
@@ -118,7 +120,7 @@ fn in_days(count: Int) -> Text {
   if count == 1 { "1 day" } else { "{count} days" }
 }
 
-fn Grant.words(self) -> Text {
+fn Petition.words(self) -> Text {
   "petition P{@petition} restored {in_days(@days)} of incident I{@incident}"
 }
 
@@ -141,12 +143,13 @@ fn Model.correct(edit self, id: CorrectionId, right: Right) -> Bool {
       @add_line("{month}", days - was, words)
     }
     :petition(incident, petition, days) => {
-      at = @grants.find_where(grant => grant.incident == incident and grant.petition == petition)
-        else return false
-      was = @grants.remove(at)
-      now = Grant { ..was, days }
+      at = @petitions.find_where(
+        granted => granted.incident == incident and granted.petition == petition
+      ) else return false
+      was = @petitions.remove(at)
+      now = Petition { ..was, days }
       if days == was.days or (days > was.days and not @grant(now)) { return false }
-      if days < was.days { @grants.push(now) }
+      if days < was.days { @petitions.push(now) }
       words = "{name}, {now.words()}, not {was.days} (recorded"
       @add_line("{incident} {petition}", days - was.days, words)
     }
@@ -155,7 +158,8 @@ fn Model.correct(edit self, id: CorrectionId, right: Right) -> Bool {
       was = @hearings[at].taken
       if @hearings[at].ordered == 0 or days == was { return false }
       @hearings[at].taken = days
-      if @grants.filter(grant => grant.incident == incident).sum(grant => grant.days) > days {
+      if @petitions.filter(granted => granted.incident == incident).sum(granted => granted.days)
+          > days {
         return false
       }
 
@@ -193,9 +197,9 @@ fn Model.follow(edit self, step: Step) -> Bool {
     :impose(incident, day, days) => @hear(incident, day, days)
     :dismiss(incident, day) => @hear(incident, day, 0)
     :restore(incident, petition, day, days) => {
-      grant = Grant { incident, petition, day, days }
-      if not @grant(grant) { return false }
-      @add_line("{incident} {petition}", days, grant.words())
+      granted = Petition { incident, petition, day, days }
+      if not @grant(granted) { return false }
+      @add_line("{incident} {petition}", days, granted.words())
       true
     }
     :correct(id, right) => {
@@ -211,7 +215,7 @@ fn Model.follow(edit self, step: Step) -> Bool {
 fn Model.totals(self) -> List<Int> {
   earned = @months.values().sum()
   forfeited = @hearings.sum(hearing => hearing.taken)
-  restored = @grants.sum(grant => grant.days)
+  restored = @petitions.sum(granted => granted.days)
   [earned, forfeited, restored, earned - forfeited + restored]
 }
 
@@ -283,7 +287,7 @@ fn check_history(prisoner: Prisoner, model: Model) {
   expect heading.lines()[1..].join("\n") == model.under_heading.join("\n")
 
   corrections = model.corrections.size - model.under_heading.size
-  expect rows.size == model.months.size + model.hearings.size + model.grants.size + corrections
+  expect rows.size == model.months.size + model.hearings.size + model.petitions.size + corrections
   for _, lines in model.lines { check_lines(rows, lines) }
   expect rows.sum(row => number_in(row, 1)) == totals[3]
 
@@ -367,13 +371,13 @@ test "the program agrees with the model around the release date" with scenarios 
 // It mostly names a month, a petition or a hearing that the model has.
 fn random_correction(edit rng: random.Rng, model: Model) -> Step {
   days = rng.below(10)
-  right: Right = match (rng.below(7), rng.choice(model.grants), rng.choice(model.hearings)) {
+  right: Right = match (rng.below(7), rng.choice(model.petitions), rng.choice(model.hearings)) {
     (0, _, _) => {
       start = Day { month: 1 + rng.below(3), is_late: rng.below(2) == 0 }
       end = Day { month: 3 + rng.below(10), is_late: rng.below(2) == 0 }
       :sentence(start, if rng.below(4) == 0 { none } else { end })
     }
-    (1 | 2, some(grant), _) => :petition(grant.incident, grant.petition, days / 2)
+    (1 | 2, some(granted), _) => :petition(granted.incident, granted.petition, days / 2)
     (3 | 4, _, some(held)) => :hearing(held.incident, days)
     else => :month(rng.choice(model.months.keys()) else 1, days)
   }

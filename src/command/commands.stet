@@ -8,7 +8,7 @@ import system
 import time { Date, YearMonth }
 import zone
 import rules/corrections { Correction, Figure }
-import rules/events { Hearing, Outcome, PositiveDays, Restoration, Sentence }
+import rules/events { Hearing, Outcome, Petition, PositiveDays, Sentence }
 import rules/hearings
 import rules/ids { Id }
 import rules/ledgers { Entry, Refusal }
@@ -93,10 +93,10 @@ fn perform(given: Options) -> Text {
     }
     :post(month, roster) => post(folder, month, roster?.path())
     :hearing(prisoner, incident, date, decision) => hear(folder, prisoner, incident, date, decision)
-    :restore(prisoner, incident, date, grant) => {
+    :restore(prisoner, incident, date, restore) => {
       check_has_come(date)
-      restoration = Restoration { incident, petition: grant.petition, date, days: grant.days }
-      record(folder, :petition(prisoner, restoration))
+      granted = Petition { incident, petition: restore.petition, date, days: restore.days }
+      record(folder, :petition(prisoner, granted))
     }
     :correct(prisoner, id, right) => {
       correction = Correction { id, recorded: today(), figure: figure_given(right) }
@@ -130,10 +130,9 @@ spec fn is_asked_for(entry: Entry, command: Command) -> Bool {
         and hearing.date == date
         and ordered == days_ordered(decision)
     }
-    (:petition(petitioner, restoration), :restore(prisoner, incident, date, grant)) => {
+    (:petition(petitioner, granted), :restore(prisoner, incident, date, restore)) => {
       petitioner == prisoner
-        and restoration
-          == Restoration { incident, petition: grant.petition, date, days: grant.days }
+        and granted == Petition { incident, petition: restore.petition, date, days: restore.days }
     }
     (:correction(subject, correction), :correct(prisoner, id, right)) => {
       subject == prisoner and correction.id == id and match right {
@@ -157,7 +156,7 @@ spec fn has_happened(entry: Entry) -> Bool {
     :enrollment(_, _) => true
     :posting(month, _) => any today returned now { month.last_day() < now }
     :hearing(_, hearing) => any today returned now { hearing.date <= now }
-    :petition(_, restoration) => any today returned now { restoration.date <= now }
+    :petition(_, granted) => any today returned now { granted.date <= now }
     :correction(_, correction) => any today returned now { correction.recorded == now }
   }
 }

@@ -34,7 +34,7 @@ fn broken_rule(problem: Problem) -> Text {
     :incident_not_heard(incident) => "incident {incident} has had no hearing"
     :petition_not_after_hearing(date) => "the petition must be dated after the hearing on {date}"
     :petition_already_granted(petition) => "petition {petition} has already been granted"
-    :restoration_too_large(incident, restorable) => {
+    :petition_too_large(incident, restorable) => {
       "incident {incident} has {reports.days(restorable)} left to restore"
     }
     :correction_already_recorded(id) => "correction {id} is already recorded"

@@ -3,7 +3,7 @@ import time { Date }
 import unicode
 import rules/accounts { Account, Standing }
 import rules/corrections { Figure, Revision }
-import rules/events { Event, Hearing, Restoration, Sentence, VestingMonths }
+import rules/events { Event, Hearing, Petition, Sentence, VestingMonths }
 import rules/ids { Id }
 import rules/ledgers { Entry, Ledger }
 
@@ -18,9 +18,7 @@ internal fn confirmation(entry: Entry, ledger: Ledger) -> Text {
       "Posted {month}: {days(earned.values().sum())} for {prisoners}.\n"
     }
     :hearing(prisoner, hearing) => with_effect(hearing_description(hearing), prisoner, ledger)
-    :petition(prisoner, restoration) => {
-      with_effect(restoration_description(restoration), prisoner, ledger)
-    }
+    :petition(prisoner, granted) => { with_effect(petition_description(granted), prisoner, ledger) }
     :correction(prisoner, _) => {
       revision = ledger.account(prisoner)?.revisions.last() else panic("the correction was applied")
       with_effect(revision_description(revision), prisoner, ledger)
@@ -80,12 +78,12 @@ fn lines_about(event: Event, account: Account) -> List<(Int, Text)> {
 
 fn description(event: Event, vesting_months: VestingMonths) -> Text {
   match event {
-    :accrual(accrual) => match accrual.vesting_date(vesting_months) {
-      some(date) => "earned in {accrual.month}, vested from {date}"
-      none => "earned in {accrual.month}, vested after the year 9999"
+    :month(posted) => match posted.vesting_date(vesting_months) {
+      some(date) => "earned in {posted.month}, vested from {date}"
+      none => "earned in {posted.month}, vested after the year 9999"
     }
     :hearing(hearing) => hearing_description(hearing)
-    :restoration(restoration) => restoration_description(restoration)
+    :petition(granted) => petition_description(granted)
   }
 }
 
@@ -101,18 +99,18 @@ fn hearing_description(hearing: Hearing) -> Text {
   "incident {hearing.incident} {outcome}"
 }
 
-fn restoration_description(restoration: Restoration) -> Text {
-  petition_description(restoration.incident, restoration.petition, restoration.days)
+fn petition_description(granted: Petition) -> Text {
+  petition_words(granted.incident, granted.petition, granted.days)
 }
 
-fn petition_description(incident: Id, petition: Id, restored: Int) -> Text {
+fn petition_words(incident: Id, petition: Id, restored: Int) -> Text {
   "petition {petition} restored {days(restored)} of incident {incident}"
 }
 
 fn revision_description(revision: Revision) -> Text {
   right = match revision.correction.figure {
     :month(month, count) => "{month} earned {days(count)}"
-    :petition(incident, petition, count) => petition_description(incident, petition, count)
+    :petition(incident, petition, count) => petition_words(incident, petition, count)
     :hearing(incident, count) => "incident {incident} forfeited {days(count)}"
     :sentence(sentence) => "sentenced {span(sentence)}"
   }

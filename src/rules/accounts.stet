@@ -5,7 +5,7 @@ part accounts/adding, accounts/correcting, accounts/specs
 
 import time { Date, YearMonth }
 import ./corrections { Correction, Figure, Revision }
-import ./events { Accrual, Days, Event, Hearing, Restoration, Sentence, VestingMonths }
+import ./events { Days, Event, Hearing, Petition, PostedMonth, Sentence, VestingMonths }
 import ./ids { Id }
 import ./problems { Problem }
 import ./terms {
@@ -64,7 +64,7 @@ pub type Account {
 
   // `has_posted` relies on this.
   claim every event in @history {
-    if event is :accrual(accrual) { accrual.month <= @latest_month }
+    if event is :month(posted) { posted.month <= @latest_month }
   }
 
 pub fn Account.new(sentence: Sentence, vesting_months: VestingMonths) -> Account {
@@ -200,10 +200,9 @@ internal fn Account.has_recorded_correction(self, asked: Correction) -> Bool {
   @revisions.any(made => made.correction.id == asked.id and made.correction.figure == asked.figure)
 }
 
-internal fn Account.accrual_for(self, month: YearMonth) -> Accrual? {
-  :accrual(accrual) =
-    try @history.first_where(event => event.is_accrual_for(month)) else return none
-  accrual
+internal fn Account.posted_month(self, month: YearMonth) -> PostedMonth? {
+  :month(posted) = try @history.first_where(event => event.is_month(month)) else return none
+  posted
 }
 
 // The most that `month` can earn without putting the release date, as of its end, before it began.

@@ -2,7 +2,7 @@
 pub module
 
 import time { Date, YearMonth }
-import ./events { Accrual, Days, Event, Hearing, Restoration, Sentence }
+import ./events { Days, Event, Hearing, Petition, PostedMonth, Sentence }
 import ./ids { Id }
 
 // Something that can be corrected, with its value.
@@ -20,8 +20,8 @@ pub data Revision { correction: Correction, replaced: Figure }
 
 pub fn Figure.is_of(self, event: Event) -> Bool {
   match self {
-    :month(month, _) => event.is_accrual_for(month)
-    :petition(incident, petition, _) => event.grants(incident, petition)
+    :month(month, _) => event.is_month(month)
+    :petition(incident, petition, _) => event.is_petition_for(incident, petition)
     :hearing(incident, _) => {
       event is :hearing(hearing)
         and hearing.incident == incident
@@ -34,9 +34,9 @@ pub fn Figure.is_of(self, event: Event) -> Bool {
 // The event with this figure in place of its own. Any other event is left as it is.
 pub fn Figure.put_in(self, event: Event) -> Event {
   match (self, event) {
-    (:month(month, days), :accrual(_)) if @is_of(event) => :accrual(Accrual { month, days })
-    (:petition(_, _, days), :restoration(restoration)) if @is_of(event) => {
-      :restoration(Restoration { ..restoration, days })
+    (:month(month, days), :month(_)) if @is_of(event) => :month(PostedMonth { month, days })
+    (:petition(_, _, days), :petition(granted)) if @is_of(event) => {
+      :petition(Petition { ..granted, days })
     }
     (:hearing(_, days), :hearing(hearing))
         if @is_of(event) and hearing.outcome is :imposed(ordered, _) => {

@@ -22,19 +22,21 @@ pub fn Sentence.covers_month(self, month: YearMonth) -> Bool {
 
 pub fn Sentence.covers(self, date: Date) -> Bool { @start <= date <= @end }
 
-pub data Accrual { month: YearMonth, days: Days }
+// The days that one prisoner earned in one month. The spec calls these an accrual.
+pub data PostedMonth { month: YearMonth, days: Days }
 
 // Credit is held from the first day after the month that earned it.
-pub fn Accrual.is_vested(self, date: Date, vesting_months: VestingMonths) -> Bool {
+pub fn PostedMonth.is_vested(self, date: Date, vesting_months: VestingMonths) -> Bool {
   @month.months_until(date.year_month()) > vesting_months
 }
 
 // The first day on which it's vested, or none if that's past the end of the calendar.
-pub fn Accrual.vesting_date(self, vesting_months: VestingMonths) -> Date? {
+pub fn PostedMonth.vesting_date(self, vesting_months: VestingMonths) -> Date? {
   @month.plus_months(vesting_months)?.plus_months(1)?.first_day()
 }
 
-// A hearing is stored only together with its outcome, so it can't be half-recorded.
+// A hearing that has ended. It's stored only together with its outcome, so it can't be
+// half-recorded. The spec calls the days that it takes a forfeiture.
 pub data Hearing { incident: Id, date: Date, outcome: Outcome }
 
 // Only a correction can leave more days forfeited than were ordered.
@@ -51,18 +53,19 @@ pub fn Hearing.forfeited(self) -> Days {
   }
 }
 
-pub data Restoration { incident: Id, petition: Id, date: Date, days: Days }
+// A petition that was granted. The spec calls the days that it gives back a restoration.
+pub data Petition { incident: Id, petition: Id, date: Date, days: Days }
 
-// A restoration as it's first recorded. Only a correction can leave one at 0 days.
-pub type Grant = Restoration where it.days >= 1
+// A petition as it's first recorded. Only a correction can leave one at 0 days.
+pub type NewPetition = Petition where it.days >= 1
 
-pub type Event = accrual(Accrual) | hearing(Hearing) | restoration(Restoration)
+pub type Event = month(PostedMonth) | hearing(Hearing) | petition(Petition)
 
 pub fn Event.date(self) -> Date {
   match self {
-    :accrual(accrual) => accrual.month.last_day()
+    :month(posted) => posted.month.last_day()
     :hearing(hearing) => hearing.date
-    :restoration(restoration) => restoration.date
+    :petition(granted) => granted.date
   }
 }
 
@@ -71,7 +74,7 @@ pub fn Event.date(self) -> Date {
 pub fn Event.sort_key(self) -> (Date, Bool) { (@date(), self is :hearing(_)) }
 
 pub fn Event.earned(self) -> Days {
-  if self is :accrual(accrual) { accrual.days } else { 0 }
+  if self is :month(posted) { posted.days } else { 0 }
 }
 
 pub fn Event.forfeited(self) -> Days {
@@ -79,7 +82,7 @@ pub fn Event.forfeited(self) -> Days {
 }
 
 pub fn Event.restored(self) -> Days {
-  if self is :restoration(restoration) { restoration.days } else { 0 }
+  if self is :petition(granted) { granted.days } else { 0 }
 }
 
 // What this event adds to the balance, or takes from it.
@@ -88,22 +91,18 @@ pub fn Event.change(self) -> Int { @earned() - @forfeited() + @restored() }
 // What this event has added to the vested credit, or taken from it, by the end of `date`.
 pub fn Event.vested_change(self, date: Date, vesting_months: VestingMonths) -> Int {
   match self {
-    :accrual(accrual) => if accrual.is_vested(date, vesting_months) { accrual.days } else { 0 }
+    :month(posted) => if posted.is_vested(date, vesting_months) { posted.days } else { 0 }
     :hearing(hearing) => if hearing.date <= date { -hearing.forfeited() } else { 0 }
-    :restoration(restoration) => if restoration.date <= date { restoration.days } else { 0 }
+    :petition(granted) => if granted.date <= date { granted.days } else { 0 }
   }
 }
 
 // What this event adds to the days that `incident` has cost, or gives back.
 pub fn Event.loss_change(self, incident: Id) -> Int {
   match self {
-    :accrual(_) => 0
+    :month(_) => 0
     :hearing(hearing) => if hearing.incident == incident { hearing.forfeited() } else { 0 }
-    :restoration(restoration) => if restoration.incident == incident {
-      -restoration.days
-    } else {
-      0
-    }
+    :petition(granted) => if granted.incident == incident { -granted.days } else { 0 }
   }
 }
 
@@ -117,16 +116,14 @@ pub fn Event.is_same_request(self, other: Event) -> Bool {
   }
 }
 
-pub fn Event.is_accrual_for(self, month: YearMonth) -> Bool {
-  self is :accrual(accrual) and accrual.month == month
+pub fn Event.is_month(self, month: YearMonth) -> Bool {
+  self is :month(posted) and posted.month == month
 }
 
 pub fn Event.is_hearing_on(self, incident: Id) -> Bool {
   self is :hearing(hearing) and hearing.incident == incident
 }
 
-pub fn Event.grants(self, incident: Id, petition: Id) -> Bool {
-  self is :restoration(restoration)
-    and restoration.incident == incident
-    and restoration.petition == petition
+pub fn Event.is_petition_for(self, incident: Id, petition: Id) -> Bool {
+  self is :petition(granted) and granted.incident == incident and granted.petition == petition
 }

@@ -4,7 +4,7 @@ pub module
 import time { YearMonth }
 import ./accounts { Account }
 import ./corrections { Correction }
-import ./events { Accrual, Days, Event, Grant, Hearing, Sentence, VestingMonths }
+import ./events { Days, Event, Hearing, NewPetition, PostedMonth, Sentence, VestingMonths }
 import ./ids { Id }
 import ./problems { Problem }
 import ./terms { asks_same, balance_of, balance_through, corrected, sentence_in }
@@ -14,7 +14,7 @@ pub type Entry =
   | enrollment(prisoner: Id, sentence: Sentence)
   | posting(month: YearMonth, earned: Map<Id, Days>)
   | hearing(prisoner: Id, hearing: Hearing)
-  | petition(prisoner: Id, restoration: Grant)
+  | petition(prisoner: Id, granted: NewPetition)
   | correction(prisoner: Id, correction: Correction)
 
 pub type Refusal =
@@ -103,9 +103,9 @@ spec fn can_correct(accounts: Map<Id, Account>, prisoner: Id, correction: Correc
 spec fn event_for(prisoner: Id, entry: Entry) -> Event? {
   match entry {
     :posting(month, earned) if earned.has(prisoner) =>
-      :accrual(Accrual { month, days: earned[prisoner] })
+      :month(PostedMonth { month, days: earned[prisoner] })
     :hearing(accused, hearing) if accused == prisoner => :hearing(hearing)
-    :petition(petitioner, restoration) if petitioner == prisoner => :restoration(restoration)
+    :petition(petitioner, granted) if petitioner == prisoner => :petition(granted)
     else => none
   }
 }
@@ -179,7 +179,7 @@ pub spec fn Ledger.credits_only_custody(self, entry: Entry) -> Bool {
     }
     :correction(prisoner, Correction { figure: :month(month, days), .. }) => {
       every event in history_of(prisoner, @accounts) {
-        if event is :accrual(posted) and posted.month == month {
+        if event is :month(posted) and posted.month == month {
           @accounts.get(prisoner) is some(account)
             and can_earn_more(account, month, days - posted.days)
         }
@@ -202,12 +202,12 @@ pub fn Ledger.refusal(self, entry: Entry) -> Refusal? {
   match entry {
     :enrollment(prisoner, _) => if @accounts.has(prisoner) { return :already_enrolled(prisoner) }
     :posting(month, earned) => for prisoner, days in earned {
-      if @event_refusal(prisoner, :accrual(Accrual { month, days })) is some(refusal) {
+      if @event_refusal(prisoner, :month(PostedMonth { month, days })) is some(refusal) {
         return refusal
       }
     }
     :hearing(prisoner, hearing) => return @event_refusal(prisoner, :hearing(hearing))
-    :petition(prisoner, restoration) => return @event_refusal(prisoner, :restoration(restoration))
+    :petition(prisoner, granted) => return @event_refusal(prisoner, :petition(granted))
     :correction(prisoner, correction) => {
       account = @accounts.get(prisoner) else return :not_enrolled(prisoner)
       return :against_rules(prisoner, try account.problem_correcting(correction))
@@ -235,7 +235,7 @@ pub fn Ledger.refusal_of_new(self, entry: Entry) -> Refusal? {
     }
     :correction(prisoner, Correction { figure: :month(month, days), .. }) => {
       account = @accounts.get(prisoner) else panic("`refusal` has found them enrolled")
-      posted = account.accrual_for(month) else panic("`refusal` has found the month posted")
+      posted = account.posted_month(month) else panic("`refusal` has found the month posted")
       earnable = account.earnable_in(month, posted.days)
       if days > posted.days and days > earnable {
         return :against_rules(prisoner, :month_after_release(month, earnable))
@@ -267,13 +267,13 @@ fn Ledger.first_difference(self, asked: Entry) -> Id? {
       if @account(prisoner)?.first_sentence() != sentence { return prisoner }
     }
     :posting(month, earned) => for prisoner, days in earned {
-      if not @has_recorded(prisoner, :accrual(Accrual { month, days })) { return prisoner }
+      if not @has_recorded(prisoner, :month(PostedMonth { month, days })) { return prisoner }
     }
     :hearing(prisoner, hearing) => {
       if not @has_recorded(prisoner, :hearing(hearing)) { return prisoner }
     }
-    :petition(prisoner, restoration) => {
-      if not @has_recorded(prisoner, :restoration(restoration)) { return prisoner }
+    :petition(prisoner, granted) => {
+      if not @has_recorded(prisoner, :petition(granted)) { return prisoner }
     }
     :correction(prisoner, correction) => {
       if @account(prisoner)?.has_recorded_correction(correction) != true { return prisoner }
@@ -306,10 +306,11 @@ pub fn Ledger.apply(edit self, entry: Entry) {
       invariant every each: Id {
         if earned.has(each) and not _rest.has(each) {
           history_of(each, @accounts)
-              == history_of(each, old @accounts) + [:accrual(Accrual { month, days: earned[each] })]
+              == history_of(each, old @accounts)
+                + [:month(PostedMonth { month, days: earned[each] })]
             and originals_of(each, @accounts)
               == originals_of(each, old @accounts)
-                + [:accrual(Accrual { month, days: earned[each] })]
+                + [:month(PostedMonth { month, days: earned[each] })]
         } else {
           identical(@accounts.get(each), (old @accounts).get(each))
         }
@@ -319,11 +320,10 @@ pub fn Ledger.apply(edit self, entry: Entry) {
         sentences_of(each, @accounts) == sentences_of(each, old @accounts)
       }
 
-      add_event(edit @accounts, prisoner, :accrual(Accrual { month, days }))
+      add_event(edit @accounts, prisoner, :month(PostedMonth { month, days }))
     }
     :hearing(prisoner, hearing) => add_event(edit @accounts, prisoner, :hearing(hearing))
-    :petition(prisoner, restoration) =>
-      add_event(edit @accounts, prisoner, :restoration(restoration))
+    :petition(prisoner, granted) => add_event(edit @accounts, prisoner, :petition(granted))
     :correction(prisoner, correction) => correct(edit @accounts, prisoner, correction)
   }
 

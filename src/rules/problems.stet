@@ -18,7 +18,7 @@ pub type Problem =
   | credit_exceeds_sentence
   | month_after_release(month: YearMonth, earnable: Int)
   | incident_not_heard(Id)
-  | restoration_too_large(incident: Id, restorable: Int)
+  | petition_too_large(incident: Id, restorable: Int)
 
   // Only a correction can have these.
   | correction_already_recorded(Id)

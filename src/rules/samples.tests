@@ -1,6 +1,6 @@
 // Short ways for the tests to write ids, dates and events.
 import time { Date, YearMonth }
-import ./events { Accrual, Days, Event, Hearing, PositiveDays, Restoration, Sentence }
+import ./events { Days, Event, Hearing, Petition, PositiveDays, PostedMonth, Sentence }
 import ./ids { Id }
 
 pub fn id(text: Str) -> Id { Id.read(text) else panic("not an id") }
@@ -13,8 +13,8 @@ pub fn ten_years() -> Sentence {
   Sentence { start: date("2020-01-15"), end: date("2030-01-15") }
 }
 
-pub fn accrual(in_month: Str, days: Days) -> Event {
-  :accrual(Accrual { month: month(in_month), days })
+pub fn posted(in_month: Str, days: Days) -> Event {
+  :month(PostedMonth { month: month(in_month), days })
 }
 
 pub fn forfeiture(incident: Str, on: Str, days: Days) -> Event {
@@ -25,6 +25,6 @@ pub fn dismissal(incident: Str, on: Str) -> Event {
   :hearing(Hearing { incident: id(incident), date: date(on), outcome: :dismissed })
 }
 
-pub fn restoration(incident: Str, petition: Str, on: Str, days: PositiveDays) -> Event {
-  :restoration(Restoration { incident: id(incident), petition: id(petition), date: date(on), days })
+pub fn petition(incident: Str, number: Str, on: Str, days: PositiveDays) -> Event {
+  :petition(Petition { incident: id(incident), petition: id(number), date: date(on), days })
 }

@@ -2,11 +2,11 @@
 // that it judges.
 import time { Date, YearMonth }
 import ./corrections { Figure, Revision }
-import ./events { Accrual, Event, Hearing, Restoration, Sentence }
+import ./events { Event, Hearing, Petition, PostedMonth, Sentence }
 import ./ids { Id }
 
 internal spec fn days_earned(event: Event) -> Int {
-  if event is :accrual(accrual) { accrual.days } else { 0 }
+  if event is :month(posted) { posted.days } else { 0 }
 }
 
 internal spec fn days_forfeited(event: Event) -> Int {
@@ -14,7 +14,7 @@ internal spec fn days_forfeited(event: Event) -> Int {
 }
 
 internal spec fn days_restored(event: Event) -> Int {
-  if event is :restoration(restoration) { restoration.days } else { 0 }
+  if event is :petition(granted) { granted.days } else { 0 }
 }
 
 // The accruals, minus the forfeitures, plus the restorations.
@@ -32,9 +32,9 @@ internal spec fn balance_through(history: [Event], month: YearMonth) -> Int {
 
 spec fn month_of(event: Event) -> YearMonth {
   match event {
-    :accrual(accrual) => accrual.month
+    :month(posted) => posted.month
     :hearing(hearing) => hearing.date.year_month()
-    :restoration(restoration) => restoration.date.year_month()
+    :petition(granted) => granted.date.year_month()
   }
 }
 
@@ -45,13 +45,13 @@ internal spec fn months_held(month: YearMonth, date: Date) -> Int {
 
 internal spec fn vested_part(event: Event, date: Date, vesting_months: Int) -> Int {
   match event {
-    :accrual(accrual) => if months_held(accrual.month, date) >= vesting_months {
-      accrual.days
+    :month(posted) => if months_held(posted.month, date) >= vesting_months {
+      posted.days
     } else {
       0
     }
     :hearing(hearing) => if hearing.date <= date { -days_forfeited(event) } else { 0 }
-    :restoration(restoration) => if restoration.date <= date { restoration.days } else { 0 }
+    :petition(granted) => if granted.date <= date { granted.days } else { 0 }
   }
 }
 
@@ -73,20 +73,16 @@ internal spec fn forfeited_by(history: [Event], incident: Id) -> Int {
 
 internal spec fn restored_against(history: [Event], incident: Id) -> Int {
   history.sum(event => {
-    if event is :restoration(restoration) and restoration.incident == incident {
-      restoration.days
-    } else {
-      0
-    }
+    if event is :petition(granted) and granted.incident == incident { granted.days } else { 0 }
   })
 }
 
 // Whether two events are for the same month, the same hearing or the same petition.
 internal spec fn repeats(first: Event, second: Event) -> Bool {
   match (first, second) {
-    (:accrual(a), :accrual(b)) => a.month == b.month
+    (:month(a), :month(b)) => a.month == b.month
     (:hearing(a), :hearing(b)) => a.incident == b.incident
-    (:restoration(a), :restoration(b)) => a.incident == b.incident and a.petition == b.petition
+    (:petition(a), :petition(b)) => a.incident == b.incident and a.petition == b.petition
     else => false
   }
 }
@@ -104,22 +100,22 @@ internal spec fn asks_same(first: Event, second: Event) -> Bool {
 // Whether this is a month or a hearing, of more than 0 days, that's outside the sentence.
 internal spec fn falls_outside(event: Event, sentence: Sentence) -> Bool {
   match event {
-    :accrual(Accrual { month, days }) => {
+    :month(PostedMonth { month, days }) => {
       days > 0 and (month < sentence.start.year_month() or month > sentence.end.year_month())
     }
     :hearing(hearing) => {
       days_forfeited(event) > 0 and (hearing.date < sentence.start or hearing.date > sentence.end)
     }
-    :restoration(_) => false
+    :petition(_) => false
   }
 }
 
 // Whether `figure` gives the days of this event.
 internal spec fn is_subject(event: Event, figure: Figure) -> Bool {
   match (event, figure) {
-    (:accrual(accrual), :month(month, _)) => accrual.month == month
-    (:restoration(restoration), :petition(incident, petition, _)) => {
-      restoration.incident == incident and restoration.petition == petition
+    (:month(posted), :month(month, _)) => posted.month == month
+    (:petition(granted), :petition(incident, petition, _)) => {
+      granted.incident == incident and granted.petition == petition
     }
     (:hearing(hearing), :hearing(incident, _)) => {
       hearing.incident == incident and hearing.outcome is :imposed(_, _)
@@ -132,10 +128,8 @@ internal spec fn is_subject(event: Event, figure: Figure) -> Bool {
 internal spec fn corrected(event: Event, figure: Figure) -> Event {
   if not is_subject(event, figure) { return event }
   match (event, figure) {
-    (:accrual(accrual), :month(_, days)) => :accrual(Accrual { ..accrual, days })
-    (:restoration(restoration), :petition(_, _, days)) => {
-      :restoration(Restoration { ..restoration, days })
-    }
+    (:month(posted), :month(_, days)) => :month(PostedMonth { ..posted, days })
+    (:petition(granted), :petition(_, _, days)) => { :petition(Petition { ..granted, days }) }
     (:hearing(Hearing { incident, date, outcome: :imposed(ordered, _) }), :hearing(_, days)) => {
       :hearing(Hearing { incident, date, outcome: :imposed(ordered, days) })
     }
@@ -191,9 +185,9 @@ internal proof fn only_hearings_lower(
 
 spec fn incident_of(event: Event) -> Id? {
   match event {
-    :accrual(_) => none
+    :month(_) => none
     :hearing(hearing) => hearing.incident
-    :restoration(restoration) => restoration.incident
+    :petition(granted) => granted.incident
   }
 }
 
@@ -207,15 +201,15 @@ internal proof fn balance_is_at_most_earned(history: [Event]) {
   claim balance_of(history) <= history.sum(event => days_earned(event))
   decreases history.size
 
-  if history.first_where(event => event is :restoration(_)) is some(:restoration(restoration)) {
-    spec others = history.filter(event => incident_of(event) != restoration.incident)
+  if history.first_where(event => event is :petition(_)) is some(:petition(granted)) {
+    spec others = history.filter(event => incident_of(event) != granted.incident)
     prove every incident: Id {
       restored_against(others, incident) <= forfeited_by(others, incident)
     } by {
-      set_aside(history, restoration.incident, incident)
+      set_aside(history, granted.incident, incident)
     }
 
-    set_aside(history, restoration.incident, restoration.incident)
+    set_aside(history, granted.incident, granted.incident)
     balance_is_at_most_earned(others)
   }
 }

@@ -1,7 +1,7 @@
 import codec
 import time { Date }
 import rules/corrections { Correction, Figure }
-import rules/events { Accrual, Hearing, Outcome, PositiveDays, Restoration, Sentence }
+import rules/events { Hearing, Outcome, Petition, PositiveDays, PostedMonth, Sentence }
 import rules/samples { date, id, month, ten_years }
 
 fn enrollment() -> List<u8> { encode(:entry(:enrollment(id("A1"), ten_years()))) }
@@ -20,7 +20,7 @@ test "a record reads back as it was written" (
   number: u32,
   vesting_months: VestingMonths,
   sentence: Sentence,
-  accrual: Accrual,
+  posted: PostedMonth,
   date: Date,
   outcome: Outcome,
   days: PositiveDays,
@@ -29,12 +29,12 @@ test "a record reads back as it was written" (
   written: List<Record> = [
     :header(vesting_months),
     :entry(:enrollment(name, sentence)),
-    :entry(:posting(accrual.month, Map.of_pairs([(name, accrual.days)]))),
+    :entry(:posting(posted.month, Map.of_pairs([(name, posted.days)]))),
     :entry(:hearing(name, Hearing { incident: name, date, outcome })),
-    :entry(:petition(name, Restoration { incident: name, petition: name, date, days })),
-    correction(:month(accrual.month, accrual.days)),
-    correction(:petition(name, name, accrual.days)),
-    correction(:hearing(name, accrual.days)),
+    :entry(:petition(name, Petition { incident: name, petition: name, date, days })),
+    correction(:month(posted.month, posted.days)),
+    correction(:petition(name, name, posted.days)),
+    correction(:hearing(name, posted.days)),
     correction(:sentence(sentence)),
   ]
   for record in written { expect bytes.try_decode<Record>(encode(record)) == record }
@@ -75,7 +75,7 @@ fn records_and_bytes() -> List<(Record, Text)> {
   prisoner = id("A1")
   incident = id("I-1")
   heard = date("2026-05-10")
-  restoration = Restoration { incident, petition: id("P-1"), date: date("2026-07-01"), days: 3 }
+  granted = Petition { incident, petition: id("P-1"), date: date("2026-07-01"), days: 3 }
   [
     (:header(3), "c1e83003"),
     (:entry(:enrollment(prisoner, ten_years())), "c1501dc2f98042413182241ff46119a955196447"),
@@ -92,7 +92,7 @@ fn records_and_bytes() -> List<(Record, Text)> {
       "c1501dc2231e424131832b080881fec1196750c0fc6543492d31",
     ),
     (
-      :entry(:petition(prisoner, restoration)),
+      :entry(:petition(prisoner, granted)),
       "c1501dc2d5e8424131842b081b24fec1d5e8199b500343492d3143502d31",
     ),
     (

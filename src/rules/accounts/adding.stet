@@ -5,28 +5,28 @@ pub fn Account.problem_adding(self, event: Event) -> Problem? {
   claim (result is none) == @allows(event)
 
   match event {
-    :accrual(accrual) => @problem_adding_month(accrual)
+    :month(posted) => @problem_adding_month(posted)
     :hearing(hearing) => @problem_adding_hearing(hearing)
-    :restoration(restoration) => @problem_adding_petition(restoration)
+    :petition(granted) => @problem_adding_petition(granted)
   }
 }
 
-fn Account.problem_adding_month(self, accrual: Accrual) -> Problem? {
-  month = accrual.month
+fn Account.problem_adding_month(self, posted: PostedMonth) -> Problem? {
+  month = posted.month
 
   // A repeat is still called one after a corrected sentence has left its month outside.
-  if not @sentence.covers_month(month) and not @has_recorded(:accrual(accrual)) {
+  if not @sentence.covers_month(month) and not @has_recorded(:month(posted)) {
     return :month_outside_sentence(month)
   }
 
   if @has_posted(month) { return :month_already_posted(month) }
-  if @earned + accrual.days > @sentence.days() { return :credit_exceeds_sentence }
+  if @earned + posted.days > @sentence.days() { return :credit_exceeds_sentence }
   none
 }
 
 // Months nearly always come in order. Without the shortcut, this search is most of a replay's time.
 fn Account.has_posted(self, month: YearMonth) -> Bool {
-  month <= @latest_month and @history.any(event => event.is_accrual_for(month))
+  month <= @latest_month and @history.any(event => event.is_month(month))
 }
 
 internal fn Account.problem_opening_hearing(self, incident: Id, date: Date) -> Problem? {
@@ -45,17 +45,17 @@ fn Account.problem_adding_hearing(self, hearing: Hearing) -> Problem? {
   none
 }
 
-fn Account.problem_adding_petition(self, restoration: Restoration) -> Problem? {
-  Restoration { incident, petition, date, days } = restoration
+fn Account.problem_adding_petition(self, granted: Petition) -> Problem? {
+  Petition { incident, petition, date, days } = granted
   hearing = @history.first_where(event => event.is_hearing_on(incident))
     else return :incident_not_heard(incident)
   if date <= hearing.date() { return :petition_not_after_hearing(hearing.date()) }
-  if @history.any(event => event.grants(incident, petition)) {
+  if @history.any(event => event.is_petition_for(incident, petition)) {
     return :petition_already_granted(petition)
   }
 
   restorable = @restorable(incident)
-  if days > restorable { return :restoration_too_large(incident, restorable) }
+  if days > restorable { return :petition_too_large(incident, restorable) }
   none
 }
 
@@ -77,6 +77,6 @@ internal fn Account.add(edit self, event: Event) {
   @earned += event.earned()
   @forfeited += event.forfeited()
   @restored += event.restored()
-  if event is :accrual(accrual) and accrual.month > @latest_month { @latest_month = accrual.month }
+  if event is :month(posted) and posted.month > @latest_month { @latest_month = posted.month }
   @history.push(event)
 }

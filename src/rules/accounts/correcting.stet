@@ -30,7 +30,7 @@ fn Account.problem_correcting_month(self, month: YearMonth, days: Days) -> Probl
     every other: Days { (other >= lowest) == @stays_covered(:month(month, other)) }
   }
 
-  posted = @accrual_for(month) else return :month_not_posted(month)
+  posted = @posted_month(month) else return :month_not_posted(month)
   if days == posted.days { return :nothing_changed }
   if days < posted.days {
     // No hearing can have taken days that never vest.
@@ -51,7 +51,7 @@ fn Account.problem_correcting_petition(self, incident: Id, petition: Id, days: D
     }
   }
 
-  granted = @history.first_where(event => event.grants(incident, petition))
+  granted = @history.first_where(event => event.is_petition_for(incident, petition))
     else return :petition_not_granted(incident, petition)
   if days == granted.restored() { return :nothing_changed }
   if days < granted.restored() {
@@ -60,7 +60,7 @@ fn Account.problem_correcting_petition(self, incident: Id, petition: Id, days: D
   }
 
   restorable = @restorable(incident) + granted.restored()
-  if days > restorable { return :restoration_too_large(incident, restorable) }
+  if days > restorable { return :petition_too_large(incident, restorable) }
   none
 }
 
@@ -101,7 +101,7 @@ fn Account.problem_correcting_sentence(self, sentence: Sentence) -> Problem? {
   if sentence == @sentence { return :nothing_changed }
   for event in @history.sorted_by(event => event.sort_key()) {
     match event {
-      :accrual(Accrual { month, days }) if days > 0 and not sentence.covers_month(month) => {
+      :month(PostedMonth { month, days }) if days > 0 and not sentence.covers_month(month) => {
         return :month_outside_sentence(month)
       }
       :hearing(hearing) if hearing.forfeited() > 0 and not sentence.covers(hearing.date) => {

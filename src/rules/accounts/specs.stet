@@ -5,14 +5,14 @@ part of accounts
 internal spec fn Account.allows(self, event: Event) -> Bool {
   is_new = every earlier in @history { not repeats(earlier, event) }
   is_new and match event {
-    :accrual(accrual) => {
-      @sentence.covers_month(accrual.month) and @earned + accrual.days <= @sentence.days()
+    :month(posted) => {
+      @sentence.covers_month(posted.month) and @earned + posted.days <= @sentence.days()
     }
     :hearing(hearing) => @sentence.covers(hearing.date) and match hearing.outcome {
       :imposed(ordered, days) => days <= ordered and @stays_vested(days, hearing.date)
       :dismissed => true
     }
-    :restoration(Restoration { incident, date, days, .. }) => {
+    :petition(Petition { incident, date, days, .. }) => {
       was_heard = any earlier in @history {
         earlier is :hearing(hearing) and hearing.incident == incident and hearing.date < date
       }
@@ -50,7 +50,7 @@ spec fn Account.allows_days(self, figure: Figure) -> Bool {
 // other.
 spec fn Account.allows_instead(self, wrong: Event, right: Event) -> Bool {
   match wrong {
-    :accrual(was) => {
+    :month(was) => {
       more = days_earned(right) - was.days
       may_raise = @sentence.covers_month(was.month) and @earned + more <= @sentence.days()
       may_lower = @is_never_overdrawn_with(wrong, right)
@@ -63,7 +63,7 @@ spec fn Account.allows_instead(self, wrong: Event, right: Event) -> Bool {
         restored_against(@history, was.incident) <= forfeited_by(@history, was.incident) + more
       (more > 0 and may_raise) or (more < 0 and may_lower)
     }
-    :restoration(was) => {
+    :petition(was) => {
       more = days_restored(right) - was.days
       may_raise =
         restored_against(@history, was.incident) + more <= forfeited_by(@history, was.incident)
