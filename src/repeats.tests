@@ -57,8 +57,8 @@ test "an enrollment is compared with the first sentence" with scenarios {
     _ = output("books correct A1 C-2 sentence 2020-01-01 2024-01-01")
     _ = output("books correct A1 C-3 sentence 2020-01-02 2025-01-01")
     check_refused("books enroll a1 --start 2020-01-01 --end 2025-01-01", enrolled)
-    for term in ["2020-01-01 --end 2024-01-01", "2020-01-02 --end 2025-01-01"] {
-      check_refused("books enroll A1 --start {term}", enrolled + command_differs)
+    for dates in ["2020-01-01 --end 2024-01-01", "2020-01-02 --end 2025-01-01"] {
+      check_refused("books enroll A1 --start {dates}", enrolled + command_differs)
     }
   })
 }

@@ -7,7 +7,7 @@ import io
 import system
 import time { Date, YearMonth }
 import zone
-import rules/corrections { Correction, Figure }
+import rules/corrections { Correction }
 import rules/events { Hearing, Outcome, Petition, PositiveDays, Sentence }
 import rules/hearings
 import rules/ids { Id }
@@ -15,7 +15,7 @@ import rules/ledgers { Entry, Refusal }
 import storage/failures { Failure }
 import storage/store
 import ./messages
-import ./options { Command, Correct, Decision, Options }
+import ./options { Command, Decision, Options }
 import ./reports
 import ./rosters { BadRoster }
 
@@ -88,9 +88,7 @@ fn perform(given: Options) -> Text {
       months = init.vesting_months.with_noun("month", "months")
       "Created a ledger whose credit vests after {months}.\n"
     }
-    :enroll(prisoner, term) => {
-      record(folder, :enrollment(prisoner, Sentence { start: term.start, end: term.end }))
-    }
+    :enroll(prisoner, dates) => record(folder, :enrollment(prisoner, dates.sentence()))
     :post(month, roster) => post(folder, month, roster?.path())
     :hearing(prisoner, incident, date, decision) => hear(folder, prisoner, incident, date, decision)
     :restore(prisoner, incident, date, restore) => {
@@ -99,26 +97,17 @@ fn perform(given: Options) -> Text {
       record(folder, :petition(prisoner, granted))
     }
     :correct(prisoner, id, right) => {
-      correction = Correction { id, recorded: today(), figure: figure_given(right) }
+      correction = Correction { id, recorded: today(), figure: right.figure() }
       record(folder, :correction(prisoner, correction))
     }
     :history(prisoner) => history(folder, prisoner)
   }
 }
 
-fn figure_given(right: Correct) -> Figure {
-  match right {
-    :month(month, days) => :month(month, days)
-    :petition(incident, petition, days) => :petition(incident, petition, days)
-    :hearing(incident, days) => :hearing(incident, days)
-    :sentence(term) => :sentence(Sentence { start: term.start, end: term.end })
-  }
-}
-
 spec fn is_asked_for(entry: Entry, command: Command) -> Bool {
   match (entry, command) {
-    (:enrollment(enrolled, sentence), :enroll(prisoner, term)) => {
-      enrolled == prisoner and sentence.start == term.start and sentence.end == term.end
+    (:enrollment(enrolled, sentence), :enroll(prisoner, dates)) => {
+      enrolled == prisoner and sentence.start == dates.start and sentence.end == dates.end
     }
     (:posting(posted, earned), :post(month, _)) => {
       posted == month and any rosters.parse returned roster { identical(earned, roster) }
@@ -141,8 +130,8 @@ spec fn is_asked_for(entry: Entry, command: Command) -> Bool {
           correction.figure == :petition(incident, petition, days)
         }
         :hearing(incident, days) => correction.figure == :hearing(incident, days)
-        :sentence(term) => {
-          correction.figure == :sentence(Sentence { start: term.start, end: term.end })
+        :sentence(dates) => {
+          correction.figure == :sentence(Sentence { start: dates.start, end: dates.end })
         }
       }
     }

@@ -1,7 +1,8 @@
 // The command line. The comments on its types are the text of --help.
 import cli
 import time { Date, YearMonth }
-import rules/events { Days, PositiveDays, VestingMonths }
+import rules/corrections { Figure }
+import rules/events { Days, PositiveDays, Sentence, VestingMonths }
 import rules/ids { Id }
 
 // Keeps prisoners' good-conduct credit. Write dates as 2026-03-31, and months as 2026-03.
@@ -12,7 +13,7 @@ pub data Options {
 
 pub type Command =
   | init(Init)  // create a ledger
-  | enroll(prisoner: Id, Enroll)  // open a prisoner's account
+  | enroll(prisoner: Id, SentenceOptions)  // open a prisoner's account
   | post(month: YearMonth, roster: cli.FileOrDash?)  // post a month's lines of PRISONER DAYS
   | hearing(prisoner: Id, incident: Id, date: Date, Decision)  // record a hearing
   | restore(prisoner: Id, incident: Id, date: Date, Restore)  // grant a petition
@@ -23,7 +24,7 @@ pub data Init {
   vesting_months: VestingMonths,  // how many months credit is held before it vests
 }
 
-pub data Enroll {
+pub data SentenceOptions {
   start: Date,  // the first day of the sentence
   end: Date,    // the release date with no credit
 } where start <= end, "--end is before --start"
@@ -41,15 +42,29 @@ pub type Correct =
   | month(month: YearMonth, days: Days)               // give the days that a month really earned
   | petition(incident: Id, petition: Id, days: Days)  // give the days that it really restored
   | hearing(incident: Id, days: Days)                 // give the days that it really forfeited
-  | sentence(Term)                                    // give the sentence that now stands
+  | sentence(SentenceOperands)                        // give the sentence that now stands
 
-pub data Term {
+pub data SentenceOperands {
   start: Date,  // the first day of the sentence
   end: Date,    // the release date with no credit
 } where start <= end, "END is before START"
 
 pub Options is cli.Cli { ledger as "LEDGER", command as "COMMAND" }
 Init is cli.Cli { vesting_months as "--vesting-months MONTHS" }
-Enroll is cli.Cli { start as "--start DATE", end as "--end DATE" }
-Term is cli.Cli { start as "START", end as "END" }
+SentenceOptions is cli.Cli { start as "--start DATE", end as "--end DATE" }
+SentenceOperands is cli.Cli { start as "START", end as "END" }
 Restore is cli.Cli { petition as "--petition ID", days as "--days DAYS" }
+
+// `enroll` takes a sentence as options, and `correct` as operands. Each needs a type of its own,
+// for its help and its error.
+pub fn SentenceOptions.sentence(self) -> Sentence { Sentence { start: @start, end: @end } }
+fn SentenceOperands.sentence(self) -> Sentence { Sentence { start: @start, end: @end } }
+
+pub fn Correct.figure(self) -> Figure {
+  match self {
+    :month(month, days) => :month(month, days)
+    :petition(incident, petition, days) => :petition(incident, petition, days)
+    :hearing(incident, days) => :hearing(incident, days)
+    :sentence(operands) => :sentence(operands.sentence())
+  }
+}

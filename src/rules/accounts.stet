@@ -5,14 +5,14 @@ part accounts/adding, accounts/correcting, accounts/specs
 
 import time { Date, YearMonth }
 import ./corrections { Correction, Figure, Revision }
-import ./events { Days, Event, Hearing, Petition, PostedMonth, Sentence, VestingMonths }
-import ./ids { Id }
-import ./problems { Problem }
-import ./terms {
+import ./definitions {
   asks_same, balance_of, balance_through, corrected, days_earned, days_forfeited, days_restored,
   falls_outside, forfeited_by, is_subject, repeats, restored_against, sentence_in, uncorrected,
   vested_credit, vested_part,
 }
+import ./events { Days, Event, Hearing, Petition, PostedMonth, Sentence, VestingMonths }
+import ./ids { Id }
+import ./problems { Problem }
 
 // The history holds the figures that now stand. Those that they replaced are in `revisions`.
 pub type Account {
@@ -78,7 +78,7 @@ pub fn Account.balance(self) -> Int {
   claim 0 <= result <= @earned
   claim never panics
 
-  proof terms.balance_is_at_most_earned(@history)
+  proof definitions.balance_is_at_most_earned(@history)
   prove balance_of(@history)
     >= vested_credit(@history, Date { year: 9999, month: 12, day: 31 }, @vesting_months)
   @earned - @forfeited + @restored
@@ -141,7 +141,7 @@ pub fn Account.forfeitable_on(self, date: Date) -> Int {
   prove every later: Date {
     if later >= date { days <= vested_credit(@history, later, @vesting_months) }
   } by {
-    terms.only_hearings_lower(@history, date, later, @vesting_months, days)
+    definitions.only_hearings_lower(@history, date, later, @vesting_months, days)
   }
 
   days

@@ -4,10 +4,10 @@ pub module
 import time { YearMonth }
 import ./accounts { Account }
 import ./corrections { Correction }
+import ./definitions { asks_same, balance_of, balance_through, corrected, sentence_in }
 import ./events { Days, Event, Hearing, NewPetition, PostedMonth, Sentence, VestingMonths }
 import ./ids { Id }
 import ./problems { Problem }
-import ./terms { asks_same, balance_of, balance_through, corrected, sentence_in }
 
 // One change to the ledger, which is made whole or not at all.
 pub type Entry =

@@ -1,5 +1,5 @@
-// The spec's words, as the claims use them. None of this is built, and it calls none of the code
-// that it judges.
+// What the spec's words mean, as the claims use them. None of this is built, and it calls none of
+// the code that it judges.
 import time { Date, YearMonth }
 import ./corrections { Figure, Revision }
 import ./events { Event, Hearing, Petition, PostedMonth, Sentence }
