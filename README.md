@@ -215,3 +215,14 @@ Generated commands are also compared with a day-by-day model of the spec.
 - src/rules: the credit rules, which only compute.
 - src/storage: the log's records, and recovery.
 - src/command: the officers' command.
+
+The code calls a month, a hearing and a petition by those names. The days that they give and take are
+the spec's accruals, forfeitures and restorations. Five types carry them between the command and the disk:
+
+| Type | What it is |
+|-|-|
+| `Entry` | One command's change to the ledger: an enrollment, a posting, a hearing, a petition or a correction. |
+| `Record` | What the log stores. The first is a header, and each later one is an `Entry`. |
+| `Event` | A month, a hearing or a petition in one prisoner's history. A posting adds one for each prisoner on its roster. |
+| `Correction` | The new `Figure` that an officer gives for an `Event` or a sentence. It adds no `Event`. |
+| `Revision` | A `Correction` as the account keeps it, together with the figure that it replaced. |

@@ -12,10 +12,12 @@ pub type Figure =
   | hearing(incident: Id, days: Days)
   | sentence(Sentence)
 
-// `recorded` is the day that it was entered. The figure counts from its original entry's dates.
+// What an officer gives, and the log stores. `recorded` is the day that it was entered. The figure
+// counts from its original entry's dates.
 pub data Correction { id: Id, recorded: Date, figure: Figure }
 
-// A correction that has been made, and the figure that stood just before it.
+// A correction as an account keeps it, with the figure that stood just before it. It isn't stored,
+// since replaying the log works it out again.
 pub data Revision { correction: Correction, replaced: Figure }
 
 pub fn Figure.is_of(self, event: Event) -> Bool {

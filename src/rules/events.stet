@@ -59,6 +59,7 @@ pub data Petition { incident: Id, petition: Id, date: Date, days: Days }
 // A petition as it's first recorded. Only a correction can leave one at 0 days.
 pub type NewPetition = Petition where it.days >= 1
 
+// What an Entry of the ledger adds to one prisoner's history. A correction can change its days.
 pub type Event = month(PostedMonth) | hearing(Hearing) | petition(Petition)
 
 pub fn Event.date(self) -> Date {

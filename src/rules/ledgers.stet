@@ -9,7 +9,10 @@ import ./events { Days, Event, Hearing, NewPetition, PostedMonth, Sentence, Vest
 import ./ids { Id }
 import ./problems { Problem }
 
-// One change to the ledger, which is made whole or not at all.
+// One command's change to the ledger, which is made whole or not at all, and is stored as one
+// Record. An enrollment opens an account. A posting adds an Event to the history of each prisoner
+// that it lists, and a hearing or a petition adds one to its prisoner's. A correction adds no
+// Event: it replaces a figure, and the account keeps it as a Revision.
 pub type Entry =
   | enrollment(prisoner: Id, sentence: Sentence)
   | posting(month: YearMonth, earned: Map<Id, Days>)

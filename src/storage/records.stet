@@ -3,7 +3,8 @@ import bytes { Bytes }
 import rules/events { VestingMonths }
 import rules/ledgers { Entry, Ledger }
 
-// A log is one header followed by entries.
+// A log is one header followed by entries. The names of the cases and fields in a record are stored
+// with it, so renaming one changes the format. Renaming a type doesn't.
 internal type Record = header(vesting_months: VestingMonths) | entry(Entry)
 
 Record is Bytes { is_saved = true }
