@@ -150,13 +150,13 @@ spec fn has_happened(entry: Entry) -> Bool {
   }
 }
 
-spec fn was_recorded(entry: Entry) -> Bool {
-  any store.recover returned opened { opened.1 is some(ledger) and ledger.was_recorded(entry) }
+spec fn is_true_repeat(entry: Entry) -> Bool {
+  any store.recover returned opened { opened.1 is some(ledger) and ledger.is_true_repeat(entry) }
 }
 
 fn record(folder: Path, entry: Entry) -> Text {
   // It's refused as already done only if all that it asks for was recorded as given.
-  claim if fails Refusal(reason) and ledgers.says_already_done(reason) { was_recorded(entry) }
+  claim if fails Refusal(reason) and ledgers.says_already_done(reason) { is_true_repeat(entry) }
 
   recorded = store.record(folder, _ => entry)
   reports.confirmation(recorded.entry, recorded.ledger)
@@ -190,14 +190,14 @@ fn hear(folder: Path, prisoner: Id, incident: Id, date: Date, decision: Decision
   // It's refused as already done only if it was heard on this date, with this decision.
   claim if fails Refusal(reason) and ledgers.says_already_done(reason) {
     outcome: Outcome = if decision is :impose(days) { :imposed(days, 0) } else { :dismissed }
-    was_recorded(:hearing(prisoner, Hearing { incident, date, outcome }))
+    is_true_repeat(:hearing(prisoner, Hearing { incident, date, outcome }))
   }
 
   check_has_come(date)
   recorded = store.record(folder, ledger => {
     open_hearing = hearings.open(ledger, prisoner, incident, date) catch reason {
       asked = Hearing { incident, date, outcome: as_ordered(decision) }
-      fail ledger.explain(reason, :hearing(prisoner, asked))
+      fail ledger.reword_if_already_there(reason, :hearing(prisoner, asked))
     }
 
     match decision {

@@ -6,8 +6,8 @@ part accounts/adding, accounts/correcting, accounts/specs
 import time { Date, YearMonth }
 import ./corrections { Correction, Figure, Revision }
 import ./definitions {
-  asks_same, balance_of, balance_through, corrected, days_earned, days_forfeited, days_restored,
-  falls_outside, forfeited_by, is_subject, repeats, restored_against, sentence_in, uncorrected,
+  balance_of, balance_through, corrected, days_earned, days_forfeited, days_restored, duplicates,
+  falls_outside, forfeited_by, is_subject, restored_against, sentence_in, uncorrected,
   vested_credit, vested_part,
 }
 import ./events { Days, Event, Hearing, Petition, PostedMonth, Sentence, VestingMonths }
@@ -46,7 +46,7 @@ pub type Account {
 
   // No month is credited twice, no incident has two outcomes and no petition is granted twice.
   claim every later in 0..@history.size {
-    every earlier in 0..later { not repeats(@history[earlier], @history[later]) }
+    every earlier in 0..later { not duplicates(@history[earlier], @history[later]) }
   }
 
   // No correction is applied twice.
@@ -187,17 +187,6 @@ internal fn Account.first_sentence(self) -> Sentence {
   }
 
   @sentence
-}
-
-// Whether this event was recorded with just these values, whatever has been corrected since.
-internal fn Account.has_recorded(self, asked: Event) -> Bool {
-  claim result == any event in @originals() { asks_same(event, asked) }
-
-  @history.any(event => @as_first_recorded(event).is_same_request(asked))
-}
-
-internal fn Account.has_recorded_correction(self, asked: Correction) -> Bool {
-  @revisions.any(made => made.correction.id == asked.id and made.correction.figure == asked.figure)
 }
 
 internal fn Account.posted_month(self, month: YearMonth) -> PostedMonth? {

@@ -78,21 +78,11 @@ internal spec fn restored_against(history: [Event], incident: Id) -> Int {
 }
 
 // Whether two events are for the same month, the same hearing or the same petition.
-internal spec fn repeats(first: Event, second: Event) -> Bool {
+internal spec fn duplicates(first: Event, second: Event) -> Bool {
   match (first, second) {
     (:month(a), :month(b)) => a.month == b.month
     (:hearing(a), :hearing(b)) => a.incident == b.incident
     (:petition(a), :petition(b)) => a.incident == b.incident and a.petition == b.petition
-    else => false
-  }
-}
-
-// Whether an officer gave the same values for two events. A hearing's days are those ordered.
-internal spec fn asks_same(first: Event, second: Event) -> Bool {
-  (:hearing(a), :hearing(b)) = (first, second) else return first == second
-  a.incident == b.incident and a.date == b.date and match (a.outcome, b.outcome) {
-    (:imposed(ordered, _), :imposed(other, _)) => ordered == other
-    (:dismissed, :dismissed) => true
     else => false
   }
 }

@@ -42,10 +42,6 @@ pub data Hearing { incident: Id, date: Date, outcome: Outcome }
 // Only a correction can leave more days forfeited than were ordered.
 pub type Outcome = imposed(ordered: PositiveDays, forfeited: Days) | dismissed
 
-fn Hearing.ordered(self) -> PositiveDays? {
-  if @outcome is :imposed(ordered, _) { ordered } else { none }
-}
-
 pub fn Hearing.forfeited(self) -> Days {
   match @outcome {
     :imposed(_, forfeited) => forfeited
@@ -104,16 +100,6 @@ pub fn Event.loss_change(self, incident: Id) -> Int {
     :month(_) => 0
     :hearing(hearing) => if hearing.incident == incident { hearing.forfeited() } else { 0 }
     :petition(granted) => if granted.incident == incident { -granted.days } else { 0 }
-  }
-}
-
-// Whether an officer gave the same values for both. They don't give the days that a hearing takes.
-pub fn Event.is_same_request(self, other: Event) -> Bool {
-  match (self, other) {
-    (:hearing(a), :hearing(b)) => {
-      a.incident == b.incident and a.date == b.date and a.ordered() == b.ordered()
-    }
-    else => self == other
   }
 }
 

@@ -1,11 +1,15 @@
 // Every prisoner's account, and the entries that change them.
 pub module
 
+part repeats
+
 import time { YearMonth }
 import ./accounts { Account }
 import ./corrections { Correction }
-import ./definitions { asks_same, balance_of, balance_through, corrected, sentence_in }
-import ./events { Days, Event, Hearing, NewPetition, PostedMonth, Sentence, VestingMonths }
+import ./definitions { balance_of, balance_through, corrected, sentence_in }
+import ./events {
+  Days, Event, Hearing, NewPetition, PositiveDays, PostedMonth, Sentence, VestingMonths,
+}
 import ./ids { Id }
 import ./problems { Problem }
 
@@ -25,30 +29,10 @@ pub type Refusal =
   | not_enrolled(prisoner: Id)
   | against_rules(prisoner: Id, problem: Problem)
 
-  // `reason` says that the entry is there already, but the record doesn't have these values.
+  // `reason` says that the entry is there already, but the record doesn't have these values. Only
+  // repeats.stet gives these two.
   | command_differs(reason: Refusal)
   | roster_differs(reason: Refusal, prisoner: Id)
-
-fn Refusal.is_already_there(self) -> Bool {
-  :against_rules(_, problem) = self else return self is :already_enrolled(_)
-  match problem {
-    :month_already_posted(_) | :incident_already_heard(_) => true
-    :petition_already_granted(_) | :correction_already_recorded(_) => true
-    else => false
-  }
-}
-
-// Whether an officer is told that this has been done already, with nothing added.
-pub spec fn says_already_done(refusal: Refusal) -> Bool {
-  match refusal {
-    :already_enrolled(_) => true
-    :against_rules(_, problem) => problem is :month_already_posted(_)
-      | :incident_already_heard(_)
-      | :petition_already_granted(_)
-      | :correction_already_recorded(_)
-    else => false
-  }
-}
 
 pub type Ledger {
   pub readonly vesting_months: VestingMonths,
@@ -152,27 +136,6 @@ spec fn sentences_of(prisoner: Id, accounts: Map<Id, Account>) -> [Sentence] {
   account.revisions.filter_map(revision => sentence_in(revision.replaced)) + [account.sentence]
 }
 
-// Whether the entries applied hold all that `asked` asks for, as it's given there.
-pub spec fn Ledger.was_recorded(self, asked: Entry) -> Bool {
-  match asked {
-    :enrollment(prisoner, sentence) => {
-      @applied.filter_map(entry => sentence_for(prisoner, entry)).first() == sentence
-    }
-    :correction(prisoner, correction) => {
-      any made in @applied.filter_map(entry => correction_for(prisoner, entry)) {
-        made.id == correction.id and made.figure == correction.figure
-      }
-    }
-    else => every prisoner: Id {
-      if event_for(prisoner, asked) is some(event) { was_entered(prisoner, event, @applied) }
-    }
-  }
-}
-
-spec fn was_entered(prisoner: Id, asked: Event, entries: [Entry]) -> Bool {
-  any event in entries.filter_map(entry => event_for(prisoner, entry)) { asks_same(event, asked) }
-}
-
 // Whether everyone who earns credit by this entry is still held when its month begins, going by
 // their release date as of that month's end.
 pub spec fn Ledger.credits_only_custody(self, entry: Entry) -> Bool {
@@ -248,48 +211,6 @@ pub fn Ledger.refusal_of_new(self, entry: Entry) -> Refusal? {
   }
 
   none
-}
-
-// What to tell the officer whose entry was refused for `reason`. That it's there already is all
-// that they're told only if they gave every value as it was first recorded.
-pub fn Ledger.explain(self, reason: Refusal, asked: Entry) -> Refusal {
-  claim says_already_done(result) == (says_already_done(reason) and @was_recorded(asked))
-
-  if not reason.is_already_there() { return reason }
-  prisoner = @first_difference(asked) else return reason
-  if asked is :posting(_, _) { :roster_differs(reason, prisoner) } else { :command_differs(reason) }
-}
-
-// The first prisoner for whom `asked` isn't a repeat.
-fn Ledger.first_difference(self, asked: Entry) -> Id? {
-  claim (result is none) == @was_recorded(asked)
-
-  match asked {
-    :enrollment(prisoner, sentence) => {
-      prove sentences_of(prisoner, @accounts).first() == @account(prisoner)?.first_sentence()
-      if @account(prisoner)?.first_sentence() != sentence { return prisoner }
-    }
-    :posting(month, earned) => for prisoner, days in earned {
-      if not @has_recorded(prisoner, :month(PostedMonth { month, days })) { return prisoner }
-    }
-    :hearing(prisoner, hearing) => {
-      if not @has_recorded(prisoner, :hearing(hearing)) { return prisoner }
-    }
-    :petition(prisoner, granted) => {
-      if not @has_recorded(prisoner, :petition(granted)) { return prisoner }
-    }
-    :correction(prisoner, correction) => {
-      if @account(prisoner)?.has_recorded_correction(correction) != true { return prisoner }
-    }
-  }
-
-  none
-}
-
-fn Ledger.has_recorded(self, prisoner: Id, event: Event) -> Bool {
-  claim result == was_entered(prisoner, event, @applied)
-
-  @account(prisoner) is some(account) and account.has_recorded(event)
 }
 
 fn Ledger.event_refusal(self, prisoner: Id, event: Event) -> Refusal? {

@@ -108,7 +108,10 @@ pub fn record<E>(folder: Path, decide: fn(Ledger) -> Entry fails E) -> Recorded 
   var ledger = recovered else fail Failure.no_ledger
 
   entry = decide(ledger)
-  if ledger.refusal_of_new(entry) is some(refusal) { fail ledger.explain(refusal, entry) }
+  if ledger.refusal_of_new(entry) is some(refusal) {
+    fail ledger.reword_if_already_there(refusal, entry)
+  }
+
   append(folder, log, :entry(entry))
   ledger.apply(entry)
   Recorded { entry, ledger }

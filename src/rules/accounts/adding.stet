@@ -13,12 +13,7 @@ pub fn Account.problem_adding(self, event: Event) -> Problem? {
 
 fn Account.problem_adding_month(self, posted: PostedMonth) -> Problem? {
   month = posted.month
-
-  // A repeat is still called one after a corrected sentence has left its month outside.
-  if not @sentence.covers_month(month) and not @has_recorded(:month(posted)) {
-    return :month_outside_sentence(month)
-  }
-
+  if not @sentence.covers_month(month) { return :month_outside_sentence(month) }
   if @has_posted(month) { return :month_already_posted(month) }
   if @earned + posted.days > @sentence.days() { return :credit_exceeds_sentence }
   none
@@ -30,11 +25,11 @@ fn Account.has_posted(self, month: YearMonth) -> Bool {
 }
 
 internal fn Account.problem_opening_hearing(self, incident: Id, date: Date) -> Problem? {
-  heard_on = @history.first_where(event => event.is_hearing_on(incident))?.date()
+  if not @sentence.covers(date) { return :new_hearing_outside_sentence(date) }
+  if @history.any(event => event.is_hearing_on(incident)) {
+    return :incident_already_heard(incident)
+  }
 
-  // It's still been heard after a corrected sentence has left its date outside.
-  if not @sentence.covers(date) and heard_on != date { return :new_hearing_outside_sentence(date) }
-  if heard_on is not none { return :incident_already_heard(incident) }
   none
 }
 

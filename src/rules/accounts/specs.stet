@@ -3,7 +3,7 @@
 part of accounts
 
 internal spec fn Account.allows(self, event: Event) -> Bool {
-  is_new = every earlier in @history { not repeats(earlier, event) }
+  is_new = every earlier in @history { not duplicates(earlier, event) }
   is_new and match event {
     :month(posted) => {
       @sentence.covers_month(posted.month) and @earned + posted.days <= @sentence.days()
