@@ -8,7 +8,7 @@ import system
 import time { Date, YearMonth }
 import zone
 import rules/corrections { Correction }
-import rules/events { Hearing, Outcome, Petition, PositiveDays, Sentence }
+import rules/events { Days, Hearing, Outcome, Petition, PositiveDays, Sentence }
 import rules/hearings
 import rules/ids { Id }
 import rules/ledgers { Entry, Refusal }
@@ -158,7 +158,7 @@ fn record(folder: Path, entry: Entry) -> Text {
   // It's refused as already done only if all that it asks for was recorded as given.
   claim if fails Refusal(reason) and ledgers.says_already_done(reason) { is_true_repeat(entry) }
 
-  recorded = store.record(folder, _ => entry)
+  recorded = store.record(folder, entry, _ => entry)
   reports.confirmation(recorded.entry, recorded.ledger)
 }
 
@@ -187,19 +187,24 @@ fn hear(folder: Path, prisoner: Id, incident: Id, date: Date, decision: Decision
   claim after hearings.open returned _ { store.append called }
   claim if succeeds { hearings.open returned _ and store.append returned _ }
 
-  // It's refused as already done only if it was heard on this date, with this decision.
+  // It's refused as already done only if it was heard on this date, with this decision, whatever it
+  // forfeited.
   claim if fails Refusal(reason) and ledgers.says_already_done(reason) {
-    outcome: Outcome = if decision is :impose(days) { :imposed(days, 0) } else { :dismissed }
-    is_true_repeat(:hearing(prisoner, Hearing { incident, date, outcome }))
+    every forfeited: Days {
+      outcome: Outcome = if decision is :impose(days) {
+        :imposed(days, forfeited)
+      } else {
+        :dismissed
+      }
+
+      is_true_repeat(:hearing(prisoner, Hearing { incident, date, outcome }))
+    }
   }
 
   check_has_come(date)
-  recorded = store.record(folder, ledger => {
-    open_hearing = hearings.open(ledger, prisoner, incident, date) catch reason {
-      asked = Hearing { incident, date, outcome: as_ordered(decision) }
-      fail ledger.reword_if_already_there(reason, :hearing(prisoner, asked))
-    }
-
+  asked = ledgers.hearing_as_asked(prisoner, incident, date, decision.ordered())
+  recorded = store.record(folder, asked, ledger => {
+    open_hearing = hearings.open(ledger, prisoner, incident, date)
     match decision {
       :impose(days) => open_hearing.impose(days)
       :dismiss => open_hearing.dismiss()
@@ -207,10 +212,6 @@ fn hear(folder: Path, prisoner: Id, incident: Id, date: Date, decision: Decision
   })
 
   reports.confirmation(recorded.entry, recorded.ledger)
-}
-
-fn as_ordered(decision: Decision) -> Outcome {
-  if decision is :impose(days) { :imposed(days, days) } else { :dismissed }
 }
 
 spec fn days_ordered(decision: Decision) -> PositiveDays? {

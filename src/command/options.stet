@@ -60,6 +60,10 @@ Restore is cli.Cli { petition as "--petition ID", days as "--days DAYS" }
 pub fn SentenceOptions.sentence(self) -> Sentence { Sentence { start: @start, end: @end } }
 fn SentenceOperands.sentence(self) -> Sentence { Sentence { start: @start, end: @end } }
 
+pub fn Decision.ordered(self) -> PositiveDays? {
+  if self is :impose(days) { days } else { none }
+}
+
 pub fn Correct.figure(self) -> Figure {
   match self {
     :month(month, days) => :month(month, days)

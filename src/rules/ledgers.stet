@@ -3,12 +3,12 @@ pub module
 
 part repeats
 
-import time { YearMonth }
+import time { Date, YearMonth }
 import ./accounts { Account }
 import ./corrections { Correction }
 import ./definitions { balance_of, balance_through, corrected, sentence_in }
 import ./events {
-  Days, Event, Hearing, NewPetition, PositiveDays, PostedMonth, Sentence, VestingMonths,
+  Days, Event, Hearing, NewPetition, Outcome, PositiveDays, PostedMonth, Sentence, VestingMonths,
 }
 import ./ids { Id }
 import ./problems { Problem }

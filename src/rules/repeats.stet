@@ -5,8 +5,8 @@
 // give is as it was first recorded, whatever has been corrected since. Otherwise the refusal adds
 // that the command differs.
 //
-// The other rules know nothing of this. They refuse an entry, and `reword_if_already_there` then
-// decides what's said. `init` has no entry, so `store.create` compares its one value itself.
+// The other rules know nothing of this. `store.record` passes each of their refusals through
+// `reword_if_already_there`. `init` has no entry, so `store.create` compares its one value itself.
 part of ledgers
 
 // What to tell the officer who asked for an entry, and was refused for `reason`.
@@ -22,6 +22,14 @@ pub fn Ledger.reword_if_already_there(self, reason: Refusal, asked: Entry) -> Re
   } else {
     :command_differs(already)
   }
+}
+
+// A hearing as the officer asks for it, to compare with the record. It's dismissed if no days are
+// ordered. The days that it forfeits aren't known until it's opened, and are never compared, so the
+// 0 only fills their place.
+pub fn hearing_as_asked(prisoner: Id, incident: Id, date: Date, ordered: PositiveDays?) -> Entry {
+  outcome: Outcome = if ordered is some(days) { :imposed(days, 0) } else { :dismissed }
+  :hearing(prisoner, Hearing { incident, date, outcome })
 }
 
 // The refusal that says that the entry is there already, or none if it was refused for something

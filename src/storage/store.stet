@@ -5,7 +5,7 @@ pub module
 import io
 import tasks
 import rules/events { VestingMonths }
-import rules/ledgers { Entry, Ledger }
+import rules/ledgers { Entry, Ledger, Refusal }
 import server/wal
 import ./end_notes
 import ./failures { Failure }
@@ -79,9 +79,11 @@ fn sync_and_read(folder: Path) -> Ledger {
   ledger else fail Failure.no_ledger
 }
 
-// Records the entry that `decide` chooses, or fails with the ledger's refusal of it. Other commands
-// wait their turn, so the ledger can't change between the choice and the write.
-pub fn record<E>(folder: Path, decide: fn(Ledger) -> Entry fails E) -> Recorded {
+// Records the entry that `decide` chooses, or fails with a refusal, which is worded by comparing
+// `asked` with the record. The two entries differ only for a hearing, whose days depend on the
+// ledger. Other commands wait their turn, so the ledger can't change between the choice and the
+// write.
+pub fn record(folder: Path, asked: Entry, decide: fn(Ledger) -> Entry fails Refusal) -> Recorded {
   // The entry that's reported was logged, and a command logs no other.
   claim if succeeds { append(record: :entry(result.entry)) returned _ }
   claim wal.write.calls.size <= 1
@@ -107,9 +109,12 @@ pub fn record<E>(folder: Path, decide: fn(Ledger) -> Entry fails E) -> Recorded 
   (log, recovered) = recover(folder)
   var ledger = recovered else fail Failure.no_ledger
 
-  entry = decide(ledger)
-  if ledger.refusal_of_new(entry) is some(refusal) {
-    fail ledger.reword_if_already_there(refusal, entry)
+  entry = {
+    decided = decide(ledger)
+    if ledger.refusal_of_new(decided) is some(refusal) { fail refusal }
+    decided
+  } catch reason {
+    fail ledger.reword_if_already_there(reason, asked)
   }
 
   append(folder, log, :entry(entry))

@@ -11,19 +11,21 @@ with Process = FakeProcess.new()
 
 fn prisoner() -> Id { id("A1") }
 
-fn enrollment(_ledger: Ledger) -> Entry { :enrollment(prisoner(), ten_years()) }
+fn enrollment() -> Entry { :enrollment(prisoner(), ten_years()) }
+
+fn record_entry(folder: Path, entry: Entry) -> Recorded { record(folder, entry, _ => entry) }
 
 test "what was recorded is there after a power failure" {
   create("ledger", 3)
-  expect record("ledger", enrollment).ledger.account(prisoner()) is not none
+  expect record_entry("ledger", enrollment()).ledger.account(prisoner()) is not none
   Disk.restart(0)
   expect read("ledger").account(prisoner())?.vesting_months == 3
 }
 
 test "a refused entry isn't logged" {
   create("ledger", 3)
-  _ = record("ledger", enrollment)
-  expect record("ledger", enrollment) fails Refusal.already_enrolled(prisoner())
+  _ = record_entry("ledger", enrollment())
+  expect record_entry("ledger", enrollment()) fails Refusal.already_enrolled(prisoner())
   expect read("ledger").account(prisoner()) is not none
 }
 
@@ -54,7 +56,7 @@ test "a ledger that the disk kept from being created isn't mistaken for one that
 test "a folder with no ledger is left alone" {
   io.make_folders("other")
   expect read("other") fails Failure.no_ledger
-  expect record("other", enrollment) fails Failure.no_ledger
+  expect record_entry("other", enrollment()) fails Failure.no_ledger
   expect io.list_names("other").is_empty()
 }
 
@@ -67,7 +69,7 @@ fn write_unsynced(entry: Entry) {
 
 fn create_with_unsynced_entry() {
   create("ledger", 3)
-  write_unsynced(enrollment(Ledger(3)))
+  write_unsynced(enrollment())
 }
 
 fn check_entry_lasts() {
@@ -95,22 +97,22 @@ test "an entry that was refused as already done lasts" {
   create_with_unsynced_entry()
   if each(false, true) {
     Fs.fullness = :full
-    expect record("ledger", enrollment) fails Failure.not_repaired
+    expect record_entry("ledger", enrollment()) fails Failure.not_repaired
     Fs.fullness = :not_full
   }
 
-  expect record("ledger", enrollment) fails Refusal.already_enrolled(prisoner())
+  expect record_entry("ledger", enrollment()) fails Refusal.already_enrolled(prisoner())
   check_entry_lasts()
 }
 
 test "a history can still be read when the disk is full" {
   create("ledger", 3)
-  _ = record("ledger", enrollment)
+  _ = record_entry("ledger", enrollment())
   Fs.fullness = :full
-  expect record("ledger", enrollment) fails Refusal.already_enrolled(prisoner())
+  expect record_entry("ledger", enrollment()) fails Refusal.already_enrolled(prisoner())
 
   // That command had no room to mark the log as whole again, so it now looks as if it had crashed.
-  expect record("ledger", enrollment) fails Failure.not_repaired
+  expect record_entry("ledger", enrollment()) fails Failure.not_repaired
   expect read("ledger").account(prisoner()) is not none
 }
 
@@ -119,7 +121,7 @@ test "a history can still be read when the disk is full" {
 fn create_with_unsynced_posting() -> Entry {
   create("ledger", 3)
   roster = List.filled_by(12, n => id("{n}".repeat(1000))) + [prisoner()]
-  for listed in roster { _ = record("ledger", _ => :enrollment(listed, ten_years())) }
+  for listed in roster { _ = record_entry("ledger", :enrollment(listed, ten_years())) }
   posting = Entry.posting(month("2020-02"), Map.of(roster, listed => (listed, 4)))
   write_unsynced(posting)
   posting
@@ -128,7 +130,7 @@ fn create_with_unsynced_posting() -> Entry {
 // Once there's room, the posting is refused as already done, and it survives a power cut.
 fn check_posting_can_be_made_to_last(posting: Entry) {
   Fs.fullness = :not_full
-  expect record("ledger", _ => posting) fails Refusal.against_rules(_, :month_already_posted(_))
+  expect record_entry("ledger", posting) fails Refusal.against_rules(_, :month_already_posted(_))
   Disk.restart(each(0..9))
   expect read("ledger").account(prisoner())?.balance() == 4
 }
@@ -138,7 +140,7 @@ test "an entry isn't called already done while the disk is too full to save it" 
   Fs.failing_syncs = 1
   expect io.sync("ledger/credit.0") fails _
   Fs.fullness = :full
-  expect record("ledger", _ => posting) fails Failure.not_repaired
+  expect record_entry("ledger", posting) fails Failure.not_repaired
   check_posting_can_be_made_to_last(posting)
 }
 
@@ -155,13 +157,13 @@ test "a user who may only read a ledger is shown its entries, and they last" {
   for name in io.list_names("ledger") { file_details.chmod("ledger/{name}", 0o400) }
   file_details.chmod("ledger", 0o500)
   expect read("ledger").account(prisoner()) is not none
-  expect record("ledger", enrollment) fails error.Error { cause: :denied, .. }
+  expect record_entry("ledger", enrollment()) fails error.Error { cause: :denied, .. }
   check_entry_lasts()
 }
 
 test "reading a ledger that was closed properly changes none of its files" {
   create("ledger", 3)
-  _ = record("ledger", enrollment)
+  _ = record_entry("ledger", enrollment())
   before = copy Fs.files
   _ = read("ledger")
   expect Fs.files == before
@@ -172,7 +174,7 @@ fn mode_of(path: Path) -> Int? { file_details.metadata(path, follow: false)?.mod
 test "only the creator can read or change a ledger, whatever their umask" {
   Fs.default_umask = each(0, 0o022)
   create("ledger", 3)
-  _ = record("ledger", enrollment)
+  _ = record_entry("ledger", enrollment())
   expect mode_of("ledger") == 0o700
   expect io.list_names("ledger").map(name => mode_of("ledger/{name}")) == [0o600, 0o600, 0o600]
 }
@@ -200,7 +202,7 @@ test "a ledger isn't created in another user's folder" {
 
 test "a lost file is reported even in a folder that isn't private" {
   create("ledger", 3)
-  _ = record("ledger", enrollment)
+  _ = record_entry("ledger", enrollment())
   for name in ["credit.1", "credit.end"] { io.remove("ledger/{name}") }
   file_details.chmod("ledger", 0o775)
   expect create("ledger", 3) fails Failure.file_lost
@@ -210,29 +212,29 @@ test "permissions that the creator has widened stay that way" {
   create("ledger", 3)
   file_details.chmod("ledger", 0o770)
   file_details.chmod("ledger/credit.0", 0o660)
-  _ = record("ledger", enrollment)
+  _ = record_entry("ledger", enrollment())
   expect mode_of("ledger") == 0o770 and mode_of("ledger/credit.0") == 0o660
 }
 
 test "a month that an older version logged after the release date stays" {
   create("ledger", 3)
-  _ = record("ledger", enrollment)
+  _ = record_entry("ledger", enrollment())
   late = Entry.posting(month("2029-12"), Map.of_pairs([(prisoner(), 100)]))
-  expect record("ledger", _ => late) fails Refusal.against_rules(_, :month_after_release(_, 45))
+  expect record_entry("ledger", late) fails Refusal.against_rules(_, :month_after_release(_, 45))
   (log, _) = recover("ledger")
   append("ledger", log, :entry(late))
 
   expect read("ledger").account(prisoner())?.balance() == 100
   earlier = Entry.posting(month("2020-02"), Map.of_pairs([(prisoner(), 4)]))
-  expect record("ledger", _ => earlier).ledger.account(prisoner())?.balance() == 104
+  expect record_entry("ledger", earlier).ledger.account(prisoner())?.balance() == 104
 }
 
 test "a log whose checksums are right is still refused if a record doesn't belong there" {
   create("ledger", 3)
-  _ = record("ledger", enrollment)
+  _ = record_entry("ledger", enrollment())
   (log, _) = recover("ledger")
-  append("ledger", log, each(Record.entry(enrollment(Ledger(3))), Record.header(0)))
+  append("ledger", log, each(Record.entry(enrollment()), Record.header(0)))
 
   expect read("ledger") fails error.Error { cause: :damaged, .. }
-  expect record("ledger", enrollment) fails error.Error { cause: :damaged, .. }
+  expect record_entry("ledger", enrollment()) fails error.Error { cause: :damaged, .. }
 }
