@@ -30,20 +30,10 @@ None.
     fails.
 
 ## Other rules
-- The vesting period is set when the ledger is created, and is the same for every prisoner.
-- Credit is held from the first day after the month that earned it, however late that month is posted.
-- The whole balance counts toward the release date, vested or not.
-- A hearing that orders more days than are vested is recorded as imposed, with the days ordered and
-  the days taken. It takes what is vested, which may be nothing, and the rest isn't collected unless
-  the hearing is corrected.
-- A month has no fixed cap, and a roster needs no final newline, so 400 days typed for 4 can be
-  accepted, and so can a last line that was cut from `A1 15` to `A1 1`. A correction puts that right.
-- Hearings and petitions after the release date are accepted.
 - Ids are ASCII letters, digits and `- _ . /`, and their case is ignored.
 - An incident number is per prisoner, so several prisoners can be heard over one incident. A
   dismissed incident can't be heard again.
-- A month can be posted once it's over. A hearing or a petition can't be dated after today, in the
-  machine's time zone, or the one that TZ names.
+- Today is the date in the machine's time zone, or the one that TZ names.
 - New months and hearings must fall within the prisoner's sentence, and the credit earned can't add up
   to more than the sentence's length.
 - Months may be posted in any order, and a prisoner who was left out of one can be posted later. A
@@ -70,7 +60,8 @@ None.
   record only if its first refused line is refused as already posted.
 - Once a corrected sentence has left a month or a hearing outside it, posting that month again with
   the days first posted is refused as already posted, and hearing that incident again on the same date
-  as already heard. With other days, or another date outside the sentence, it's refused as outside.
+  as already heard. The month with other days, or the hearing on another date that's outside, is
+  refused as outside the sentence.
 - Commands that run at the same time take turns, and a killed command holds nobody up. Several changes
   that are waiting go in any order, and histories may go between them.
 - After a crash or a failed write, the next change needs room on the disk for a copy of the log.
