@@ -18,7 +18,7 @@ internal fn confirmation(entry: Entry, ledger: Ledger) -> Text {
       "Posted {month}: {days(earned.values().sum())} for {prisoners}.\n"
     }
     :hearing(prisoner, hearing) => with_effect(hearing_description(hearing), prisoner, ledger)
-    :petition(prisoner, granted) => { with_effect(petition_description(granted), prisoner, ledger) }
+    :petition(prisoner, granted) => with_effect(petition_description(granted), prisoner, ledger)
     :correction(prisoner, _) => {
       revision = ledger.account(prisoner)?.revisions.last() else panic("the correction was applied")
       with_effect(revision_description(revision), prisoner, ledger)

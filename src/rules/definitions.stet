@@ -119,7 +119,7 @@ internal spec fn corrected(event: Event, figure: Figure) -> Event {
   if not is_subject(event, figure) { return event }
   match (event, figure) {
     (:month(posted), :month(_, days)) => :month(PostedMonth { ..posted, days })
-    (:petition(granted), :petition(_, _, days)) => { :petition(Petition { ..granted, days }) }
+    (:petition(granted), :petition(_, _, days)) => :petition(Petition { ..granted, days })
     (:hearing(Hearing { incident, date, outcome: :imposed(ordered, _) }), :hearing(_, days)) => {
       :hearing(Hearing { incident, date, outcome: :imposed(ordered, days) })
     }

@@ -30,5 +30,6 @@ pub type Problem =
   | petition_too_low(petition: Id, lowest: Int)
   | hearing_too_low(incident: Id, lowest: Int)
   | hearing_too_high(incident: Id, highest: Int)
-  // A recorded hearing would take days there.
+
+  // The correction would leave a recorded hearing taking days on a date outside the sentence.
   | forfeiture_outside_sentence(incident: Id, date: Date)
